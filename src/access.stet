@@ -1,30 +1,89 @@
 // Who is calling, and which rows they may reach. A statement takes each table from one of these
 // functions, and the library adds the plant's condition, so a handler can't forget it.
 
+import error
+import json { Json }
 import keys
-import sql
+import sql { Row }
 import server/auth
-import server/http { Staff }
+import server/db { Tx }
+import server/http { SignedIn, Staff }
+import server/owned
 import server/row_ids
 import server/tables
+import server/verbs
 
 // ## Callers
 
-// The library's role for the admin, who sets up plants and belongs to none.
+// The library's roles. The admin sets up plants, and belongs to none.
+const member_rank = 0
 pub const admin_rank = 1
 
+// No member has this id, since theirs count from 1.
+const admin_id: Str = "0"
+
+// The admin's token is a setting. A member's is stored, as its hash.
 pub fn sign_in(request: http.SignInRequest, admin_token: keys.Key) -> auth.SignIn<Text> {
   proof = auth.verify_key("ADMIN_TOKEN", request.bearer(), admin_token) catch e {
     return auth.key_unavailable(e)
   }
 
-  auth.by_proof(proof, admin_rank)
+  if proof is not none {
+    return auth.by_proof_lookup(proof, _ => :found(copy admin_id, admin_rank))
+  }
+
+  auth.by_hash(request.bearer(), hash => {
+    owner = Members.whole().find_by_token<TokenOwner>("token_hash", hash) else return :unknown
+    :found("{owner.id}", member_rank)
+  })
 }
 
-// ## Tables
+data TokenOwner is Row { id: Int }
+
+pub type Role = field | operator | supervisor
+pub Role is Json
+pub Role is Row
+
+pub type Area = Int where 0 <= it <= 1_000_000
+
+// The areas that someone may see.
+pub type Coverage = every_area | only(List<Area>)
+pub Coverage is Json
+
+data InPlant { plant: Text }
+data Membership is Row { role: Role }
+
+// Fails with 404 for another plant's member, and with 403 for one in another role. In a change it
+// also locks the plant, so a plant's writes take turns, and what one has read stays true.
+fn admit_as(roles: [Role], edit tx: Tx, by: SignedIn<Text>, given: InPlant) -> (Tenant, Role) {
+  (plant, found) = Members.admit_in(edit tx, by.owner(), given.plant)
+  if not roles.has(found.role) { fail error.forbidden() }
+  (plant, found.role)
+}
+
+// An operator, or a supervisor, who covers every area.
+pub check ControlRoom { plant: Tenant, pub readonly coverage: Coverage }
+
+pub ControlRoom is verbs.Caller<Text> {
+  checks = ["member", "not field"]
+
+  fn admit(take by: SignedIn<Text>, given: InPlant, edit tx: Tx) -> ControlRoom {
+    (plant, role) = admit_as([:operator, :supervisor], edit tx, by, given)
+    if role is :supervisor { return ControlRoom { plant, coverage: :every_area } }
+
+    areas = tx.all<Area>("""
+      select distinct unnest(areas) from {Members.readable(plant)} where id = {by.id}::int8
+      order by 1
+      """)
+    ControlRoom { plant, coverage: :only(areas) }
+  }
+}
+
+// ## Plants and their members
 
 pub type Plant {}
 pub Plant is auth.TenantKind { name = "plant" }
+pub type Tenant = owned.TenantOf<Plant>
 
 pub type Plants {}
 
@@ -39,6 +98,25 @@ pub Plants is row_ids.Table {
   fn column() -> row_ids.Column { Plants.whole().ids_in("id") }
 }
 
+pub type Members {}
+
+Members is tables.OfTenant {
+  Tenant = Plant
+  name = "member"
+  tenant_column = "plant_id"
+}
+
+Members is tables.Admits {
+  Row = Membership
+  member_column = "id"
+}
+
 pub fn all_plants(admin: Staff<Text>) -> sql.Writable<Plants, sql.Everyone> {
   Plants.whole().for_staff(admin)
 }
+
+pub fn all_members(admin: Staff<Text>) -> sql.Writable<Members, sql.Everyone> {
+  Members.whole().for_staff(admin)
+}
+
+pub fn ControlRoom.own_plant(self) -> sql.Rows<Plants> { Plants.readable(@plant) }

@@ -16,5 +16,17 @@ pub Migrations is db.Schema {
       "create_plant",
       "create table plant (id bigserial primary key, name text not null unique)",
     ),
+    db.step(
+      "create_member",
+      """
+        create table member (
+          id bigserial primary key,
+          plant_id bigint not null references plant,
+          name text not null,
+          role text not null,
+          areas bigint[] not null,
+          token_hash bytea not null unique)
+        """,
+    ),
   ]
 }
