@@ -1,0 +1,179 @@
+// How one alarm moves between its states. Nothing here reads a clock or the database.
+import json { Json }
+import sql { Row }
+
+// ## Setpoints and deadbands
+
+pub type Number = Decimal(6)
+pub type Value = Number where -1_000_000_000_000 <= it <= 1_000_000_000_000
+pub type Deadband = Number where 0 <= it <= 1_000_000_000_000
+
+pub type Direction = high | low
+pub Direction is Row
+
+// A high alarm goes active at or above its setpoint, and a low one at or below it. An alarm with no
+// Limit, such as a pump's trip, follows its events alone.
+pub data Limit is Json { direction: Direction, setpoint: Value, deadband: Deadband }
+
+fn Limit.is_reached_by(self, value: Value) -> Bool {
+  match @direction {
+    :high => value >= @setpoint
+    :low => value <= @setpoint
+  }
+}
+
+// The deadband's edge is inside it.
+fn Limit.is_safe(self, value: Value) -> Bool {
+  match @direction {
+    :high => value < @setpoint - @deadband
+    :low => value > @setpoint + @deadband
+  }
+}
+
+// Says whether there's a value, and it's both outside the deadband and short of the setpoint.
+spec fn allows_clearing(limit: Limit?, value: Value?) -> Bool {
+  bounds = limit else return true
+  known = value else return false
+  above = known.units - bounds.setpoint.units
+  above.abs() > bounds.deadband.units and (above < 0) == (bounds.direction is :high)
+}
+
+// ## Events
+
+// A `value` is a process value by itself. The other two are alarm events, which may carry one.
+pub type Kind = active | clear | value
+pub Kind is Json
+
+pub data Event { kind: Kind, at: Moment, value: Value? = none }
+
+// What an event says of its alarm. Of two at the same instant, the trip counts as the later, so
+// that a doubt leaves the alarm active.
+pub type Signal = normal | trip
+
+// Returns none if the event settles nothing, as when its value is inside the deadband.
+pub fn Event.signal(self, limit: Limit?) -> Signal? {
+  claim if @kind is :active { result == some(:trip) }
+  claim if limit is some(bounds) and @value is some(value) and @kind is not :active {
+    above = value.units - bounds.setpoint.units
+    is_reached = if bounds.direction is :high { above >= 0 } else { above <= 0 }
+    (result == some(:trip)) == is_reached
+      and (result == some(:normal)) == allows_clearing(limit, @value)
+  }
+
+  if @kind is :active { return :trip }
+  bounds = limit else return if @kind is :clear { :normal } else { none }
+  value = try @value
+  if bounds.is_reached_by(value) { :trip } else if bounds.is_safe(value) { :normal } else { none }
+}
+
+// ## States
+
+pub type State = unacknowledged | acknowledged | shelved | cleared
+pub State is Json
+pub State is Row
+
+// Events can arrive in any order, so each time here is the latest timestamp, and not that of the
+// last event to arrive.
+pub type Status {
+  pub readonly state: State = :cleared,
+  pub readonly value: Value? = none,
+  pub readonly value_at: Moment? = none,
+  pub readonly tripped_at: Moment? = none,
+  pub readonly normal_at: Moment? = none,
+}
+  // An alarm is never shown as cleared while the latest word from the field is that it's active.
+  claim if @state is :cleared and @tripped_at is some(tripped) {
+    @normal_at is some(normal) and normal > tripped
+  }
+
+pub Status is Row
+
+pub fn Status.new() -> Status { Status {} }
+
+fn is_before(time: Moment, other: Moment?) -> Bool { other is some(later) and time < later }
+
+fn Status.may_clear(self, limit: Limit?) -> Bool {
+  if @tripped_at is some(tripped) and not is_before(tripped, @normal_at) { return false }
+  bounds = limit else return true
+  @value is some(value) and bounds.is_safe(value)
+}
+
+pub fn Status.apply(edit self, limit: Limit?, event: Event) {
+  // An event can only make a cleared alarm active, or clear one that isn't shelved.
+  claim @state == old @state or match old @state {
+    :cleared => @state is :unacknowledged and event.signal(limit) == some(:trip)
+    :unacknowledged | :acknowledged => @state is :cleared and event.signal(limit) == some(:normal)
+    :shelved => false
+  }
+
+  claim if @state is :cleared and old @state is not :cleared { allows_clearing(limit, @value) }
+
+  // That value is the one with the latest timestamp.
+  claim (@value, @value_at)
+    == if event.value is none or (old @value_at is some(latest) and latest > event.at) {
+      (old @value, old @value_at)
+    } else {
+      (event.value, some(event.at))
+    }
+
+  // No trip is missed, unless a later event has said that the alarm is normal again.
+  claim if event.signal(limit) == some(:trip) and @state is :cleared {
+    old @normal_at is some(normal) and normal > event.at
+  }
+
+  // No alarm is stuck: it clears on a return to normal that's later than all else.
+  claim if event.signal(limit) == some(:normal)
+      and not (old @tripped_at is some(tripped) and tripped >= event.at)
+      and not (old @value_at is some(latest) and latest > event.at) {
+    @state is :cleared | :shelved
+  }
+
+  if event.value is not none and not is_before(event.at, @value_at) {
+    @value = event.value
+    @value_at = event.at
+  }
+
+  match event.signal(limit) else return {
+    :trip => {
+      if @state is :cleared and not is_before(event.at, @normal_at) { @state = :unacknowledged }
+      if not is_before(event.at, @tripped_at) { @tripped_at = event.at }
+    }
+    :normal => {
+      if not is_before(event.at, @normal_at) { @normal_at = event.at }
+      if @state is not :shelved and @may_clear(limit) { @state = :cleared }
+    }
+  }
+}
+
+pub type Action = acknowledge | shelve | unshelve
+
+// Returns false, and changes nothing, if the alarm's state doesn't allow the action.
+pub fn Status.act(edit self, limit: Limit?, action: Action) -> Bool {
+  claim result == match old @state {
+    :unacknowledged => action is :acknowledge | :shelve
+    :acknowledged => action is :shelve
+    :shelved => action is :unshelve
+    :cleared => false
+  }
+
+  claim if not result { self == old self }
+  claim if result {
+    match action {
+      :acknowledge => @state is :acknowledged
+      :shelve => @state is :shelved
+      :unshelve => @state is :unacknowledged | :cleared
+    }
+  }
+
+  claim self == Status { ..old self, state: @state }
+  claim if @state is :cleared and old @state is not :cleared { allows_clearing(limit, @value) }
+
+  @state = match (action, @state) {
+    (:acknowledge, :unacknowledged) => :acknowledged
+    (:shelve, :unacknowledged | :acknowledged) => :shelved
+    (:unshelve, :shelved) => if @may_clear(limit) { :cleared } else { :unacknowledged }
+    else => return false
+  }
+
+  true
+}
