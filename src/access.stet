@@ -79,6 +79,16 @@ pub ControlRoom is verbs.Caller<Text> {
   }
 }
 
+pub check Supervisor { plant: Tenant }
+
+pub Supervisor is verbs.Caller<Text> {
+  checks = ["member", "not field", "not operator"]
+
+  fn admit(take by: SignedIn<Text>, given: InPlant, edit tx: Tx) -> Supervisor {
+    Supervisor { plant: admit_as([:supervisor], edit tx, by, given).0 }
+  }
+}
+
 // ## Plants and their members
 
 pub type Plant {}
@@ -120,3 +130,27 @@ pub fn all_members(admin: Staff<Text>) -> sql.Writable<Members, sql.Everyone> {
 }
 
 pub fn ControlRoom.own_plant(self) -> sql.Rows<Plants> { Plants.readable(@plant) }
+
+// ## Alarms
+
+pub type Alarms {}
+
+Alarms is tables.OfTenant {
+  Tenant = Plant
+  name = "alarm"
+  tenant_column = "plant_id"
+}
+
+pub Alarms is row_ids.Table {
+  Key = Int
+  fn column() -> row_ids.Column { Alarms.whole().ids_in("id") }
+}
+
+pub fn Supervisor.alarms(self) -> sql.Writable<Alarms> { Alarms.writable(@plant) }
+
+pub fn ControlRoom.alarms(self) -> sql.Writable<Alarms> {
+  match @coverage {
+    :every_area => Alarms.writable(@plant)
+    :only(areas) => Alarms.writable(@plant).where("area = any({areas})")
+  }
+}

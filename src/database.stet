@@ -1,5 +1,6 @@
 // The tables, and the rules that the database itself keeps.
 import server/db
+import server/db_rules
 import server/idempotency_sql
 
 pub type Migrations {}
@@ -26,6 +27,37 @@ pub Migrations is db.Schema {
           role text not null,
           areas bigint[] not null,
           token_hash bytea not null unique)
+        """,
+    ),
+    db.step(
+      "create_alarm",
+      """
+        create table alarm (
+          id bigserial primary key,
+          plant_id bigint not null references plant,
+          tag text collate "C" not null,
+          description text not null,
+          area bigint not null,
+          priority text not null,
+          direction text,
+          setpoint numeric(19, 6),
+          deadband numeric(19, 6),
+          state text not null default 'cleared',
+          value numeric(19, 6),
+          value_at timestamptz,
+          tripped_at timestamptz,
+          normal_at timestamptz,
+          unique (plant_id, tag),
+          constraint whole_limit check (num_nulls(direction, setpoint, deadband) in (0, 3)))
+        """,
+    ),
+    // One update may stand for several events, as when an acknowledged alarm clears and returns.
+    db_rules.on_update(
+      "alarm_moves_as_allowed",
+      "alarm",
+      """
+        (old.state, new.state) not in
+          (('shelved', 'acknowledged'), ('cleared', 'acknowledged'), ('cleared', 'shelved'))
         """,
     ),
   ]

@@ -11,9 +11,11 @@ import server/http
 import ./access
 import ./database
 import ./plants
+import ./alarms
 
 fn add_routes(edit router: http.Router<Text>) {
   plants.add_routes(edit router)
+  alarms.add_routes(edit router)
   router.health("/healthz", () => true)
 }
 

@@ -2,12 +2,14 @@
 // and clock.
 import json
 import keys { FakeKeys }
+import sql
 import server/db { Schema }
-import server/scenarios { TestClient, as_user }
+import server/scenarios { Reply, TestClient, as_user }
 import server/test_db
 import ./database
 import ./main
 import ./access { Area, Role }
+import ./tags { Priority }
 
 const admin_token: Str = "the admin's token for tests"
 
@@ -55,4 +57,28 @@ pub fn add_site(name: Str = "North") -> Site {
     operator: enrol(id, "{name} operator", :operator, [1, 3]).client,
     supervisor: enrol(id, "{name} supervisor", :supervisor).client,
   }
+}
+
+// Defines an alarm that goes active at 100, and clears below 98.
+pub fn Site.define(self, tag: Str, area: Area = 1, priority: Priority = :medium) {
+  limit = json.object().put("direction", "high").put("setpoint", 100).put("deadband", 2)
+  body = json.object().put("area", area).put("priority", priority).object("limit", limit).finish()
+  expect @supervisor.put("{@path}/alarms/{tag}", body).status() == 200
+}
+
+pub fn Site.act(self, tag: Str, action: Str) -> Reply {
+  @operator.post("{@path}/alarms/{tag}/{action}", "")
+}
+
+pub fn tags_in(page: Reply) -> List<Text> {
+  List.filled_by(page.int_at("items.size"), at => page.text_at("items.{at}.tag"))
+}
+
+// Sends a statement straight to the database, as another program might.
+pub fn database_accepts(statement: sql.Statement) -> Bool {
+  with db.Pool = db.new_pool(), db.Db = test_db.of_scene() {
+    db.transaction(tx => tx.execute(statement)) catch _ { return false }
+  }
+
+  true
 }

@@ -1,0 +1,130 @@
+// The alarm list: supervisors define alarms, and operators acknowledge and shelve them.
+import error
+import json { Json }
+import sql { Row }
+import server/db { Page, Tx }
+import server/http
+import server/row
+import server/row_ids { Id }
+import server/verbs { Verbs }
+import ./access { Alarms, Area, ControlRoom, Supervisor }
+import ./lifecycle { Action, Deadband, Direction, Limit, State, Status, Value }
+import ./plants { Paging }
+import ./tags { Priority, Tag }
+
+pub fn add_routes(edit router: http.Router<Text>) {
+  router.change("PUT /plants/:plant/alarms/:tag", define)
+  router.query("GET /plants/:plant/alarms", list)
+  router.query("GET /plants/:plant/alarms/:tag", show)
+  router.change("POST /plants/:plant/alarms/:tag/acknowledge", acknowledge)
+  router.change("POST /plants/:plant/alarms/:tag/shelve", shelve)
+  router.change("POST /plants/:plant/alarms/:tag/unshelve", unshelve)
+}
+
+pub data Alarm is Row {
+  id: Id<Alarms>,
+  tag: Tag,
+  description: Text,
+  area: Area,
+  priority: Priority,
+  direction: Direction?,  // A constraint sees that an alarm has all of these three, or none.
+  setpoint: Value?,
+  deadband: Deadband?,
+  status: Status,
+}
+
+pub fn Alarm.limit(self) -> Limit? {
+  Limit { direction: try @direction, setpoint: try @setpoint, deadband: try @deadband }
+}
+
+data AlarmView {
+  id: Id<Alarms>,
+  tag: Tag,
+  description: Text,
+  area: Area,
+  priority: Priority,
+  limit: Limit?,
+  state: State,
+  value: Value?,
+  value_at: Moment?,
+}
+
+AlarmView is Json { writes_null = true }
+
+fn Alarm.view(self) -> AlarmView {
+  AlarmView {
+    id: @id,
+    tag: @tag,
+    description: @description,
+    area: @area,
+    priority: @priority,
+    limit: @limit(),
+    state: @status.state,
+    value: @status.value,
+    value_at: @status.value_at,
+  }
+}
+
+type Description = Text where it.char_count() <= 500
+
+data Definition is Json {
+  description: Description = "",
+  area: Area,
+  priority: Priority,
+  limit: Limit? = none,
+}
+
+// An alarm that's defined again keeps its state. Its new limit applies from its next event.
+fn define(caller: Supervisor, edit tx: Tx, tag: Str, new: Definition) -> AlarmView {
+  name = error.check_field("tag", Tag.of(copy tag), "must be 1 to 100 letters, digits and _-.:")
+  row.required(tx.execute_one<Alarm>("""
+    insert into {caller.alarms()} (tag, description, area, priority, direction, setpoint, deadband)
+    values ({name}, {new.description}, {new.area}, {new.priority},
+      {new.limit?.direction}, {new.limit?.setpoint}, {new.limit?.deadband})
+    on conflict (tag) do update set
+      description = excluded.description, area = excluded.area, priority = excluded.priority,
+      direction = excluded.direction, setpoint = excluded.setpoint, deadband = excluded.deadband
+    returning *
+    """))
+    .view()
+}
+
+fn list(caller: ControlRoom, edit tx: Tx, paging: Paging) -> Page<AlarmView> {
+  page = tx.page<Alarm>(caller.alarms(), "tag", paging.page())
+  Page { items: page.items.map(alarm => alarm.view()), next: page.next }
+}
+
+// An alarm in an area that the caller doesn't cover gets 404, as if it didn't exist.
+fn find(caller: ControlRoom, edit tx: Tx, tag: Tag) -> Alarm {
+  error.found(tx.one<Alarm>("select * from {caller.alarms()} where tag = {tag}"))
+}
+
+fn show(caller: ControlRoom, edit tx: Tx, tag: Tag) -> AlarmView {
+  find(caller, edit tx, tag).view()
+}
+
+fn acknowledge(caller: ControlRoom, edit tx: Tx, tag: Tag) -> AlarmView {
+  act(caller, edit tx, tag, :acknowledge)
+}
+
+fn shelve(caller: ControlRoom, edit tx: Tx, tag: Tag) -> AlarmView {
+  act(caller, edit tx, tag, :shelve)
+}
+
+fn unshelve(caller: ControlRoom, edit tx: Tx, tag: Tag) -> AlarmView {
+  act(caller, edit tx, tag, :unshelve)
+}
+
+fn act(caller: ControlRoom, edit tx: Tx, tag: Tag, action: Action) -> AlarmView {
+  before = find(caller, edit tx, tag)
+  var after = copy before
+  if not after.status.act(before.limit(), action) {
+    fail error.conflict(
+      "You can't {action} an alarm that's {before.status.state}.",
+      code: "wrong_state",
+    )
+  }
+
+  tx.save(caller.alarms(), before, after)
+  after.view()
+}
