@@ -89,6 +89,16 @@ pub Supervisor is verbs.Caller<Text> {
   }
 }
 
+pub check FieldSystem { plant: Tenant }
+
+pub FieldSystem is verbs.Caller<Text> {
+  checks = ["member", "not operator", "not supervisor"]
+
+  fn admit(take by: SignedIn<Text>, given: InPlant, edit tx: Tx) -> FieldSystem {
+    FieldSystem { plant: admit_as([:field], edit tx, by, given).0 }
+  }
+}
+
 // ## Plants and their members
 
 pub type Plant {}
@@ -147,6 +157,8 @@ pub Alarms is row_ids.Table {
 }
 
 pub fn Supervisor.alarms(self) -> sql.Writable<Alarms> { Alarms.writable(@plant) }
+
+pub fn FieldSystem.alarms(self) -> sql.Writable<Alarms> { Alarms.writable(@plant) }
 
 pub fn ControlRoom.alarms(self) -> sql.Writable<Alarms> {
   match @coverage {

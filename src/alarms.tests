@@ -43,7 +43,7 @@ test "an operator's actions follow the allowed transitions" {
     site.define("A")
     for action in Action.all { expect site.act("A", action.name).status() == 409 }
 
-    expect scene.database_accepts("update alarm set state = 'unacknowledged', tripped_at = now()")
+    site.send([scene.reading("A", 0s, 105)])
     expect site.act("A", "acknowledge").text_at("state") == "acknowledged"
     expect site.act("A", "shelve").text_at("state") == "shelved"
     expect site.act("A", "acknowledge").contains("You can't acknowledge an alarm that's shelved.")

@@ -12,10 +12,12 @@ import ./access
 import ./database
 import ./plants
 import ./alarms
+import ./events
 
 fn add_routes(edit router: http.Router<Text>) {
   plants.add_routes(edit router)
   alarms.add_routes(edit router)
+  events.add_routes(edit router)
   router.health("/healthz", () => true)
 }
 

@@ -1,6 +1,6 @@
 // Helpers for the tests that run the real server beside an empty database, on a simulated network
 // and clock.
-import json
+import json { Json }
 import keys { FakeKeys }
 import sql
 import server/db { Schema }
@@ -68,6 +68,28 @@ pub fn Site.define(self, tag: Str, area: Area = 1, priority: Priority = :medium)
 
 pub fn Site.act(self, tag: Str, action: Str) -> Reply {
   @operator.post("{@path}/alarms/{tag}/{action}", "")
+}
+
+pub fn Site.state_of(self, tag: Str) -> Text {
+  @supervisor.get("{@path}/alarms/{tag}").text_at("state")
+}
+
+// 2027-03-01T08:00:00Z, which is an hour before each scene begins.
+pub const origin = Moment.from_seconds(1_803_888_000)
+
+pub data Reading is Json { tag: Text, kind: Text, at: Moment, value: F64 }
+data Readings is Json { events: List<Reading> }
+
+pub fn reading(tag: Str, after_origin: Duration, value: F64) -> Reading {
+  Reading { tag, kind: "value", at: origin + after_origin, value }
+}
+
+pub fn Site.post_events(self, events: [Reading]) -> Reply {
+  @field.post("{@path}/events", json.encode(Readings { events }))
+}
+
+pub fn Site.send(self, events: [Reading]) {
+  expect @post_events(events).int_at("accepted") == events.size
 }
 
 pub fn tags_in(page: Reply) -> List<Text> {

@@ -1,0 +1,76 @@
+// Takes in the alarm events and process values that field systems post.
+import json { Json }
+import server/db { Tx }
+import server/http
+import server/verbs { Verbs }
+import ./access { FieldSystem }
+import ./alarms { Alarm }
+import ./lifecycle { Event, Kind, Number, Value }
+import ./tags { Tag }
+
+pub fn add_routes(edit router: http.Router<Text>) {
+  router.with(http.Options { max_body: 4 << 20, cpu: 2s }, group => {
+    group.change("POST /plants/:plant/events", post)
+  })
+}
+
+// How far a field system's clock may run ahead. An event from further on would outrank every real
+// one until its time came.
+const max_clock_lead = 1m
+
+data Posted is Json { tag: Text, kind: Kind, at: Moment, value: F64? = none }
+type PostedList = List<Posted> where it.size <= 10_000
+data Batch is Json { events: PostedList }
+
+// One bad event is left out by itself, so that it can't hold up the alarms that came with it.
+type Reason = unknown_tag | in_the_future | needs_value | value_out_of_range
+
+data Rejection is Json { index: Int, reason: Reason }
+data Receipt is Json { accepted: Int, rejected: List<Rejection> }
+
+data TaggedEvent { tag: Tag, event: Event }
+
+fn Posted.check(self, known: Map<Text, Alarm>, now: Moment) -> TaggedEvent {
+  alarm = known.get(@tag) else fail Reason.unknown_tag
+  if @at > now + max_clock_lead { fail Reason.in_the_future }
+
+  // Without a value, nothing shows that an alarm has left its deadband.
+  needs_value = @kind is :value or (@kind is :clear and alarm.limit() is not none)
+  if needs_value and @value is none { fail Reason.needs_value }
+
+  var event = Event { kind: @kind, at: @at }
+  if @value is some(sent) {
+    event.value = rounded(sent) else fail Reason.value_out_of_range
+  }
+
+  TaggedEvent { tag: alarm.tag, event }
+}
+
+// Instruments send floats, such as 98.30000305175781.
+fn rounded(sent: F64) -> Value? { Value.of(try Number.from_float(sent, :half_even)) }
+
+fn post(caller: FieldSystem, edit tx: Tx, batch: Batch) -> Receipt {
+  names = batch.events.filter_map(posted => Tag.of(posted.tag))
+  stored = tx.all<Alarm>("select * from {caller.alarms()} where tag = any({names})")
+  var known = Map<Text, Alarm>()
+  for alarm in stored { known[alarm.tag] = alarm }
+
+  now = Clock.now()
+  var accepted = List<TaggedEvent>(), rejected = List<Rejection>()
+  for index, posted in batch.events {
+    accepted.push(posted.check(known, now) catch reason {
+      rejected.push(Rejection { index, reason })
+      continue
+    })
+  }
+
+  accepted.sort_by(tagged => tagged.event.at)
+  for tagged in accepted {
+    edit alarm = known.get(tagged.tag) else panic("an accepted event's alarm is known")
+    alarm.status.apply(alarm.limit(), tagged.event)
+  }
+
+  for before in stored { tx.save(caller.alarms(), before, known[before.tag]) }
+
+  Receipt { accepted: accepted.size, rejected }
+}

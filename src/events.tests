@@ -1,0 +1,96 @@
+import keys
+import tasks
+import server/scenarios
+import ./scene { add_site, reading, with_server }
+
+with scenarios
+with Keys, keys.KeyChecks = scene.fake_keys()
+
+test "process values trip an alarm, and clear it only past the deadband" {
+  with_server(() => {
+    site = add_site()
+    site.define("A")
+    site.send([reading("A", 1s, 100)])
+    expect site.act("A", "acknowledge").text_at("state") == "acknowledged"
+
+    site.send([reading("A", 2s, 98)])
+    expect site.state_of("A") == "acknowledged"
+    site.send([reading("A", 3s, 97.90000152587891)])
+    expect site.state_of("A") == "cleared"
+    expect site.operator.get("{site.path}/alarms/A").json_at("value") == "97.900002"
+
+    site.send([reading("A", 4s, 120)])
+    expect site.state_of("A") == "unacknowledged"
+  })
+}
+
+test "a batch is taken in the order of its timestamps, and sending it again changes nothing" {
+  with_server(() => {
+    site = add_site()
+    site.define("A")
+    site.send([reading("A", 1s, 105)])
+    _ = site.act("A", "acknowledge")
+
+    batch = [reading("A", 3s, 105), reading("A", 2s, 50)]
+    site.send(batch)
+    expect site.state_of("A") == "unacknowledged"
+
+    _ = site.act("A", "acknowledge")
+    site.send(batch)
+    expect site.state_of("A") == "acknowledged"
+  })
+}
+
+test "a bad event is rejected by itself" {
+  with_server(() => {
+    site = add_site()
+    site.define("A")
+    body = """
+      \{"events":[
+        \{"tag":"B\\u0000","kind":"active","at":"2027-03-01T08:00:00Z"},
+        \{"tag":"A","kind":"value","at":"2027-03-01T09:05:00Z","value":1},
+        \{"tag":"A","kind":"active","at":"2027-03-01T09:00:00.123456789+01:00"},
+        \{"tag":"A","kind":"clear","at":"2027-03-01T08:00:01Z"},
+        \{"tag":"A","kind":"value","at":"2027-03-01T08:00:01Z"},
+        \{"tag":"A","kind":"value","at":"2027-03-01T08:00:01Z","value":-1e30},
+        \{"tag":"A","kind":"active","at":"0000-01-01T00:00:00Z"}]}
+      """
+    reply = site.field.post("{site.path}/events", body)
+    expect reply.int_at("accepted") == 2 and site.state_of("A") == "unacknowledged"
+    expect reply.json_at("rejected") == json.encode([
+      Rejection { index: 0, reason: :unknown_tag },
+      Rejection { index: 1, reason: :in_the_future },
+      Rejection { index: 3, reason: :needs_value },
+      Rejection { index: 4, reason: :needs_value },
+      Rejection { index: 5, reason: :value_out_of_range },
+    ])
+  })
+}
+
+test "only a field system posts events, and it can do nothing else" {
+  with_server(() => {
+    site = add_site()
+    site.define("A")
+    expect site.supervisor.post("{site.path}/events", `{"events":[]}`).status() == 403
+    expect site.field.post("{site.path}/events", `{"events":[]}`).int_at("accepted") == 0
+    expect site.field.post("{site.path}/alarms/A/shelve", "").status() == 403
+  })
+}
+
+test "two operators and a field system act on one alarm at once" {
+  with_server(() => {
+    site = add_site()
+    site.define("A")
+    site.send([reading("A", 1s, 105)])
+
+    statuses = tasks.map_index(4, i => match i {
+      0 | 1 => site.act("A", "shelve").status()
+      2 => site.act("A", "acknowledge").status()
+      else => site.post_events([reading("A", 2s, 110)]).status()
+    })
+
+    expect statuses[..2].sorted() == [200, 409] and statuses[3] == 200
+    alarm = site.operator.get("{site.path}/alarms/A")
+    expect alarm.text_at("state") == "shelved" and alarm.json_at("value") == "110.000000"
+  })
+}
