@@ -166,3 +166,16 @@ pub fn ControlRoom.alarms(self) -> sql.Writable<Alarms> {
     :only(areas) => Alarms.writable(@plant).where("area = any({areas})")
   }
 }
+
+// ## History
+
+pub type Signals {}
+
+Signals is tables.OfTenant {
+  Tenant = Plant
+  name = "signal"
+  tenant_column = "plant_id"
+  mentions = ["tag"]
+}
+
+pub fn FieldSystem.signals(self) -> sql.Writable<Signals> { Signals.writable(@plant) }

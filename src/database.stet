@@ -60,5 +60,19 @@ pub Migrations is db.Schema {
           (('shelved', 'acknowledged'), ('cleared', 'acknowledged'), ('cleared', 'shelved'))
         """,
     ),
+    db.step(
+      "create_signal",
+      """
+        create table signal (
+          plant_id bigint not null,
+          tag text collate "C" not null,
+          at timestamptz not null,
+          is_trip boolean not null,
+          went_active boolean not null default false,
+          primary key (plant_id, tag, at, is_trip),
+          foreign key (plant_id, tag) references alarm (plant_id, tag));
+        create index activation_by_time on signal (plant_id, at, tag) where went_active
+        """,
+    ),
   ]
 }

@@ -7,6 +7,7 @@ import ./access { FieldSystem }
 import ./alarms { Alarm }
 import ./lifecycle { Event, Kind, Number, Value }
 import ./tags { Tag }
+import ./history { NewSignal }
 
 pub fn add_routes(edit router: http.Router<Text>) {
   router.with(http.Options { max_body: 4 << 20, cpu: 2s }, group => {
@@ -65,12 +66,17 @@ fn post(caller: FieldSystem, edit tx: Tx, batch: Batch) -> Receipt {
   }
 
   accepted.sort_by(tagged => tagged.event.at)
+  var signals = List<NewSignal>()
   for tagged in accepted {
     edit alarm = known.get(tagged.tag) else panic("an accepted event's alarm is known")
     alarm.status.apply(alarm.limit(), tagged.event)
+    if tagged.event.signal(alarm.limit()) is some(signal) {
+      signals.push(NewSignal { tag: tagged.tag, at: tagged.event.at, is_trip: signal is :trip })
+    }
   }
 
   for before in stored { tx.save(caller.alarms(), before, known[before.tag]) }
+  _ = history.record(edit tx, caller.signals(), signals)
 
   Receipt { accepted: accepted.size, rejected }
 }
