@@ -62,7 +62,7 @@ fn admit_as(roles: [Role], edit tx: Tx, by: SignedIn<Text>, given: InPlant) -> (
 }
 
 // An operator, or a supervisor, who covers every area.
-pub check ControlRoom { plant: Tenant, pub readonly coverage: Coverage }
+pub check ControlRoom { pub readonly plant: Tenant, pub readonly coverage: Coverage }
 
 pub ControlRoom is verbs.Caller<Text> {
   checks = ["member", "not field"]
@@ -79,7 +79,7 @@ pub ControlRoom is verbs.Caller<Text> {
   }
 }
 
-pub check Supervisor { plant: Tenant }
+pub check Supervisor { pub readonly plant: Tenant }
 
 pub Supervisor is verbs.Caller<Text> {
   checks = ["member", "not field", "not operator"]
@@ -89,7 +89,7 @@ pub Supervisor is verbs.Caller<Text> {
   }
 }
 
-pub check FieldSystem { plant: Tenant }
+pub check FieldSystem { pub readonly plant: Tenant }
 
 pub FieldSystem is verbs.Caller<Text> {
   checks = ["member", "not operator", "not supervisor"]
@@ -139,7 +139,7 @@ pub fn all_members(admin: Staff<Text>) -> sql.Writable<Members, sql.Everyone> {
   Members.whole().for_staff(admin)
 }
 
-pub fn ControlRoom.own_plant(self) -> sql.Rows<Plants> { Plants.readable(@plant) }
+pub fn row_of(plant: Tenant) -> sql.Rows<Plants> { Plants.readable(plant) }
 
 // ## Alarms
 
@@ -167,7 +167,9 @@ pub fn ControlRoom.alarms(self) -> sql.Writable<Alarms> {
   }
 }
 
-// ## History
+// ## History and floods
+// A flood is the whole plant's, so these functions don't look at areas. package.stet says which
+// modules may call them.
 
 pub type Signals {}
 
@@ -178,4 +180,16 @@ Signals is tables.OfTenant {
   mentions = ["tag"]
 }
 
-pub fn FieldSystem.signals(self) -> sql.Writable<Signals> { Signals.writable(@plant) }
+pub type Floods {}
+
+Floods is tables.OfTenant {
+  Tenant = Plant
+  name = "flood"
+  tenant_column = "plant_id"
+}
+
+pub fn alarms_of(plant: Tenant) -> sql.Rows<Alarms> { Alarms.readable(plant) }
+
+pub fn signals_of(plant: Tenant) -> sql.Writable<Signals> { Signals.writable(plant) }
+
+pub fn floods_of(plant: Tenant) -> sql.Writable<Floods> { Floods.writable(plant) }

@@ -74,5 +74,25 @@ pub Migrations is db.Schema {
         create index activation_by_time on signal (plant_id, at, tag) where went_active
         """,
     ),
+    db.step(
+      "create_flood",
+      """
+        alter table plant
+          add flood_alarms bigint not null default 10,
+          add flood_seconds bigint not null default 60,
+          add latch_seconds bigint not null default 5;
+        create table flood (
+          id bigserial primary key,
+          plant_id bigint not null references plant,
+          starts_at timestamptz not null,
+          ends_at timestamptz not null check (ends_at > starts_at),
+          latch_at timestamptz,
+          constraint floods_never_overlap exclude using gist (
+            int8range(plant_id, plant_id, '[]') with &&, tstzrange(starts_at, ends_at) with &&)
+            deferrable initially deferred);
+        create index flood_by_start on flood (plant_id, starts_at, id);
+        create index flood_to_latch on flood (latch_at, id) where latch_at is not null
+        """,
+    ),
   ]
 }

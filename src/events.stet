@@ -8,6 +8,7 @@ import ./alarms { Alarm }
 import ./lifecycle { Event, Kind, Number, Value }
 import ./tags { Tag }
 import ./history { NewSignal }
+import ./floods
 
 pub fn add_routes(edit router: http.Router<Text>) {
   router.with(http.Options { max_body: 4 << 20, cpu: 2s }, group => {
@@ -24,7 +25,7 @@ type PostedList = List<Posted> where it.size <= 10_000
 data Batch is Json { events: PostedList }
 
 // One bad event is left out by itself, so that it can't hold up the alarms that came with it.
-type Reason = unknown_tag | in_the_future | needs_value | value_out_of_range
+type Reason = unknown_tag | in_the_future | before_1970 | needs_value | value_out_of_range
 
 data Rejection is Json { index: Int, reason: Reason }
 data Receipt is Json { accepted: Int, rejected: List<Rejection> }
@@ -34,6 +35,7 @@ data TaggedEvent { tag: Tag, event: Event }
 fn Posted.check(self, known: Map<Text, Alarm>, now: Moment) -> TaggedEvent {
   alarm = known.get(@tag) else fail Reason.unknown_tag
   if @at > now + max_clock_lead { fail Reason.in_the_future }
+  if @at < Moment.epoch() { fail Reason.before_1970 }
 
   // Without a value, nothing shows that an alarm has left its deadband.
   needs_value = @kind is :value or (@kind is :clear and alarm.limit() is not none)
@@ -76,7 +78,9 @@ fn post(caller: FieldSystem, edit tx: Tx, batch: Batch) -> Receipt {
   }
 
   for before in stored { tx.save(caller.alarms(), before, known[before.tag]) }
-  _ = history.record(edit tx, caller.signals(), signals)
+
+  changed = history.record(edit tx, caller.plant, signals)
+  if not changed.is_empty() { floods.regroup(edit tx, caller.plant, changed) }
 
   Receipt { accepted: accepted.size, rejected }
 }

@@ -53,7 +53,8 @@ test "a bad event is rejected by itself" {
         \{"tag":"A","kind":"clear","at":"2027-03-01T08:00:01Z"},
         \{"tag":"A","kind":"value","at":"2027-03-01T08:00:01Z"},
         \{"tag":"A","kind":"value","at":"2027-03-01T08:00:01Z","value":-1e30},
-        \{"tag":"A","kind":"active","at":"0000-01-01T00:00:00Z"}]}
+        \{"tag":"A","kind":"active","at":"0000-01-01T00:00:00Z"},
+        \{"tag":"A","kind":"active","at":"1970-01-01T00:00:00Z"}]}
       """
     reply = site.field.post("{site.path}/events", body)
     expect reply.int_at("accepted") == 2 and site.state_of("A") == "unacknowledged"
@@ -63,6 +64,7 @@ test "a bad event is rejected by itself" {
       Rejection { index: 3, reason: :needs_value },
       Rejection { index: 4, reason: :needs_value },
       Rejection { index: 5, reason: :value_out_of_range },
+      Rejection { index: 6, reason: :before_1970 },
     ])
   })
 }

@@ -2,14 +2,15 @@
 // alone, so the same events give the same history whatever order they arrive in.
 import sql { Row }
 import server/db { Tx }
-import ./access { Signals }
+import ./access { Tenant }
 import ./tags { Tag }
 
 pub data NewSignal is Row { tag: Tag, at: Moment, is_trip: Bool }
 
 // Returns the times at which an activation has appeared or gone. One goes when a late trip shows
 // that its alarm was active already.
-pub fn record(edit tx: Tx, signals: sql.Writable<Signals>, new: [NewSignal]) -> List<Moment> {
+pub fn record(edit tx: Tx, plant: Tenant, new: [NewSignal]) -> List<Moment> {
+  signals = access.signals_of(plant)
   _ = tx.insert_all(signals, new, on_conflict: "(tag, at, is_trip) do nothing")
 
   // A trip is an activation unless the signal before it is a trip too. So a new signal can only

@@ -30,12 +30,24 @@ pub type Name = Text where 1 <= it.char_count() <= 100
 // A list's `after` and `limit`, from the query string.
 pub type Paging = owned.Wanted<100>
 
-data NewPlant is Json { name: Name }
-data Plant is Json, Row { id: Id<Plants>, name: Text }
+type AlarmCount = Int where 2 <= it <= 10_000
+type Seconds = Int where 1 <= it <= 3600
+
+// A flood is `flood_alarms` distinct alarms within `flood_seconds`. Its first-out is latched
+// `latch_seconds` after it's first seen, which gives the events that tie with it time to arrive.
+pub data FloodRule is Json, Row {
+  flood_alarms: AlarmCount = 10,
+  flood_seconds: Seconds = 60,
+  latch_seconds: Seconds = 5,
+}
+
+data NewPlant is Json { name: Name, rule: FloodRule = FloodRule {} }
+data Plant is Json, Row { id: Id<Plants>, name: Text, rule: FloodRule }
 
 fn add_plant(admin: Staff<Text>, edit tx: Tx, new: NewPlant) -> Created<Plant> {
   added = tx.execute_one<Plant>("""
-    insert into {access.all_plants(admin)} (name) values ({new.name})
+    insert into {access.all_plants(admin)} (name, flood_alarms, flood_seconds, latch_seconds)
+    values ({new.name}, {new.rule.flood_alarms}, {new.rule.flood_seconds}, {new.rule.latch_seconds})
     on conflict (name) do nothing returning *
     """)
   Created(added else fail error.conflict("A plant has that name already.", code: "name_taken"))
@@ -46,7 +58,7 @@ fn list_plants(admin: Staff<Text>, paging: Paging) -> Page<Plant> {
 }
 
 fn show_plant(caller: ControlRoom, edit tx: Tx) -> Plant {
-  row.required(tx.one<Plant>("select * from {caller.own_plant()}"))
+  row.required(tx.one<Plant>("select * from {access.row_of(caller.plant)}"))
 }
 
 type Areas = List<Area> where it.size <= 1000

@@ -39,7 +39,8 @@ pub fn enrol(plant_id: Int, name: Str, role: Role, areas: [Area] = []) -> Person
   Person { id: reply.int_at("id"), client: with_token(name, reply.text_at("token")) }
 }
 
-// A plant with a member in each role. Its operator covers areas 1 and 3.
+// A plant with a member in each role. Its operator covers areas 1 and 3, and three alarms in ten
+// seconds are a flood.
 pub data Site {
   id: Int,
   path: Text,
@@ -49,7 +50,9 @@ pub data Site {
 }
 
 pub fn add_site(name: Str = "North") -> Site {
-  id = admin().post("/admin/plants", json.object().put("name", name).finish()).int_at("id")
+  rule = json.object().put("flood_alarms", 3).put("flood_seconds", 10)
+  body = json.object().put("name", name).object("rule", rule).finish()
+  id = admin().post("/admin/plants", body).int_at("id")
   Site {
     id,
     path: "/plants/{id}",
@@ -64,6 +67,10 @@ pub fn Site.define(self, tag: Str, area: Area = 1, priority: Priority = :medium)
   limit = json.object().put("direction", "high").put("setpoint", 100).put("deadband", 2)
   body = json.object().put("area", area).put("priority", priority).object("limit", limit).finish()
   expect @supervisor.put("{@path}/alarms/{tag}", body).status() == 200
+}
+
+pub fn Site.define_all(self, tags: Str, area: Area = 1) {
+  for tag in tags.words() { @define(tag, area) }
 }
 
 pub fn Site.act(self, tag: Str, action: Str) -> Reply {
@@ -82,6 +89,11 @@ data Readings is Json { events: List<Reading> }
 
 pub fn reading(tag: Str, after_origin: Duration, value: F64) -> Reading {
   Reading { tag, kind: "value", at: origin + after_origin, value }
+}
+
+// Returns a value past the setpoint for each of the words in `tags`.
+pub fn trips(tags: Str, after_origin: Duration) -> List<Reading> {
+  tags.words().map(tag => reading(tag, after_origin, 105))
 }
 
 pub fn Site.post_events(self, events: [Reading]) -> Reply {

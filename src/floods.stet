@@ -1,0 +1,69 @@
+// Keeps each plant's floods in step with its history.
+import sql { Row }
+import server/db { Tx }
+import server/row
+import ./access { Tenant }
+import ./first_out { Activation }
+import ./grouping { Flood, Span, Threshold }
+import ./plants { FloodRule }
+
+data StoredFlood is Row { id: Int, span: Span }
+data NewFlood is Row { span: Span, latch_at: Moment }
+
+// Call this under the plant's lock, with the times at which an activation has appeared or gone.
+// Floods that aren't latched yet are worked out afresh, since a late event can move, join or undo
+// them. Those that are latched only grow.
+pub fn regroup(edit tx: Tx, plant: Tenant, changed: [Moment]) {
+  floods = access.floods_of(plant)
+  rule = row.required(tx.one<FloodRule>("select * from {access.row_of(plant)}"))
+  window = Duration.from_seconds(rule.flood_seconds)
+
+  // These locks keep a flood from being latched while it's being changed.
+  var waiting = tx.all<StoredFlood>(
+    "select * from {floods} where latch_at is not null order by starts_at for update"
+  )
+
+  near_changes = changed.map(at => Span { starts_at: at - window, ends_at: at + window })
+  crowded = grouping.crowded_spans(
+    Threshold { alarms: rule.flood_alarms, window },
+    activations_in(edit tx, plant, near_changes + waiting.map(flood => flood.span)),
+  )
+
+  latched = latched_among(edit tx, plant, crowded)
+  pieces = latched.map(flood => Flood { span: flood.span, latched_id: flood.id })
+  for flood in grouping.arranged(pieces, crowded) {
+    if latched.first_where(stored => some(stored.id) == flood.latched_id) is some(before) {
+      tx.save(floods, before, StoredFlood { ..before, span: flood.span })
+    } else if waiting.find_where(stored => stored.span.overlaps(flood.span)) is some(at) {
+      before = waiting.remove(at)
+      tx.save(floods, before, StoredFlood { ..before, span: flood.span })
+    } else {
+      latch_at = Clock.now() + Duration.from_seconds(rule.latch_seconds)
+      tx.insert(floods, NewFlood { span: flood.span, latch_at })
+    }
+  }
+
+  for undone in waiting { tx.delete(floods, undone) }
+}
+
+// Returns the latched floods from the start of `spans`, which are in order, to their end.
+fn latched_among(edit tx: Tx, plant: Tenant, spans: [Span]) -> List<StoredFlood> {
+  first = spans.first() else return []
+  tx.all<StoredFlood>("""
+    select * from {access.floods_of(plant)}
+    where latch_at is null
+      and ends_at > {first.starts_at} and starts_at < {spans[spans.size - 1].ends_at}
+    """)
+}
+
+fn activations_in(edit tx: Tx, plant: Tenant, spans: [Span]) -> List<Activation> {
+  apart = grouping.merged(spans)
+  (starts, ends) = (apart.map(span => span.starts_at), apart.map(span => span.ends_at))
+  tx.all<Activation>("""
+    select signal.tag, alarm.priority, signal.at
+    from unnest({starts}::timestamptz[], {ends}::timestamptz[]) span (starts_at, ends_at)
+      join {access.signals_of(plant)}
+        on signal.went_active and signal.at >= span.starts_at and signal.at < span.ends_at
+      join {access.alarms_of(plant)} on alarm.tag = signal.tag
+    """)
+}
