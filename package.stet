@@ -7,5 +7,5 @@ limits src/main.stet
 
   // One file says which rows a statement can reach. Plain SQL can reach any.
   only src/access may use server/tables
-  only src/history, src/floods may use src/access.alarms_of, src/access.signals_of, src/access.floods_of
+  only src/history, src/floods, src/summaries may use src/access.alarms_of, src/access.signals_of, src/access.floods_of
   nobody may use db.unchecked

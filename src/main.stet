@@ -13,11 +13,13 @@ import ./database
 import ./plants
 import ./alarms
 import ./events
+import ./summaries
 
 fn add_routes(edit router: http.Router<Text>) {
   plants.add_routes(edit router)
   alarms.add_routes(edit router)
   events.add_routes(edit router)
+  summaries.add_routes(edit router)
   router.health("/healthz", () => true)
 }
 

@@ -104,6 +104,8 @@ pub fn Site.send(self, events: [Reading]) {
   expect @post_events(events).int_at("accepted") == events.size
 }
 
+pub fn Site.floods(self) -> Reply { @supervisor.get("{@path}/floods") }
+
 pub fn tags_in(page: Reply) -> List<Text> {
   List.filled_by(page.int_at("items.size"), at => page.text_at("items.{at}.tag"))
 }

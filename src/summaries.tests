@@ -1,0 +1,43 @@
+import keys
+import server/scenarios
+import ./scene { add_site, reading, trips, with_server }
+
+with scenarios
+with Keys, keys.KeyChecks = scene.fake_keys()
+
+test "a flood counts each alarm that went active in it once, even if it's shelved" {
+  with_server(() => {
+    site = add_site()
+    site.define_all("A B C Before After Shelved")
+    site.send(trips("Before Shelved", -1m))
+    expect site.act("Shelved", "shelve").status() == 200
+
+    site.send([reading("Shelved", -1s, 50), reading("A", 2s, 50)])
+    site.send(trips("A B C", 1s) + trips("A Before Shelved", 3s) + trips("After", 11s))
+
+    flood = site.supervisor.get("{site.path}/floods/1")
+    expect flood.text_at("started_at") == "2027-03-01T08:00:01.000Z"
+    expect flood.text_at("ends_at") == "2027-03-01T08:00:13.000Z"
+    expect flood.int_at("alarm_count") == 5
+    expect site.floods().json_at("items.0") == flood.body
+  })
+}
+
+test "floods are listed newest first, and an operator sees those that touch their areas" {
+  with_server(() => {
+    site = add_site()
+    site.define_all("A B C D E", area: 2)
+    site.define("Mine", area: 3)
+    site.send(trips("A B C", 0s) + trips("D E Mine", 1m))
+
+    newest = site.supervisor.get("{site.path}/floods?limit=1")
+    older = site.supervisor.get("{site.path}/floods?limit=1&after={newest.text_at("next")}")
+    expect newest.int_at("items.0.id") == 2 and older.int_at("items.0.id") == 1
+
+    seen = site.operator.get("{site.path}/floods")
+    expect seen.int_at("items.size") == 1 and seen.int_at("items.0.alarm_count") == 3
+    expect site.operator.get("{site.path}/floods/1").status() == 404
+    expect site.operator.get("{site.path}/floods/2").status() == 200
+    expect site.field.get("{site.path}/floods").status() == 403
+  })
+}
