@@ -8,6 +8,7 @@ import sql { Row }
 import server/auth
 import server/db { Tx }
 import server/http { SignedIn, Staff }
+import server/jobs_sql
 import server/owned
 import server/row_ids
 import server/tables
@@ -49,6 +50,13 @@ pub type Area = Int where 0 <= it <= 1_000_000
 // The areas that someone may see.
 pub type Coverage = every_area | only(List<Area>)
 pub Coverage is Json
+
+pub fn Coverage.includes(self, area: Area) -> Bool {
+  match self {
+    :every_area => true
+    :only(areas) => areas.has(area)
+  }
+}
 
 data InPlant { plant: Text }
 data Membership is Row { role: Role }
@@ -186,6 +194,7 @@ Floods is tables.OfTenant {
   Tenant = Plant
   name = "flood"
   tenant_column = "plant_id"
+  mentions = ["first_tag"]
 }
 
 pub fn alarms_of(plant: Tenant) -> sql.Rows<Alarms> { Alarms.readable(plant) }
@@ -193,3 +202,7 @@ pub fn alarms_of(plant: Tenant) -> sql.Rows<Alarms> { Alarms.readable(plant) }
 pub fn signals_of(plant: Tenant) -> sql.Writable<Signals> { Signals.writable(plant) }
 
 pub fn floods_of(plant: Tenant) -> sql.Writable<Floods> { Floods.writable(plant) }
+
+pub fn latch_times() -> jobs_sql.Times<Floods, Plant> {
+  jobs_sql.times(Floods.whole(), "latch_at", key: "id")
+}

@@ -2,6 +2,7 @@
 import server/db
 import server/db_rules
 import server/idempotency_sql
+import server/jobs_sql
 
 pub type Migrations {}
 
@@ -94,5 +95,29 @@ pub Migrations is db.Schema {
         create index flood_to_latch on flood (latch_at, id) where latch_at is not null
         """,
     ),
+    jobs_sql.create_calls_table,
+    db.step(
+      "add_first_out",
+      """
+        alter table flood
+          add first_tag text collate "C",
+          add first_priority text,
+          add first_at timestamptz,
+          add foreign key (plant_id, first_tag) references alarm (plant_id, tag),
+          add constraint latched_or_waiting check (
+            num_nulls(first_tag, first_priority, first_at) = case when latch_at is null then 0 else 3 end),
+          add constraint first_out_is_within check (first_at >= starts_at and first_at < ends_at)
+        """,
+    ),
+    db_rules.on_update(
+      "first_out_never_changes",
+      "flood",
+      """
+        old.first_tag is null
+          or (new.first_tag, new.first_priority, new.first_at)
+            is not distinct from (old.first_tag, old.first_priority, old.first_at)
+        """,
+    ),
+    db_rules.on_delete("latched_flood_is_kept", "flood", "old.first_tag is null"),
   ]
 }

@@ -1,4 +1,4 @@
-// Keeps each plant's floods in step with its history.
+// Keeps each plant's floods in step with its history, and latches their first-out alarms.
 import sql { Row }
 import server/db { Tx }
 import server/row
@@ -65,5 +65,22 @@ fn activations_in(edit tx: Tx, plant: Tenant, spans: [Span]) -> List<Activation>
       join {access.signals_of(plant)}
         on signal.went_active and signal.at >= span.starts_at and signal.at < span.ends_at
       join {access.alarms_of(plant)} on alarm.tag = signal.tag
+    """)
+}
+
+pub fn latch_when_due() { access.latch_times().when_due_as_owner(latch) }
+
+// The flood is locked by now, and `regroup` waits for that. Taking the plant's lock as well could
+// deadlock, since `regroup` takes that first.
+fn latch(plant: Tenant, edit tx: Tx, id: Str) {
+  floods = access.floods_of(plant)
+  flood = row.required(tx.one<StoredFlood>("select * from {floods} where id = {id}::int8"))
+  first = first_out.choose(activations_in(edit tx, plant, [flood.span]))
+    else panic("until it's latched, a flood starts at an activation")
+
+  tx.must_change("""
+    update {floods} set latch_at = null,
+      first_tag = {first.tag}, first_priority = {first.priority}, first_at = {first.at}
+    where id = {flood.id}
     """)
 }

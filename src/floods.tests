@@ -1,7 +1,8 @@
 import keys
+import tasks
 import server/scenarios
 import server/test_db
-import ./scene { add_site, reading, trips, with_server }
+import ./scene { add_site, reading, trips, wait_for_latch, with_server }
 
 with scenarios
 with Keys, keys.KeyChecks = scene.fake_keys()
@@ -52,5 +53,95 @@ test "a plant has its own threshold, which is ten alarms in a minute unless it s
     expect plant.json_at("rule") == `{"flood_alarms":10,"flood_seconds":60,"latch_seconds":5}`
     instant = `{"name":"East","rule":{"flood_seconds":0}}`
     expect scene.admin().post("/admin/plants", instant).status() == 400
+  })
+}
+
+test "alarms that tie latch the same first-out, whichever is posted first" {
+  order = each("Z A C B", "A C Z B", "B A Z C")
+  with_server(() => {
+    site = add_site()
+    for tag in ["B", "C", "Z"] { site.define(tag, priority: :high) }
+    site.define("A", priority: :low)
+
+    for tag in order.words() {
+      site.send(trips(tag, 0s))
+      scenarios.wait(2s)
+    }
+
+    expect site.floods().json_at("items.0.first_out") == "null"
+    wait_for_latch()
+    flood = site.floods()
+    expect flood.text_at("items.0.first_out.tag") == "B"
+    expect flood.int_at("items.0.followed_by") == 3
+  })
+}
+
+test "field systems that post at the same moment make one flood" {
+  with_server(() => {
+    site = add_site()
+    tags = ["F", "E", "D", "C", "B", "A"]
+    for tag in tags { site.define(tag) }
+    _ = tasks.map_index(tags.size, at => site.post_events(trips(tags[at], 0s)).status())
+
+    wait_for_latch()
+    floods = site.floods()
+    expect floods.int_at("items.size") == 1 and floods.int_at("items.0.alarm_count") == 6
+    expect floods.text_at("items.0.first_out.tag") == "A"
+  })
+}
+
+test "nothing that comes after the latch changes the first-out" {
+  with_server(() => {
+    site = add_site()
+    site.define_all("A B C D Earlier")
+    site.send(trips("B C D", 5s))
+    wait_for_latch()
+    latched = site.floods().json_at("items.0.first_out")
+
+    site.send(trips("A", 5s) + trips("Earlier", 4s))
+    site.define("B", priority: :low)
+    wait_for_latch()
+    expect site.floods().json_at("items.0.first_out") == latched
+    expect site.floods().int_at("items.0.alarm_count") == 5 and stored() == ["1: 4..15"]
+
+    expect not scene.database_accepts("update flood set first_tag = 'A'")
+    expect not scene.database_accepts("delete from flood")
+    expect not scene.database_accepts(
+      "update flood set first_tag = null, first_priority = null, first_at = null, latch_at = now()"
+    )
+  })
+}
+
+test "late events that bridge two latched floods don't join them" {
+  with_server(() => {
+    site = add_site()
+    site.define_all("A B C D E F G")
+    site.send(trips("A B C", 0s) + trips("D E F", 15s))
+    wait_for_latch()
+    site.send(trips("G", 8s))
+
+    expect stored() == ["1: 0..15", "2: 15..25"]
+    floods = site.floods()
+    expect floods.text_at("items.0.first_out.tag") == "D"
+    expect floods.text_at("items.1.first_out.tag") == "A"
+    expect floods.int_at("items.0.alarm_count") == 3 and floods.int_at("items.1.alarm_count") == 4
+  })
+}
+
+test "whatever fails, events that are sent again make one flood, which is latched" {
+  set_time_limit(5m)
+  with_server(() => {
+    site = add_site()
+    site.define_all("A B C")
+    simulate(() => {
+      _ = site.post_events(trips("C B A", 0s))
+      wait_for_latch()
+    })
+
+    site.send(trips("C B A", 0s))
+    expect scenarios.becomes_true(5m, () => site.floods().json_at("items.0.is_latched") == "true")
+    floods = site.floods()
+    expect floods.int_at("items.size") == 1 and floods.int_at("items.0.alarm_count") == 3
+    expect floods.text_at("items.0.first_out.tag") == "A"
   })
 }

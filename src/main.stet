@@ -14,12 +14,14 @@ import ./plants
 import ./alarms
 import ./events
 import ./summaries
+import ./floods
 
 fn add_routes(edit router: http.Router<Text>) {
   plants.add_routes(edit router)
   alarms.add_routes(edit router)
   events.add_routes(edit router)
   summaries.add_routes(edit router)
+  router.background(floods.latch_when_due)
   router.health("/healthz", () => true)
 }
 

@@ -106,6 +106,9 @@ pub fn Site.send(self, events: [Reading]) {
 
 pub fn Site.floods(self) -> Reply { @supervisor.get("{@path}/floods") }
 
+// Waits until every flood that has been seen so far is latched.
+pub fn wait_for_latch() { scenarios.wait(7s) }
+
 pub fn tags_in(page: Reply) -> List<Text> {
   List.filled_by(page.int_at("items.size"), at => page.text_at("items.{at}.tag"))
 }

@@ -5,16 +5,27 @@ import sql { Row }
 import server/db { Page, Tx }
 import server/http
 import server/verbs { Verbs }
-import ./access { ControlRoom, Coverage, Floods, Tenant }
+import ./access { Area, ControlRoom, Coverage, Floods, Tenant }
 import ./plants { Paging }
+import ./tags { Priority }
 
 pub fn add_routes(edit router: http.Router<Text>) {
   router.query("GET /plants/:plant/floods", list)
   router.query("GET /plants/:plant/floods/:id", show)
 }
 
-// Counts are the whole plant's, whoever is asking.
-data Summary { id: Int, started_at: Moment, ends_at: Moment, alarm_count: Int }
+data FirstOut { tag: Text, priority: Priority, at: Moment, area: Area }
+
+// Counts are the whole plant's, whoever is asking. `followed_by` leaves out the first-out alarm.
+data Summary {
+  id: Int,
+  started_at: Moment,
+  ends_at: Moment,
+  alarm_count: Int,
+  is_latched: Bool,
+  first_out: FirstOut?,
+  followed_by: Int?,
+}
 
 Summary is Json { writes_null = true }
 
@@ -31,35 +42,75 @@ fn visible_floods(plant: Tenant, coverage: Coverage) -> sql.Rows<Floods> {
 }
 
 data FloodKey is Row { id: Int, starts_at: Moment }
-data Tally is Row { id: Int, starts_at: Moment, ends_at: Moment, alarm_count: Int }
+
+data Tally is Row {
+  id: Int,
+  starts_at: Moment,
+  ends_at: Moment,
+  alarm_count: Int,
+  others: Int,
+  first_tag: Text?,
+  first_priority: Priority?,
+  first_at: Moment?,
+  first_area: Area?,
+}
 
 // Returns them newest first.
-fn summarize(edit tx: Tx, plant: Tenant, ids: [Int]) -> List<Summary> {
+fn summarize(edit tx: Tx, plant: Tenant, coverage: Coverage, ids: [Int]) -> List<Summary> {
   tallies = tx.all<Tally>("""
-    select flood.id, flood.starts_at, flood.ends_at, counted.alarm_count
+    select flood.*, alarm.area as first_area, counted.alarm_count, counted.others
     from {access.floods_of(plant)}
+      left join {access.alarms_of(plant)} on alarm.tag = flood.first_tag
       cross join lateral (
-        select count(distinct signal.tag) as alarm_count
+        select count(distinct signal.tag) as alarm_count,
+          count(distinct signal.tag) filter (where signal.tag <> flood.first_tag) as others
         from {access.signals_of(plant)}
         where signal.went_active and signal.at >= flood.starts_at and signal.at < flood.ends_at
       ) counted
     where flood.id = any({ids})
     order by flood.starts_at desc
     """)
-  tallies.map(tally => tally.summary())
+  tallies.map(tally => tally.summary(coverage))
 }
 
-fn Tally.summary(self) -> Summary {
-  Summary { id: @id, started_at: @starts_at, ends_at: @ends_at, alarm_count: @alarm_count }
+fn Tally.first_out(self) -> FirstOut? {
+  FirstOut {
+    tag: try @first_tag,
+    priority: try @first_priority,
+    at: try @first_at,
+    area: try @first_area,
+  }
+}
+
+fn Tally.summary(self, coverage: Coverage) -> Summary {
+  // A first-out alarm is withheld from just those who don't cover its area.
+  claim result.first_out
+    == if coverage is :only(areas) and @first_area is some(area) and not areas.has(area) {
+      none
+    } else {
+      @first_out()
+    }
+
+  first = @first_out()
+  Summary {
+    id: @id,
+    started_at: @starts_at,
+    ends_at: @ends_at,
+    alarm_count: @alarm_count,
+    is_latched: first is not none,
+    followed_by: if first is none { none } else { @others },
+    first_out: if first is some(alarm) and coverage.includes(alarm.area) { first } else { none },
+  }
 }
 
 fn list(caller: ControlRoom, edit tx: Tx, paging: Paging) -> Page<Summary> {
   floods = visible_floods(caller.plant, caller.coverage)
   page = tx.page<FloodKey>(floods, "starts_at desc, id desc", paging.page())
-  Page { items: summarize(edit tx, caller.plant, page.items.map(key => key.id)), next: page.next }
+  ids = page.items.map(key => key.id)
+  Page { items: summarize(edit tx, caller.plant, caller.coverage, ids), next: page.next }
 }
 
 fn show(caller: ControlRoom, edit tx: Tx, id: Int) -> Summary {
   key = error.found(tx.find<FloodKey>(visible_floods(caller.plant, caller.coverage), id))
-  summarize(edit tx, caller.plant, [key.id])[0]
+  summarize(edit tx, caller.plant, caller.coverage, [key.id])[0]
 }

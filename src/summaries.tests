@@ -41,3 +41,20 @@ test "floods are listed newest first, and an operator sees those that touch thei
     expect site.field.get("{site.path}/floods").status() == 403
   })
 }
+
+test "a first-out in another area is withheld from an operator" {
+  with_server(() => {
+    site = add_site()
+    site.define_all("Theirs1 Theirs2", area: 2)
+    site.define_all("Mine1 Mine2 Mine3 Mine4", area: 3)
+    site.send(trips("Theirs1", 0s) + trips("Mine1 Mine2", 1s))
+    site.send(trips("Mine3", 1m) + trips("Mine4 Theirs2", 61s))
+    scene.wait_for_latch()
+
+    seen = site.operator.get("{site.path}/floods")
+    expect seen.text_at("items.0.first_out.tag") == "Mine3"
+    expect seen.json_at("items.1.is_latched") == "true" and not seen.contains("Theirs")
+    expect not site.operator.get("{site.path}/floods/1").contains("Theirs")
+    expect site.floods().text_at("items.1.first_out.tag") == "Theirs1"
+  })
+}
