@@ -11,6 +11,7 @@ import ./access { Alarms, Area, ControlRoom, Supervisor }
 import ./lifecycle { Action, Deadband, Direction, Limit, State, Status, Value }
 import ./plants { Paging }
 import ./tags { Priority, Tag }
+import ./summaries
 
 pub fn add_routes(edit router: http.Router<Text>) {
   router.change("PUT /plants/:plant/alarms/:tag", define)
@@ -77,6 +78,7 @@ data Definition is Json {
 // An alarm that's defined again keeps its state. Its new limit applies from its next event.
 fn define(caller: Supervisor, edit tx: Tx, tag: Str, new: Definition) -> AlarmView {
   name = error.check_field("tag", Tag.of(copy tag), "must be 1 to 100 letters, digits and _-.:")
+  summaries.forget(edit tx, caller.plant)
   row.required(tx.execute_one<Alarm>("""
     insert into {caller.alarms()} (tag, description, area, priority, direction, setpoint, deadband)
     values ({name}, {new.description}, {new.area}, {new.priority},

@@ -1,4 +1,5 @@
 // The tables, and the rules that the database itself keeps.
+import server/cached
 import server/db
 import server/db_rules
 import server/idempotency_sql
@@ -119,5 +120,6 @@ pub Migrations is db.Schema {
         """,
     ),
     db_rules.on_delete("latched_flood_is_kept", "flood", "old.first_tag is null"),
+    cached.create_table,
   ]
 }

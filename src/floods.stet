@@ -6,6 +6,7 @@ import ./access { Tenant }
 import ./first_out { Activation }
 import ./grouping { Flood, Span, Threshold }
 import ./plants { FloodRule }
+import ./summaries
 
 data StoredFlood is Row { id: Int, span: Span }
 data NewFlood is Row { span: Span, latch_at: Moment }
@@ -44,6 +45,7 @@ pub fn regroup(edit tx: Tx, plant: Tenant, changed: [Moment]) {
   }
 
   for undone in waiting { tx.delete(floods, undone) }
+  summaries.forget(edit tx, plant)
 }
 
 // Returns the latched floods from the start of `spans`, which are in order, to their end.
@@ -83,4 +85,5 @@ fn latch(plant: Tenant, edit tx: Tx, id: Str) {
       first_tag = {first.tag}, first_priority = {first.priority}, first_at = {first.at}
     where id = {flood.id}
     """)
+  summaries.forget(edit tx, plant)
 }

@@ -44,6 +44,7 @@ fn main() {
   // access.stet), where serializable transactions would conflict and have to run again.
   var opened = db.open_from_settings(db.all_read_committed())
   opened.migrate<database.Migrations>()
+  opened.track_changes()
 
   // Up to four cores serve requests. They share what's created above, and the database's
   // connections. Each has its own copy of anything that's created inside this call.

@@ -1,7 +1,8 @@
-// Flood summaries, which are rebuilt from the history.
+// Flood summaries, which are rebuilt from the history, and cached until that changes.
 import error
 import json { Json }
 import sql { Row }
+import server/cached
 import server/db { Page, Tx }
 import server/http
 import server/verbs { Verbs }
@@ -103,11 +104,32 @@ fn Tally.summary(self, coverage: Coverage) -> Summary {
   }
 }
 
+// Screens that cover the same areas share an entry.
+data FloodPage is Json { coverage: Coverage, after: Text?, limit: Int }
+
+FloodPage is cached.Question<Tenant> {
+  name = "flood_summaries"
+  ttl = 10m
+
+  // Process values are written all the time, and few of them change a summary. See `forget`.
+  ends_at_changes = false
+
+  fn answer(self, plant: Tenant, edit tx: Tx) -> Page<Summary> {
+    wanted = db.PageRequest { after: @after, limit: @limit }
+    page = tx.page<FloodKey>(visible_floods(plant, @coverage), "starts_at desc, id desc", wanted)
+    ids = page.items.map(key => key.id)
+    Page { items: summarize(edit tx, plant, @coverage, ids), next: page.next }
+  }
+}
+
+// Ends the plant's cached summaries, on every copy of the server, when `tx` commits. Call it after
+// changing a flood, an activation or an alarm's area.
+pub fn forget(edit tx: Tx, plant: Tenant) { cached.forget<FloodPage, Tenant>(edit tx, plant) }
+
 fn list(caller: ControlRoom, edit tx: Tx, paging: Paging) -> Page<Summary> {
-  floods = visible_floods(caller.plant, caller.coverage)
-  page = tx.page<FloodKey>(floods, "starts_at desc, id desc", paging.page())
-  ids = page.items.map(key => key.id)
-  Page { items: summarize(edit tx, caller.plant, caller.coverage, ids), next: page.next }
+  wanted = paging.page()
+  question = FloodPage { coverage: caller.coverage, after: wanted.after, limit: wanted.limit }
+  cached.get(edit tx, caller.plant, question)
 }
 
 fn show(caller: ControlRoom, edit tx: Tx, id: Int) -> Summary {

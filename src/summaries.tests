@@ -1,4 +1,5 @@
 import keys
+import tasks
 import server/scenarios
 import ./scene { add_site, reading, trips, with_server }
 
@@ -56,5 +57,45 @@ test "a first-out in another area is withheld from an operator" {
     expect seen.json_at("items.1.is_latched") == "true" and not seen.contains("Theirs")
     expect not site.operator.get("{site.path}/floods/1").contains("Theirs")
     expect site.floods().text_at("items.1.first_out.tag") == "Theirs1"
+  })
+}
+
+test "summaries are kept through process values, and end with each change that they show" {
+  with_server(() => {
+    site = add_site()
+    site.define_all("A B C D")
+    expect site.floods().int_at("items.size") == 0
+    site.send(trips("A B C", 0s))
+    expect site.floods().json_at("items.0.is_latched") == "false"
+    scene.wait_for_latch()
+    expect site.floods().json_at("items.0.is_latched") == "true"
+
+    // The server isn't told of this change, so it shows only once the summaries are rebuilt.
+    expect scene.database_accepts("update signal set went_active = false where tag = 'C'")
+    site.send([reading("A", 1s, 106), reading("B", 1s, 50), reading("D", 1s, 99)])
+    expect site.act("A", "acknowledge").status() == 200
+    expect site.floods().int_at("items.0.alarm_count") == 3
+    site.send(trips("B", 2s))
+    expect site.floods().int_at("items.0.alarm_count") == 2
+
+    expect site.operator.get("{site.path}/floods").text_at("items.0.first_out.tag") == "A"
+    site.define("A", area: 2)
+    expect site.operator.get("{site.path}/floods").json_at("items.0.first_out") == "null"
+  })
+}
+
+test "a screen that reloads while events commit doesn't leave an old summary in the cache" {
+  with_server(() => {
+    site = add_site()
+    site.define_all("A B C D E")
+    site.send(trips("A B C", 0s))
+
+    for count, tag in ["D", "E"] {
+      _ = tasks.map_index(4, i => {
+        if i == 1 { site.post_events(trips(tag, 1s)).status() } else { site.floods().status() }
+      })
+
+      expect site.floods().int_at("items.0.alarm_count") == 4 + count
+    }
   })
 }
