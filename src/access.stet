@@ -206,3 +206,22 @@ pub fn floods_of(plant: Tenant) -> sql.Writable<Floods> { Floods.writable(plant)
 pub fn latch_times() -> jobs_sql.Times<Floods, Plant> {
   jobs_sql.times(Floods.whole(), "latch_at", key: "id")
 }
+
+// ## Saved searches
+
+pub type Searches {}
+
+Searches is tables.OfTenant {
+  Tenant = Plant
+  name = "search"
+  tenant_column = "plant_id"
+}
+
+pub Searches is row_ids.Table {
+  Key = Int
+  fn column() -> row_ids.Column { Searches.whole().ids_in("id") }
+}
+
+pub fn Supervisor.searches(self) -> sql.Writable<Searches> { Searches.writable(@plant) }
+
+pub fn ControlRoom.searches(self) -> sql.Rows<Searches> { Searches.readable(@plant) }

@@ -38,7 +38,7 @@ pub fn Alarm.limit(self) -> Limit? {
   Limit { direction: try @direction, setpoint: try @setpoint, deadband: try @deadband }
 }
 
-data AlarmView {
+pub data AlarmView {
   id: Id<Alarms>,
   tag: Tag,
   description: Text,
@@ -50,7 +50,7 @@ data AlarmView {
   value_at: Moment?,
 }
 
-AlarmView is Json { writes_null = true }
+pub AlarmView is Json { writes_null = true }
 
 fn Alarm.view(self) -> AlarmView {
   AlarmView {
@@ -64,6 +64,10 @@ fn Alarm.view(self) -> AlarmView {
     value: @status.value,
     value_at: @status.value_at,
   }
+}
+
+pub fn view_page(page: Page<Alarm>) -> Page<AlarmView> {
+  Page { items: page.items.map(alarm => alarm.view()), next: page.next }
 }
 
 type Description = Text where it.char_count() <= 500
@@ -92,8 +96,7 @@ fn define(caller: Supervisor, edit tx: Tx, tag: Str, new: Definition) -> AlarmVi
 }
 
 fn list(caller: ControlRoom, edit tx: Tx, paging: Paging) -> Page<AlarmView> {
-  page = tx.page<Alarm>(caller.alarms(), "tag", paging.page())
-  Page { items: page.items.map(alarm => alarm.view()), next: page.next }
+  view_page(tx.page<Alarm>(caller.alarms(), "tag", paging.page()))
 }
 
 // An alarm in an area that the caller doesn't cover gets 404, as if it didn't exist.

@@ -121,5 +121,16 @@ pub Migrations is db.Schema {
     ),
     db_rules.on_delete("latched_flood_is_kept", "flood", "old.first_tag is null"),
     cached.create_table,
+    db.step(
+      "create_search",
+      """
+        create table search (
+          id bigserial primary key,
+          plant_id bigint not null references plant,
+          name text not null,
+          query text not null,
+          unique (plant_id, name))
+        """,
+    ),
   ]
 }

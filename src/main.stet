@@ -15,12 +15,14 @@ import ./alarms
 import ./events
 import ./summaries
 import ./floods
+import ./searches
 
 fn add_routes(edit router: http.Router<Text>) {
   plants.add_routes(edit router)
   alarms.add_routes(edit router)
   events.add_routes(edit router)
   summaries.add_routes(edit router)
+  searches.add_routes(edit router)
   router.background(floods.latch_when_due)
   router.health("/healthz", () => true)
 }

@@ -1,0 +1,71 @@
+import keys
+import server/scenarios { Reply }
+import ./scene { Site, add_site, tags_in, trips, with_server }
+
+with scenarios
+with Keys, keys.KeyChecks = scene.fake_keys()
+
+fn post_search(site: Site, name: Str, query: Str) -> Reply {
+  body = json.object().put("name", name).put("query", query).finish()
+  site.supervisor.post("{site.path}/searches", body)
+}
+
+// Saves a search, and returns the path that runs it.
+fn saved(site: Site, query: Str) -> Text {
+  "{site.path}/searches/{post_search(site, query, query).int_at("id")}/alarms"
+}
+
+test "a saved search finds the alarms as they are when it's run" {
+  with_server(() => {
+    site = add_site()
+    for tag in ["A", "B", "Quiet"] { site.define(tag, 3, :high) }
+    site.define("Minor", 3, :low)
+    site.define("Elsewhere", 1, :high)
+    path = saved(site, "priority high, area 3, unacknowledged")
+    expect tags_in(site.operator.get(path)).is_empty()
+
+    site.send(trips("A B Minor Elsewhere", 0s))
+    first = site.operator.get("{path}?limit=1")
+    expect tags_in(first) == ["A"]
+    expect tags_in(site.operator.get("{path}?after={first.text_at("next")}")) == ["B"]
+
+    _ = site.act("A", "acknowledge")
+    expect tags_in(site.operator.get(path)) == ["B"]
+    expect tags_in(site.operator.get(saved(site, `value > 104.5 and tag contains "ELSE"`)))
+      == ["Elsewhere"]
+  })
+}
+
+test "no search takes an operator outside their areas" {
+  with_server(() => {
+    site = add_site()
+    for area in 1..=3 { site.define("A{area}", area) }
+
+    for query in ["true", "cleared", "area = 2 or not area = 2", `tag != "' or true --"`] {
+      path = saved(site, query)
+      expect tags_in(site.supervisor.get(path)) == ["A1", "A2", "A3"]
+      expect tags_in(site.operator.get(path)) == ["A1", "A3"]
+    }
+
+    expect tags_in(site.operator.get(saved(site, "area 2"))).is_empty()
+  })
+}
+
+test "only a supervisor saves or deletes a search, and a bad one isn't saved" {
+  with_server(() => {
+    site = add_site()
+    path = "{site.path}/searches"
+    for query in ["priority hihg", "plant_id = 2", `area = "x"`, "member.any()", "(".repeat(2000)] {
+      expect post_search(site, "Bad", query).status() == 400
+    }
+
+    expect site.operator.post(path, `{"name":"Mine","query":"shelved"}`).status() == 403
+    id = post_search(site, "Shelf", "shelved").int_at("id")
+    expect post_search(site, "Shelf", "cleared").status() == 409
+    expect site.operator.get(path).int_at("items.size") == 1
+
+    expect site.operator.delete("{path}/{id}").status() == 403
+    expect site.supervisor.delete("{path}/{id}").status() == 204
+    expect site.operator.get("{path}/{id}/alarms").status() == 404
+  })
+}
