@@ -32,9 +32,10 @@ pub fn regroup(edit tx: Tx, plant: Tenant, changed: [Moment]) {
 
   latched = latched_among(edit tx, plant, crowded)
   pieces = latched.map(flood => Flood { span: flood.span, latched_id: flood.id })
+  old_spans = Map.of(latched, flood => (flood.id, flood.span))
   for flood in grouping.arranged(pieces, crowded) {
-    if latched.first_where(stored => some(stored.id) == flood.latched_id) is some(before) {
-      tx.save(floods, before, StoredFlood { ..before, span: flood.span })
+    if flood.latched_id is some(id) {
+      tx.save(floods, StoredFlood { id, span: old_spans[id] }, StoredFlood { id, span: flood.span })
     } else if waiting.find_where(stored => stored.span.overlaps(flood.span)) is some(at) {
       before = waiting.remove(at)
       tx.save(floods, before, StoredFlood { ..before, span: flood.span })
@@ -58,15 +59,17 @@ fn latched_among(edit tx: Tx, plant: Tenant, spans: [Span]) -> List<StoredFlood>
     """)
 }
 
+// `offset 0` has Postgres look each span up in the index, whatever its statistics say.
 fn activations_in(edit tx: Tx, plant: Tenant, spans: [Span]) -> List<Activation> {
   apart = grouping.merged(spans)
   (starts, ends) = (apart.map(span => span.starts_at), apart.map(span => span.ends_at))
   tx.all<Activation>("""
-    select signal.tag, alarm.priority, signal.at
+    select found.tag, found.at,
+      (select priority from {access.alarms_of(plant)} where alarm.tag = found.tag) as priority
     from unnest({starts}::timestamptz[], {ends}::timestamptz[]) span (starts_at, ends_at)
-      join {access.signals_of(plant)}
-        on signal.went_active and signal.at >= span.starts_at and signal.at < span.ends_at
-      join {access.alarms_of(plant)} on alarm.tag = signal.tag
+      cross join lateral (
+        select tag, at from {access.signals_of(plant)}
+        where went_active and at >= span.starts_at and at < span.ends_at offset 0) found
     """)
 }
 

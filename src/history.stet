@@ -7,32 +7,41 @@ import ./tags { Tag }
 
 pub data NewSignal is Row { tag: Tag, at: Moment, is_trip: Bool }
 
+data MarkedTrip is Row { tag: Text, at: Moment, is_trip: Bool, went_active: Bool }
+
 // Returns the times at which an activation has appeared or gone. One goes when a late trip shows
 // that its alarm was active already.
 pub fn record(edit tx: Tx, plant: Tenant, new: [NewSignal]) -> List<Moment> {
   signals = access.signals_of(plant)
+
+  // One batch can multiply a young table's size, so a plan that was kept from before may be slow.
+  tx.execute("set local plan_cache_mode = force_custom_plan")
   _ = tx.insert_all(signals, new, on_conflict: "(tag, at, is_trip) do nothing")
 
   // A trip is an activation unless the signal before it is a trip too. So a new signal can only
-  // affect itself and the one after it.
+  // affect itself and the one after it. The rows are read by key here, and written by key below,
+  // since a join with the batch can take minutes if the table's statistics are out of date.
   tags = new.map(signal => signal.tag)
   times = new.map(signal => signal.at)
   trips = new.map(signal => signal.is_trip)
-  tx.execute_all<Moment>("""
-    update {signals} set went_active = not went_active
-    where is_trip
-      and (tag, at) in (
-        select near.tag, near.at
-        from unnest({tags}::text[], {times}::timestamptz[], {trips}::bool[]) sent (tag, at, is_trip),
-          lateral (
-            select later.tag, later.at from {signals} later
-            where later.tag = sent.tag and (later.at, later.is_trip) >= (sent.at, sent.is_trip)
-            order by later.at, later.is_trip limit 2) near)
-      and went_active = coalesce(
-        (select earlier.is_trip from {signals} earlier
-          where earlier.tag = signal.tag and (earlier.at, earlier.is_trip) < (signal.at, true)
-          order by earlier.at desc, earlier.is_trip desc limit 1),
-        false)
-    returning at
+  changed = tx.all<MarkedTrip>("""
+    select distinct near.tag, near.at, near.is_trip, not near.went_active as went_active
+    from unnest({tags}::text[], {times}::timestamptz[], {trips}::bool[]) sent (tag, at, is_trip)
+      cross join lateral (
+        select * from {signals} later
+        where later.tag = sent.tag and (later.at, later.is_trip) >= (sent.at, sent.is_trip)
+        order by later.at, later.is_trip limit 2) near
+    where near.is_trip and near.went_active = coalesce(
+      (select earlier.is_trip from {signals} earlier
+        where earlier.tag = near.tag and (earlier.at, earlier.is_trip) < (near.at, true)
+        order by earlier.at desc, earlier.is_trip desc limit 1),
+      false)
     """)
+
+  _ = tx.insert_all(
+    signals,
+    changed,
+    on_conflict: "(tag, at, is_trip) do update set went_active = excluded.went_active",
+  )
+  changed.map(trip => trip.at)
 }

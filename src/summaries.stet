@@ -30,15 +30,17 @@ data Summary {
 
 Summary is Json { writes_null = true }
 
-// An operator sees the floods in which an alarm in one of their areas went active.
+// An operator sees the floods in which an alarm in one of their areas went active. `offset 0`
+// has Postgres look each flood up in the index, whatever its statistics say.
 fn visible_floods(plant: Tenant, coverage: Coverage) -> sql.Rows<Floods> {
   floods = access.floods_of(plant).read_only()
   :only(areas) = coverage else return floods
   floods.where("""
     exists (
-      select 1 from {access.signals_of(plant)} join {access.alarms_of(plant)} on alarm.tag = signal.tag
+      select 1 from {access.signals_of(plant)}
       where signal.went_active and signal.at >= flood.starts_at and signal.at < flood.ends_at
-        and alarm.area = any({areas}))
+        and (select area from {access.alarms_of(plant)} where alarm.tag = signal.tag) = any({areas})
+      offset 0)
     """)
 }
 
