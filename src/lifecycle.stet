@@ -53,6 +53,10 @@ pub type Signal = normal | trip
 // Returns none if the event settles nothing, as when its value is inside the deadband.
 pub fn Event.signal(self, limit: Limit?) -> Signal? {
   claim if @kind is :active { result == some(:trip) }
+  claim if @kind is not :active and (limit is none or @value is none) {
+    result == if limit is none and @kind is :clear { some(:normal) } else { none }
+  }
+
   claim if limit is some(bounds) and @value is some(value) and @kind is not :active {
     above = value.units - bounds.setpoint.units
     is_reached = if bounds.direction is :high { above >= 0 } else { above <= 0 }
