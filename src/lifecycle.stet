@@ -102,6 +102,16 @@ fn Status.may_clear(self, limit: Limit?) -> Bool {
   @value is some(value) and bounds.is_safe(value)
 }
 
+spec fn latest_of(known: Moment?, new: Moment, counts: Bool) -> Moment? {
+  if counts { max(known else new, new) } else { known }
+}
+
+spec fn is_back_to_normal(status: Status, limit: Limit?) -> Bool {
+  if not allows_clearing(limit, status.value) { return false }
+  tripped = status.tripped_at else return true
+  status.normal_at is some(normal) and normal > tripped
+}
+
 pub fn Status.apply(edit self, limit: Limit?, event: Event) {
   // An event can only make a cleared alarm active, or clear one that isn't shelved.
   claim @state == old @state or match old @state {
@@ -119,6 +129,9 @@ pub fn Status.apply(edit self, limit: Limit?, event: Event) {
     } else {
       (event.value, some(event.at))
     }
+
+  claim @tripped_at == latest_of(old @tripped_at, event.at, event.signal(limit) == some(:trip))
+  claim @normal_at == latest_of(old @normal_at, event.at, event.signal(limit) == some(:normal))
 
   // No trip is missed, unless a later event has said that the alarm is normal again.
   claim if event.signal(limit) == some(:trip) and @state is :cleared {
@@ -165,7 +178,8 @@ pub fn Status.act(edit self, limit: Limit?, action: Action) -> Bool {
     match action {
       :acknowledge => @state is :acknowledged
       :shelve => @state is :shelved
-      :unshelve => @state is :unacknowledged | :cleared
+      :unshelve => @state
+        == if is_back_to_normal(old self, limit) { :cleared } else { :unacknowledged }
     }
   }
 
