@@ -13,3 +13,30 @@
 4. The same events always latch the same alarm: the earliest, then the highest priority, then the first tag name.
 5. A flood's alarm count is the number of distinct alarms that went active within it.
 6. An operator sees and acts on only the areas that they cover, and nobody reaches another plant.
+
+## Other rules
+Alarms
+- A tag has one alarm. It's 1 to 100 ASCII letters, digits and `_-.:`, and begins with a letter or a digit. Tags are ordered byte by byte, so T10 comes before T9.
+- A high alarm goes active at or above its setpoint, and a low one at or below it. The deadband's edge is inside it.
+- An alarm with a setpoint is cleared by its value alone, whatever the event's kind, unless that's `active`. One without a setpoint follows its `active` and `clear` events.
+- An alarm clears whether or not it was acknowledged.
+- A shelved alarm stays shelved until someone unshelves it, and has to be acknowledged again then. If its value is inside the deadband, it comes back unacknowledged.
+- An alarm that's defined again keeps its state, and its new limit applies from its next event. Alarms can't be deleted.
+- Supervisors cover every area, and may do all that an operator may.
+
+Events
+- Events count in the order of their timestamps. A late one goes into the history, but doesn't undo what a newer one did to the alarm's state. Sending one again doesn't count it twice.
+- If an alarm has a trip and a return to normal at the same instant, it stays active.
+- An event is rejected, and the rest of its batch kept, if its tag isn't defined, it's over a minute ahead of the server's clock or before 1970, its value is beyond ±10¹², or it lacks a value that it needs. A `value` needs one, as does a `clear` of an alarm with a setpoint. Malformed JSON or a missing field refuses the whole batch.
+- Values are rounded to six decimal places, and timestamps are kept to the microsecond.
+
+Floods
+- A flood includes `started_at`, and not `ends_at`, which is in the future while it goes on. A plant's rule for floods can't be changed.
+- A shelved alarm that goes active counts in a flood, and can be its first-out.
+- Until it's latched, late events can move a flood, join it to another or undo it, so its id may disappear. Once it's latched its span only grows, and it's never joined to another latched flood.
+- A first-out shows the priority that it had at the latch, and the area that it's in now.
+
+Searches
+- Saved searches are shared by the plant's control room, and each has its own name.
+- In a list of terms, several about the same thing are alternatives, as in `area 3, area 4`.
+- A search isn't saved if it misspells a priority or a state, or compares one by anything but `=`, `!=` or `in`.

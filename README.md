@@ -1,3 +1,93 @@
 # Alarm flood summaries
 
-An HTTP service on Postgres that tracks a process plant's alarms, and latches the first-out alarm of each flood.
+An HTTP service that tracks a process plant's alarms through the unacknowledged, acknowledged, shelved and cleared states, and latches the first-out alarm of each flood. It keeps its data in Postgres 14 or later, and several copies can share one database. NOTES.md has the open questions and the finer rules.
+
+## Running it
+
+    stet build
+    export ADMIN_TOKEN=$(openssl rand -hex 16)
+    DATABASE_URL=postgres://app:secret@localhost/alarms tmp/main &
+
+It creates its tables, and listens on 127.0.0.1:8080 unless `HOST` or `PORT` says otherwise. This sets up a plant where three alarms make a flood, and trips three at the same instant:
+
+```sh
+api() { curl -sS -H "Authorization: Bearer $1" -X "$2" "127.0.0.1:${PORT:-8080}$3" ${4:+--json "$4"}; echo; }
+enrol() { api $ADMIN_TOKEN POST /admin/members "$1" | jq -r .token; }
+
+api $ADMIN_TOKEN POST /admin/plants '{"name": "North", "rule": {"flood_alarms": 3}}'
+dcs=$(enrol '{"plant_id": 1, "name": "DCS", "role": "field"}')
+sue=$(enrol '{"plant_id": 1, "name": "Sue", "role": "supervisor"}')
+olu=$(enrol '{"plant_id": 1, "name": "Olu", "role": "operator", "areas": [3]}')
+
+api $sue PUT /plants/1/alarms/PT-101 '{"area": 3, "priority": "high",
+  "limit": {"direction": "high", "setpoint": 100, "deadband": 2}}'
+api $sue PUT /plants/1/alarms/P-7.TRIP '{"area": 3, "priority": "medium"}'
+api $sue PUT /plants/1/alarms/XV-2.FAIL '{"area": 4, "priority": "high"}'
+api $sue POST /plants/1/searches '{"name": "Urgent", "query": "priority high, area 3, unacknowledged"}'
+
+api $dcs POST /plants/1/events '{"events": [
+  {"tag": "XV-2.FAIL", "kind": "active", "at": "2027-01-04T10:00:00Z"},
+  {"tag": "P-7.TRIP", "kind": "active", "at": "2027-01-04T10:00:00Z"},
+  {"tag": "PT-101", "kind": "value", "at": "2027-01-04T10:00:00Z", "value": 104.2}]}'
+
+api $olu GET /plants/1/searches/1/alarms
+api $olu POST /plants/1/alarms/PT-101/acknowledge
+sleep 7
+api $olu GET /plants/1/floods
+```
+
+The last reply has this flood. `first_out` and `followed_by` are null until it's latched.
+
+```json
+{"id": 1, "started_at": "2027-01-04T10:00:00.000Z", "ends_at": "2027-01-04T10:01:00.000Z",
+ "alarm_count": 3, "is_latched": true, "followed_by": 2,
+ "first_out": {"tag": "PT-101", "priority": "high", "at": "2027-01-04T10:00:00.000Z", "area": 3}}
+```
+
+## Routes
+
+| Who | Route | |
+|-|-|-|
+| The admin | `POST`, `GET /admin/plants` | A plant's `rule` has `flood_alarms` (10), `flood_seconds` (60) and `latch_seconds` (5) |
+| | `POST`, `GET /admin/members` | A new member's `token` is shown once |
+| | `PUT /admin/members/:id/duty` | Sets their `role` and `areas` |
+| | `POST /admin/members/:id/token`, `DELETE /admin/members/:id` | Each ends their token |
+| Field systems | `POST /plants/:plant/events` | Up to 10,000 events, of the `kind` `active`, `clear` or `value`. The reply lists any that were `rejected`, by `index` and `reason` |
+| Supervisors | `PUT /plants/:plant/alarms/:tag` | Its `area`, its `priority` (`critical`, `high`, `medium` or `low`), and optionally a `description` and a `high` or `low` `limit` |
+| | `POST /plants/:plant/searches`, `DELETE …/searches/:id` | |
+| Operators and supervisors | `GET /plants/:plant` | |
+| | `GET /plants/:plant/alarms`, `…/alarms/:tag` | In order of tag |
+| | `POST …/alarms/:tag/acknowledge`, `/shelve`, `/unshelve` | 409 if the alarm's state doesn't allow it |
+| | `GET /plants/:plant/floods`, `…/floods/:id` | Newest first. The list is cached until it changes |
+| | `GET /plants/:plant/searches`, `…/searches/:id/alarms` | Lists the searches, or runs one |
+| Anyone | `GET /healthz` | |
+
+A list has up to 100 `items`, or `?limit=`. Pass its `next` as `?after=` for the following page.
+
+A search is a list of terms, as above, or a filter such as `state != "cleared" and (area in (3, 4) or tag starts_with "PT")`. A filter can name `id`, `tag`, `description`, `area`, `priority`, `state`, `value`, `value_at`, `direction`, `setpoint`, `deadband`, `tripped_at` and `normal_at`.
+
+## Transitions
+
+| From | To | When |
+|-|-|-|
+| cleared | unacknowledged | It goes active |
+| unacknowledged | acknowledged | It's acknowledged |
+| unacknowledged, acknowledged | shelved | It's shelved |
+| unacknowledged, acknowledged | cleared | It returns to normal |
+| shelved | cleared, or else unacknowledged | It's unshelved, and is back to normal, or isn't |
+
+## What's proved, and what's tested
+
+Proved, of the code that decides:
+- An event or an operator's action moves an alarm only as that table says, and an action is refused just when the table has no row for it.
+- An alarm with a setpoint clears only when its latest value is outside the deadband, on the safe side.
+- A trip leaves an alarm cleared only if a later event has said that it's normal. A return to normal that's later than its other events clears it, unless it's shelved.
+- Of the activations that it's given, the latch chooses the earliest, then the highest priority, then the first tag name, whatever their order. Finding a flood's activations is only tested.
+- A flood's summary withholds its first-out from just those who don't cover its area. Looking up their areas is only tested.
+
+Checked by the database at each commit: a latched first-out is never changed or deleted, a plant's floods never overlap, a shelved alarm doesn't become acknowledged, and a cleared one doesn't become acknowledged or shelved.
+
+Only tested:
+- Where floods start and end, and their counts. They're compared with a plain model, on events that are shuffled, tied and late.
+- Loading and saving alarms, searches, the cache, and keeping plants, roles and areas apart.
+- Callers who act at once, crashes and lost replies, and two copies of the server taking the largest batches.
