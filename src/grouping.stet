@@ -9,10 +9,73 @@ pub fn Span.overlaps(self, other: Span) -> Bool {
   @starts_at < other.ends_at and other.starts_at < @ends_at
 }
 
+pub spec fn Span.includes(self, at: Moment) -> Bool { @starts_at <= at < @ends_at }
+
+pub spec fn Span.contains(self, other: Span) -> Bool {
+  @starts_at <= other.starts_at and other.ends_at <= @ends_at
+}
+
+// Says whether it includes both `at` and the instant before that.
+spec fn Span.runs_through(self, at: Moment) -> Bool { @starts_at < at < @ends_at }
+
+spec fn are_in_order_and_apart(spans: [Span]) -> Bool {
+  every later in 0..spans.size {
+    every earlier in 0..later { spans[earlier].ends_at <= spans[later].starts_at }
+  }
+}
+
 // Joins the spans that overlap, and returns them in order.
 pub fn merged(spans: [Span]) -> List<Span> {
+  claim are_in_order_and_apart(result)
+  claim every span in spans {
+    any whole in result { whole.contains(span) }
+  }
+
+  // No time is added, and two spans that only touch stay apart.
+  claim every whole in result {
+    any span in spans { span.starts_at == whole.starts_at and whole.contains(span) }
+  }
+
+  claim every whole in result {
+    any span in spans { span.ends_at == whole.ends_at }
+  }
+
+  claim every whole in result {
+    every at: Moment {
+      if whole.runs_through(at) {
+        any span in spans { span.runs_through(at) }
+      }
+    }
+  }
+
+  sorted = spans.sorted_by(span => span.starts_at)
   var joined = List<Span>()
-  for span in spans.sorted_by(span => span.starts_at) {
+  for done, span in sorted {
+    invariant are_in_order_and_apart(joined)
+    invariant every whole in joined {
+      every i in done..sorted.size { whole.starts_at <= sorted[i].starts_at }
+    }
+
+    invariant every i in 0..done {
+      any whole in joined { whole.contains(sorted[i]) }
+    }
+
+    invariant every whole in joined {
+      any one in spans { one.starts_at == whole.starts_at and whole.contains(one) }
+    }
+
+    invariant every whole in joined {
+      any one in spans { one.ends_at == whole.ends_at }
+    }
+
+    invariant every whole in joined {
+      every at: Moment {
+        if whole.runs_through(at) {
+          any one in spans { one.runs_through(at) }
+        }
+      }
+    }
+
     if edit joined.last() is some(last) and span.starts_at < last.ends_at {
       last.ends_at = max(last.ends_at, span.ends_at)
     } else {
