@@ -90,18 +90,105 @@ pub fn merged(spans: [Span]) -> List<Span> {
 // They have to be distinct so that one chattering alarm can't start a flood, or keep one going.
 pub data Threshold { alarms: Int, window: Duration }
 
-// Returns the crowded windows, with those that overlap joined.
-pub fn crowded_spans(threshold: Threshold, activations: [Activation]) -> List<Span> {
+pub spec fn alarms_within(activations: [Activation], span: Span) -> SpecSet<Text> {
+  claim every tag: Text {
+    result.has(tag) == any one in activations { one.tag == tag and span.includes(one.at) }
+  }
+
+  SpecSet.of(activations.filter(one => span.includes(one.at)).map(one => one.tag))
+}
+
+spec fn Threshold.window_at(self, at: Moment) -> Span {
+  Span { starts_at: at, ends_at: at + @window }
+}
+
+spec fn Threshold.is_met_at(self, at: Moment, activations: [Activation]) -> Bool {
+  alarms_within(activations, @window_at(at)).size() >= @alarms
+}
+
+proof fn subset_is_no_larger(keys: [Text], others: [Text]) {
+  require keys.all_distinct(key => key), every key in keys { others.has(key) }
+  claim keys.size <= others.size
+
+  pigeonhole(keys, key => key, others)
+}
+
+// Returns the crowded windows, in order.
+fn crowded_windows(threshold: Threshold, activations: [Activation]) -> List<Span> {
   require threshold.window > 0s
+
+  claim every window in result {
+    any one in activations { window == threshold.window_at(one.at) }
+      and threshold.is_met_at(window.starts_at, activations)
+  }
+
+  claim every one in activations {
+    if threshold.is_met_at(one.at, activations) { result.has(threshold.window_at(one.at)) }
+  }
 
   sorted = activations.sorted_by(activation => activation.at)
   var crowded = List<Span>()
   var in_window = Map<Text, Int>(), next = 0
-  for first in sorted {
+  for done, first in sorted {
+    invariant done <= next <= sorted.size
+    invariant every tag: Text {
+      (in_window.get(tag) else 0) == sorted[done..next].count(one => one.tag == tag)
+    }
+
+    invariant every _, count in in_window { count > 0 }
+    invariant done == sorted.size
+      or every i in done..next { sorted[i].at < sorted[done].at + threshold.window }
+    invariant every window in crowded {
+      any one in activations { window == threshold.window_at(one.at) }
+        and threshold.is_met_at(window.starts_at, activations)
+    }
+
+    invariant every i in 0..done {
+      if threshold.is_met_at(sorted[i].at, activations) {
+        crowded.has(threshold.window_at(sorted[i].at))
+      }
+    }
+
     window = Span { starts_at: first.at, ends_at: first.at + threshold.window }
     while next < sorted.size and sorted[next].at < window.ends_at {
+      invariant done <= next <= sorted.size
+      invariant every tag: Text {
+        (in_window.get(tag) else 0) == sorted[done..next].count(one => one.tag == tag)
+      }
+
+      invariant every _, count in in_window { count > 0 }
+      invariant every i in done..next { sorted[i].at < window.ends_at }
+
       in_window.increment(sorted[next].tag)
       next += 1
+    }
+
+    spec within = alarms_within(activations, window)
+    prove every tag, _ in in_window {
+      any i in done..next { sorted[i].tag == tag }
+    }
+
+    prove every tag, _ in in_window { within.has(tag) }
+    prove in_window.size <= within.size() by {
+      subset_is_no_larger(in_window.keys(), within.keys())
+    }
+
+    prove every i in done..next { in_window.has(sorted[i].tag) }
+    prove if done == 0 or sorted[done - 1].at < first.at { within.size() <= in_window.size } by {
+      prove every i in 0..sorted.size {
+        if window.includes(sorted[i].at) { done <= i < next }
+      }
+
+      prove every one in activations {
+        if window.includes(one.at) { in_window.has(one.tag) }
+      }
+
+      prove every tag in within.keys() { in_window.keys().has(tag) } by {
+        prove within.has(tag)
+        prove in_window.has(tag)
+      }
+
+      subset_is_no_larger(within.keys(), in_window.keys())
     }
 
     if in_window.size >= threshold.alarms { crowded.push(window) }
@@ -110,7 +197,69 @@ pub fn crowded_spans(threshold: Threshold, activations: [Activation]) -> List<Sp
     if in_window[first.tag] == 0 { _ = in_window.swap_remove(first.tag) }
   }
 
-  merged(crowded)
+  crowded
+}
+
+// Returns the crowded windows, with those that overlap joined.
+pub fn crowded_spans(threshold: Threshold, activations: [Activation]) -> List<Span> {
+  require threshold.window > 0s
+
+  claim are_in_order_and_apart(result)
+
+  // No crowded window is missed, or split between two floods.
+  claim every one in activations {
+    if threshold.is_met_at(one.at, activations) {
+      any span in result { span.contains(threshold.window_at(one.at)) }
+    }
+  }
+
+  // A flood starts with a crowded window, ends with one, and has no gap between them.
+  claim every span in result {
+    any one in activations {
+      one.at == span.starts_at
+        and threshold.is_met_at(one.at, activations)
+        and span.contains(threshold.window_at(one.at))
+    }
+  }
+
+  claim every span in result {
+    any one in activations {
+      one.at + threshold.window == span.ends_at and threshold.is_met_at(one.at, activations)
+    }
+  }
+
+  claim every span in result {
+    every at: Moment {
+      if span.runs_through(at) {
+        any one in activations {
+          threshold.window_at(one.at).runs_through(at) and threshold.is_met_at(one.at, activations)
+        }
+      }
+    }
+  }
+
+  // Too few alarms never make a flood, however often they chatter.
+  claim every span in result { alarms_within(activations, span).size() >= threshold.alarms }
+
+  spans = merged(crowded_windows(threshold, activations))
+  prove every span in spans { alarms_within(activations, span).size() >= threshold.alarms } by {
+    wider_span_has_no_fewer(activations, threshold.window_at(span.starts_at), span)
+  }
+
+  spans
+}
+
+proof fn wider_span_has_no_fewer(activations: [Activation], part: Span, whole: Span) {
+  require whole.contains(part)
+  claim alarms_within(activations, part).size() <= alarms_within(activations, whole).size()
+
+  (some_tags, all_tags) = (alarms_within(activations, part), alarms_within(activations, whole))
+  prove every tag in some_tags.keys() { all_tags.keys().has(tag) } by {
+    prove some_tags.has(tag)
+    prove all_tags.has(tag)
+  }
+
+  subset_is_no_larger(some_tags.keys(), all_tags.keys())
 }
 
 // `latched_id` is that of a flood whose first-out is latched.
