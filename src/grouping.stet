@@ -6,6 +6,10 @@ import ./first_out { Activation }
 pub data Span is Row { starts_at: Moment, ends_at: Moment }
 
 pub fn Span.overlaps(self, other: Span) -> Bool {
+  claim if @starts_at < @ends_at and other.starts_at < other.ends_at {
+    result == (@includes(other.starts_at) or other.includes(@starts_at))
+  }
+
   @starts_at < other.ends_at and other.starts_at < @ends_at
 }
 
@@ -265,13 +269,137 @@ proof fn wider_span_has_no_fewer(activations: [Activation], part: Span, whole: S
 // `latched_id` is that of a flood whose first-out is latched.
 pub data Flood { span: Span, latched_id: Int? = none }
 
-// Returns the floods in order, where `latched` don't overlap each other. A latched flood grows to
-// take in the crowded spans that overlap it. Two are never joined, since one would lose its
-// first-out, so a span that bridges them goes to the earlier one until the later one starts.
+spec fn Flood.has_grown_from(self, before: Flood) -> Bool {
+  @latched_id == before.latched_id and @span.contains(before.span)
+}
+
+// The database's constraints keep this true of a plant's latched floods.
+spec fn are_as_stored(latched: [Flood]) -> Bool {
+  latched.all_distinct(flood => flood.latched_id) and every one in latched {
+    one.latched_id is not none
+      and one.span.starts_at < one.span.ends_at
+      and every other in latched { one == other or not one.span.overlaps(other.span) }
+  }
+}
+
+// Returns the floods in order. A latched flood grows to take in the crowded spans that overlap it.
+// Two are never joined, since one would lose its first-out, so a span that bridges them goes to the
+// earlier one until the later one starts.
 pub fn arranged(latched: [Flood], crowded: [Span]) -> List<Flood> {
+  spec is_valid = are_as_stored(latched) and every span in crowded { span.starts_at < span.ends_at }
+
+  // No activation counts in two floods, and none is left out of them or added to them.
+  claim are_in_order_and_apart(result.map(flood => flood.span))
+  claim every at: Moment {
+    (any flood in result { flood.span.includes(at) })
+      == (any flood in latched { flood.span.includes(at) }
+        or any span in crowded { span.includes(at) })
+  }
+
+  claim if is_valid {
+    every flood in result { flood.span.starts_at < flood.span.ends_at }
+  }
+
+  // No latched flood is lost or shrinks, and no other flood takes its first-out.
+  claim if is_valid {
+    every before in latched {
+      any flood in result { flood.has_grown_from(before) }
+    }
+  }
+
+  claim if is_valid {
+    every flood in result {
+      flood.latched_id is none or any before in latched { flood.has_grown_from(before) }
+    }
+  }
+
+  // A flood that's still to be latched is just a crowded span, so it starts at an activation.
+  claim if is_valid and are_in_order_and_apart(crowded) {
+    every flood in result { flood.latched_id is not none or crowded.has(flood.span) }
+  }
+
+  // A new flood is never swallowed by a latched one that it doesn't overlap.
+  claim if is_valid and are_in_order_and_apart(crowded) {
+    every span in crowded {
+      result.has(Flood { span }) or any flood in latched { flood.span.overlaps(span) }
+    }
+  }
+
   pieces = latched + crowded.map(span => Flood { span })
+  spec unsorted = pieces
+  sorted = pieces.sorted_by(piece => piece.span.starts_at)
+  prove every piece in sorted {
+    latched.has(piece) or (piece.latched_id is none and crowded.has(piece.span))
+  }
+
+  prove every flood in latched { sorted.has(flood) }
+  prove every span in crowded { sorted.has(Flood { span }) }
+  prove if is_valid {
+    every later in 0..sorted.size {
+      every earlier in 0..later {
+        sorted[earlier].latched_id is none
+          or sorted[later].latched_id is none
+          or sorted[earlier].span.ends_at <= sorted[later].span.starts_at
+      }
+    }
+  } by {
+    permutation_all_pairs(
+      unsorted,
+      sorted,
+      (a, b) => a.latched_id is none or b.latched_id is none or not a.span.overlaps(b.span),
+    )
+  }
+
   var floods = List<Flood>()
-  for piece in pieces.sorted_by(piece => piece.span.starts_at) {
+  for done, piece in sorted {
+    invariant every later in 0..floods.size {
+      every earlier in 0..later { floods[earlier].span.ends_at <= floods[later].span.starts_at }
+    }
+
+    invariant every flood in floods {
+      every i in done..sorted.size { flood.span.starts_at <= sorted[i].span.starts_at }
+    }
+
+    invariant every at: Moment {
+      (any flood in floods { flood.span.includes(at) })
+        == any i in 0..done { sorted[i].span.includes(at) }
+    }
+
+    invariant if is_valid {
+      every flood in floods { flood.span.starts_at < flood.span.ends_at }
+    }
+
+    invariant if is_valid {
+      every i in 0..done {
+        sorted[i].latched_id is none or any flood in floods { flood.has_grown_from(sorted[i]) }
+      }
+    }
+
+    invariant if is_valid {
+      every flood in floods {
+        flood.latched_id is none or any i in 0..done { flood.has_grown_from(sorted[i]) }
+      }
+    }
+
+    invariant if is_valid and are_in_order_and_apart(crowded) {
+      every flood in floods {
+        flood.latched_id is not none or any i in 0..done { flood == sorted[i] }
+      }
+    }
+
+    invariant every flood in floods {
+      any i in 0..done { sorted[i].span.ends_at == flood.span.ends_at }
+        or flood != floods[floods.size - 1]
+    }
+
+    invariant if is_valid and are_in_order_and_apart(crowded) {
+      every i in 0..done {
+        sorted[i].latched_id is not none
+          or floods.has(sorted[i])
+          or any flood in latched { flood.span.overlaps(sorted[i].span) }
+      }
+    }
+
     if not (floods.last() is some(last) and piece.span.starts_at < last.span.ends_at) {
       floods.push(piece)
       continue
