@@ -132,5 +132,31 @@ pub Migrations is db.Schema {
           unique (plant_id, name))
         """,
     ),
+    // A flood starts at its earliest activation until it's latched. If an alarm's priority changes
+    // while its flood is being latched, this refuses the latch, which is then tried again.
+    db_rules.on_update(
+      "first_out_came_first",
+      "flood",
+      """
+        case when old.first_tag is not null or new.first_tag is null then true else
+          (new.first_at, new.first_priority, new.first_tag) = (
+            select tied.at, tied.priority, tied.tag
+            from (
+              select signal.at, signal.tag,
+                (select alarm.priority from alarm
+                  where alarm.plant_id = signal.plant_id and alarm.tag = signal.tag) as priority
+              from signal
+              where signal.plant_id = new.plant_id and signal.went_active and signal.at = new.starts_at
+            ) tied
+            order by array_position(array['critical', 'high', 'medium', 'low'], tied.priority), tied.tag
+            limit 1)
+        end
+        """,
+    ),
+    db_rules.on_update(
+      "latched_flood_only_grows",
+      "flood",
+      "old.first_tag is null or (new.starts_at <= old.starts_at and new.ends_at >= old.ends_at)",
+    ),
   ]
 }

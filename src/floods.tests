@@ -112,6 +112,57 @@ test "nothing that comes after the latch changes the first-out" {
   })
 }
 
+fn database_latches(tag: Str, priority: Str, after_origin: Duration) -> Bool {
+  scene.database_accepts("""
+    update flood set latch_at = null,
+      first_tag = {tag}, first_priority = {priority}, first_at = {scene.origin + after_origin}
+    """)
+}
+
+test "the database latches only the alarm that came first, and then won't shrink its flood" {
+  with_server(() => {
+    (site, other) = (add_site("North"), add_site("South"))
+    site.define("A", priority: :low)
+    for tag in ["T9", "T10"] { site.define(tag, priority: :high) }
+    for tag in ["Later", "Standing"] { site.define(tag, priority: :critical) }
+    other.define("Theirs", priority: :critical)
+    other.send(trips("Theirs", 0s))
+    site.send(trips("Standing", -1m) + trips("A T9 T10 Standing", 0s) + trips("Later", 1us))
+
+    expect not database_latches("Later", "critical", 1us)
+    expect not database_latches("Standing", "critical", 0s)
+    expect not database_latches("A", "low", 0s)
+    expect not database_latches("T9", "high", 0s)
+    expect not database_latches("T10", "critical", 0s)
+    expect not database_latches("T10", "high", 1us)
+    expect database_latches("T10", "high", 0s)
+
+    expect not scene.database_accepts("update flood set ends_at = ends_at - interval '1s'")
+    expect scene.database_accepts("update flood set starts_at = starts_at - interval '2s'")
+    expect not scene.database_accepts("update flood set starts_at = starts_at + interval '1s'")
+  })
+}
+
+test "a latch that the database refuses is tried again, and holds up no other" {
+  with_server(() => {
+    site = add_site()
+    site.define_all("A B C D E F")
+    site.send(trips("A B C", 0s) + trips("D E F", 1m))
+    expect scene.database_accepts(
+      "update flood set starts_at = starts_at - interval '1s' where starts_at = {scene.origin}"
+    )
+    wait_for_latch()
+    expect site.floods().json_at("items.0.is_latched") == "true"
+    expect site.floods().json_at("items.1.is_latched") == "false"
+
+    expect scene.database_accepts(
+      "update flood set starts_at = starts_at + interval '1s' where first_tag is null"
+    )
+    wait_for_latch()
+    expect site.floods().text_at("items.1.first_out.tag") == "A"
+  })
+}
+
 test "late events that bridge two latched floods don't join them" {
   with_server(() => {
     site = add_site()
