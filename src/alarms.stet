@@ -81,6 +81,9 @@ data Definition is Json {
 
 // An alarm that's defined again keeps its state. Its new limit applies from its next event.
 fn define(caller: Supervisor, edit tx: Tx, tag: Str, new: Definition) -> AlarmView {
+  // Who may see a flood, and its first-out, depends on its alarms' areas.
+  claim if succeeds { summaries.forget called }
+
   name = error.check_field("tag", Tag.of(copy tag), "must be 1 to 100 letters, digits and _-.:")
   summaries.forget(edit tx, caller.plant)
   row.required(tx.execute_one<Alarm>("""

@@ -53,6 +53,11 @@ fn Posted.check(self, known: Map<Text, Alarm>, now: Moment) -> TaggedEvent {
 fn rounded(sent: F64) -> Value? { Value.of(try Number.from_float(sent, :half_even)) }
 
 fn post(caller: FieldSystem, edit tx: Tx, batch: Batch) -> Receipt {
+  // No flood or cached count is left behind by an activation that has appeared or gone.
+  claim after history.record(_, _, _) returned times {
+    times.is_empty() or floods.regroup(changed: times) called
+  }
+
   names = batch.events.filter_map(posted => Tag.of(posted.tag))
   stored = tx.all<Alarm>("select * from {caller.alarms()} where tag = any({names})")
   var known = Map<Text, Alarm>()

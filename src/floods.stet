@@ -15,18 +15,23 @@ data NewFlood is Row { span: Span, latch_at: Moment }
 // Floods that aren't latched yet are worked out afresh, since a late event can move, join or undo
 // them. Those that are latched only grow.
 pub fn regroup(edit tx: Tx, plant: Tenant, changed: [Moment]) {
+  claim if succeeds { summaries.forget called }
+
   floods = access.floods_of(plant)
   rule = row.required(tx.one<FloodRule>("select * from {access.row_of(plant)}"))
-  window = Duration.from_seconds(rule.flood_seconds)
+  threshold = Threshold {
+    alarms: rule.flood_alarms,
+    window: Duration.from_seconds(rule.flood_seconds),
+  }
 
   // These locks keep a flood from being latched while it's being changed.
   var waiting = tx.all<StoredFlood>(
     "select * from {floods} where latch_at is not null order by starts_at for update"
   )
 
-  near_changes = changed.map(at => Span { starts_at: at - window, ends_at: at + window })
+  near_changes = changed.map(at => threshold.reach_of(at))
   crowded = grouping.crowded_spans(
-    Threshold { alarms: rule.flood_alarms, window },
+    threshold,
     activations_in(edit tx, plant, near_changes + waiting.map(flood => flood.span)),
   )
 
@@ -78,6 +83,8 @@ pub fn latch_when_due() { access.latch_times().when_due_as_owner(latch) }
 // The flood is locked by now, and `regroup` waits for that. Taking the plant's lock as well could
 // deadlock, since `regroup` takes that first.
 fn latch(plant: Tenant, edit tx: Tx, id: Str) {
+  claim if succeeds { summaries.forget called }
+
   floods = access.floods_of(plant)
   flood = row.required(tx.one<StoredFlood>("select * from {floods} where id = {id}::int8"))
   first = first_out.choose(activations_in(edit tx, plant, [flood.span]))

@@ -110,6 +110,15 @@ spec fn Threshold.is_met_at(self, at: Moment, activations: [Activation]) -> Bool
   alarms_within(activations, @window_at(at)).size() >= @alarms
 }
 
+// Returns the time to read again when an activation appears or goes at `at`.
+pub fn Threshold.reach_of(self, at: Moment) -> Span {
+  claim every start: Moment {
+    if @window_at(start).includes(at) { result.contains(@window_at(start)) }
+  }
+
+  Span { starts_at: at - @window, ends_at: at + @window }
+}
+
 proof fn subset_is_no_larger(keys: [Text], others: [Text]) {
   require keys.all_distinct(key => key), every key in keys { others.has(key) }
   claim keys.size <= others.size

@@ -76,7 +76,27 @@ fn summarize(edit tx: Tx, plant: Tenant, coverage: Coverage, ids: [Int]) -> List
   tallies.map(tally => tally.summary(coverage))
 }
 
+// Which alarm came first, its priority and its area make no difference to what an operator who
+// doesn't cover it is shown.
+pub proof fn withheld_first_out_leaves_no_trace(ours: Tally, theirs: Tally, areas: List<Area>) {
+  require ours.first_out() is some(first) and not areas.has(first.area)
+  require theirs.first_out() is some(first) and not areas.has(first.area)
+  require (ours.id, ours.starts_at, ours.ends_at, ours.alarm_count, ours.others)
+    == (theirs.id, theirs.starts_at, theirs.ends_at, theirs.alarm_count, theirs.others)
+
+  claim ours.summary(:only(areas)) == theirs.summary(:only(areas))
+}
+
 fn Tally.first_out(self) -> FirstOut? {
+  claim (result is none)
+    == (@first_tag is none or @first_priority is none or @first_at is none or @first_area is none)
+  claim if result is some(first) {
+    @first_tag == first.tag
+      and @first_priority == first.priority
+      and @first_at == first.at
+      and @first_area == first.area
+  }
+
   FirstOut {
     tag: try @first_tag,
     priority: try @first_priority,
@@ -93,6 +113,12 @@ fn Tally.summary(self, coverage: Coverage) -> Summary {
     } else {
       @first_out()
     }
+
+  // The span and the counts are passed on as they were found, whoever is asking.
+  claim (result.id, result.started_at, result.ends_at) == (@id, @starts_at, @ends_at)
+  claim result.alarm_count == @alarm_count
+  claim result.is_latched == (@first_out() is not none)
+  claim result.followed_by == if result.is_latched { some(@others) } else { none }
 
   first = @first_out()
   Summary {
