@@ -7,8 +7,8 @@ import server/http
 import server/row
 import server/row_ids { Id }
 import server/verbs { Verbs }
-import ./access { Alarms, Area, ControlRoom, Supervisor }
-import ./lifecycle { Action, Deadband, Direction, Limit, State, Status, Value }
+import ./access { Alarms, Area, ControlRoom, FieldSystem, Supervisor }
+import ./lifecycle { Action, Deadband, Direction, Event, Limit, State, Status, Value }
 import ./plants { Paging }
 import ./tags { Priority, Tag }
 import ./summaries
@@ -35,6 +35,11 @@ pub data Alarm is Row {
 }
 
 pub fn Alarm.limit(self) -> Limit? {
+  claim (result is none) == (@direction is none or @setpoint is none or @deadband is none)
+  claim if result is some(limit) {
+    @direction == limit.direction and @setpoint == limit.setpoint and @deadband == limit.deadband
+  }
+
   Limit { direction: try @direction, setpoint: try @setpoint, deadband: try @deadband }
 }
 
@@ -124,15 +129,30 @@ fn unshelve(caller: ControlRoom, edit tx: Tx, tag: Tag) -> AlarmView {
 }
 
 fn act(caller: ControlRoom, edit tx: Tx, tag: Tag, action: Action) -> AlarmView {
-  before = find(caller, edit tx, tag)
-  var after = copy before
-  if not after.status.act(before.limit(), action) {
+  var alarm = find(caller, edit tx, tag)
+  var status = copy alarm.status
+  if not status.act(alarm.limit(), action) {
     fail error.conflict(
-      "You can't {action} an alarm that's {before.status.state}.",
+      "You can't {action} an alarm that's {alarm.status.state}.",
       code: "wrong_state",
     )
   }
 
-  tx.save(caller.alarms(), before, after)
-  after.view()
+  alarm.save_status(edit tx, caller.alarms(), status)
+  alarm.view()
+}
+
+pub fn apply_events(caller: FieldSystem, edit tx: Tx, take alarm: Alarm, events: [Event]) {
+  outcome = alarm.status.after_events(alarm.limit(), events)
+  if outcome.on_clearing is some(cleared) { alarm.save_status(edit tx, caller.alarms(), cleared) }
+  alarm.save_status(edit tx, caller.alarms(), outcome.at_end)
+}
+
+// Every change to an alarm's status is saved here, under the plant's lock.
+fn Alarm.save_status(edit self, edit tx: Tx, rows: sql.Writable<Alarms>, status: Status) {
+  proved require lifecycle.may_follow(@limit(), @status, status)
+
+  before = copy self
+  @status = status
+  tx.save(rows, before, self)
 }

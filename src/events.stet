@@ -73,16 +73,15 @@ fn post(caller: FieldSystem, edit tx: Tx, batch: Batch) -> Receipt {
   }
 
   accepted.sort_by(tagged => tagged.event.at)
-  var signals = List<NewSignal>()
+  var signals = List<NewSignal>(), events_by_tag = Map<Text, List<Event>>()
   for tagged in accepted {
-    edit alarm = known.get(tagged.tag) else panic("an accepted event's alarm is known")
-    alarm.status.apply(alarm.limit(), tagged.event)
-    if tagged.event.signal(alarm.limit()) is some(signal) {
+    events_by_tag.get_or_insert(tagged.tag, []).push(tagged.event)
+    if tagged.event.signal(known[tagged.tag].limit()) is some(signal) {
       signals.push(NewSignal { tag: tagged.tag, at: tagged.event.at, is_trip: signal is :trip })
     }
   }
 
-  for before in stored { tx.save(caller.alarms(), before, known[before.tag]) }
+  for tag, events in events_by_tag { alarms.apply_events(caller, edit tx, known[tag], events) }
 
   changed = history.record(edit tx, caller.plant, signals)
   if not changed.is_empty() { floods.regroup(edit tx, caller.plant, changed) }

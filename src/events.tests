@@ -41,6 +41,18 @@ test "a batch is taken in the order of its timestamps, and sending it again chan
   })
 }
 
+test "one batch can clear an alarm, and then take its value back into the deadband" {
+  with_server(() => {
+    site = add_site()
+    site.define("A")
+    site.send([reading("A", 1s, 105)])
+    site.send([reading("A", 2s, 50), reading("A", 3s, 99)])
+
+    alarm = site.operator.get("{site.path}/alarms/A")
+    expect alarm.text_at("state") == "cleared" and alarm.json_at("value") == "99.000000"
+  })
+}
+
 test "a bad event is rejected by itself" {
   with_server(() => {
     site = add_site()

@@ -195,3 +195,76 @@ pub fn Status.act(edit self, limit: Limit?, action: Action) -> Bool {
 
   true
 }
+
+// ## Saving
+
+spec fn has_newer_trip(before: Status, after: Status) -> Bool {
+  latest = after.tripped_at else return false
+  earlier = before.tripped_at else return true
+  latest > earlier
+}
+
+// One saved status may follow another only by README.md's transitions, and past the deadband.
+pub spec fn may_follow(limit: Limit?, before: Status, after: Status) -> Bool {
+  before.state == after.state or match after.state {
+    :unacknowledged =>
+      before.state is :shelved or (before.state is :cleared and has_newer_trip(before, after))
+    :acknowledged => before.state is :unacknowledged
+    :shelved => before.state is :unacknowledged | :acknowledged
+    :cleared => allows_clearing(limit, after.value)
+  }
+}
+
+// Later events can hide that an alarm cleared, or the value that cleared it. So if it was active
+// before them, `on_clearing` is its status when it last cleared.
+pub data Outcome { on_clearing: Status?, at_end: Status }
+
+pub fn Status.after_events(self, limit: Limit?, events: [Event]) -> Outcome {
+  claim may_follow(limit, self, result.on_clearing else self)
+  claim may_follow(limit, result.on_clearing else self, result.at_end)
+
+  // However many events there are, they can't silence an alarm without a safe value, lose a trip,
+  // or do an operator's job.
+  claim if @state is not :cleared and result.at_end.state is :cleared {
+    any event in events { allows_clearing(limit, event.value) }
+  }
+
+  claim every event in events {
+    if event.signal(limit) == some(:trip) and result.at_end.state is :cleared {
+      result.at_end.normal_at is some(normal) and normal > event.at
+    }
+  }
+
+  claim result.at_end.state == @state
+    or (@state is not :shelved and result.at_end.state is :unacknowledged | :cleared)
+
+  // No event's value is newer than the one that's kept.
+  claim every event in events {
+    event.value is none or (result.at_end.value_at is some(latest) and latest >= event.at)
+  }
+
+  var status = self, on_clearing: Status? = none
+  for done, event in events {
+    invariant if @state is :cleared or on_clearing is not none {
+      status.state is :cleared | :unacknowledged
+    } else {
+      status.state == @state
+    }
+
+    spec midway = on_clearing else self
+
+    invariant status.tripped_at == midway.tripped_at or has_newer_trip(midway, status)
+    invariant status.state == midway.state or has_newer_trip(midway, status)
+    invariant if on_clearing is some(cleared) { cleared.state is :cleared }
+    invariant every earlier in events[..done] {
+      earlier.signal(limit) != some(:trip)
+        or (status.tripped_at is some(tripped) and tripped >= earlier.at)
+    }
+
+    was_active = status.state is not :cleared
+    status.apply(limit, event)
+    if was_active and status.state is :cleared and @state is not :cleared { on_clearing = status }
+  }
+
+  Outcome { on_clearing, at_end: status }
+}
