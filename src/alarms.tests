@@ -52,13 +52,54 @@ test "an operator's actions follow the allowed transitions" {
   })
 }
 
+fn database_moves_to(state: Str) -> Bool {
+  scene.database_accepts("update alarm set state = {state}")
+}
+
 test "the database refuses a jump between states" {
   with_server(() => {
     add_site().define("A")
-    expect not scene.database_accepts("update alarm set state = 'acknowledged'")
-    expect not scene.database_accepts("update alarm set state = 'shelved'")
-    expect scene.database_accepts("update alarm set state = 'unacknowledged'")
-    expect scene.database_accepts("update alarm set state = 'shelved'")
-    expect not scene.database_accepts("update alarm set state = 'acknowledged'")
+    expect not ["unacknowledged", "acknowledged", "shelved"].any(state => database_moves_to(state))
+
+    expect scene.database_accepts("update alarm set state = 'unacknowledged', tripped_at = now()")
+    expect database_moves_to("acknowledged") and not database_moves_to("unacknowledged")
+    expect database_moves_to("shelved") and not database_moves_to("acknowledged")
+    expect database_moves_to("unacknowledged") and database_moves_to("shelved")
+
+    // An old trip doesn't bring it back.
+    expect scene.database_accepts(
+      "update alarm set state = 'cleared', value = 50, normal_at = tripped_at + interval '1s'"
+    )
+    expect not database_moves_to("unacknowledged")
+  })
+}
+
+fn database_clears(value: Value?, after_origin: Duration) -> Bool {
+  scene.database_accepts("""
+    update alarm set state = 'cleared', value = {value}, normal_at = {scene.origin + after_origin}
+    """)
+}
+
+test "the database clears an alarm only past its deadband, and after its last trip" {
+  direction = each(Direction.all)
+  action = each("acknowledge", "shelve")
+  with_server(() => {
+    site = add_site()
+    limit = json.encode(Limit { direction, setpoint: 100, deadband: 2 })
+    _ = site.supervisor.put(
+      "{site.path}/alarms/A",
+      "\{\"area\":1,\"priority\":\"low\",\"limit\":{limit}}",
+    )
+    site.send([scene.reading("A", 0s, 100)])
+    expect site.act("A", action).status() == 200
+
+    (edge, safe, alarming): (Value, Value, Value) = match direction {
+      :high => (98, 97.999999, 500)
+      :low => (102, 102.000001, -500)
+    }
+
+    expect not database_clears(edge, 1s) and not database_clears(alarming, 1s)
+    expect not database_clears(none, 1s) and not database_clears(safe, 0s)
+    expect database_clears(safe, 1us)
   })
 }

@@ -53,7 +53,7 @@ pub Migrations is db.Schema {
           constraint whole_limit check (num_nulls(direction, setpoint, deadband) in (0, 3)))
         """,
     ),
-    // One update may stand for several events, as when an acknowledged alarm clears and returns.
+    // With alarm_returns_by_a_new_trip, this allows just the transitions in README.md.
     db_rules.on_update(
       "alarm_moves_as_allowed",
       "alarm",
@@ -157,6 +157,28 @@ pub Migrations is db.Schema {
       "latched_flood_only_grows",
       "flood",
       "old.first_tag is null or (new.starts_at <= old.starts_at and new.ends_at >= old.ends_at)",
+    ),
+    // An older build saves only where a batch leaves an alarm, which these two rules can refuse.
+    db_rules.on_update(
+      "alarm_clears_past_deadband",
+      "alarm",
+      """
+        old.state = 'cleared' or new.state <> 'cleared' or (
+          (new.tripped_at is null or new.normal_at > new.tripped_at)
+          and case new.direction
+            when 'high' then new.value < new.setpoint - new.deadband
+            when 'low' then new.value > new.setpoint + new.deadband
+            else true
+          end)
+        """,
+    ).block_rollback(),
+    db_rules.on_update(
+      "alarm_returns_by_a_new_trip",
+      "alarm",
+      """
+        new.state <> 'unacknowledged' or old.state in ('unacknowledged', 'shelved')
+          or (old.state = 'cleared' and new.tripped_at > coalesce(old.tripped_at, '-infinity'))
+        """,
     ),
   ]
 }
