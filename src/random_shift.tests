@@ -1,0 +1,100 @@
+// Takes the server and the model through the same random shift, and compares them at every step.
+import json { Json }
+import keys
+import random { Rng }
+import server/scenarios { TestClient }
+import ./model { AlarmShown, Definition, Event, Limit, Number }
+import ./scene { Site, add_site, origin, with_server }
+
+with scenarios
+with Keys, keys.KeyChecks = scene.fake_keys()
+
+// Some of these are in another order if case is ignored, or if digits are read as numbers.
+const tags: List<Text> = ["T9", "T10", "a", "B", "C"]
+
+const every_area: List<Int> = [1, 2, 3]
+const operator_areas: List<Int> = [1, 3]
+
+fn one_of<T: Copy>(edit rng: Rng, choices: [T]) -> T { copy choices[rng.below(choices.size)] }
+
+fn random_definition(edit rng: Rng) -> Definition {
+  limit = Limit {
+    direction: one_of(edit rng, model.Direction.all),
+    setpoint: one_of<Number>(edit rng, [100, 100, 98]),
+    deadband: one_of<Number>(edit rng, [2, 2, 0]),
+  }
+
+  Definition {
+    area: one_of(edit rng, every_area),
+    priority: one_of(edit rng, model.Priority.all),
+    limit: if rng.below(4) == 0 { none } else { limit },
+  }
+}
+
+// Most are on a setpoint or a deadband's edge, or just beside one.
+const values: List<Number> = [
+  -50, -50, 96, 97.999999, 98, 99.999999, 100, 100.000001, 102, 102.000001, 150, 150,
+]
+
+// Events are often late, often tie, and are often a microsecond from a window's edge.
+fn random_event(edit rng: Rng, now: Moment) -> Event {
+  lateness = 1s * rng.below(if rng.below(4) == 0 { 20 } else { 3 })
+  Event {
+    tag: one_of(edit rng, tags),
+    kind: one_of<model.Kind>(edit rng, [:value, :value, :value, :active, :clear, :clear]),
+    at: now - lateness + one_of(edit rng, [0us, 0us, 0us, 1us, -1us]),
+    value: if rng.below(6) == 0 { none } else { one_of(edit rng, values) },
+  }
+}
+
+data Batch is Json { events: List<Event> }
+
+type Shift { site: Site, plant: model.Plant, batches: List<Batch> = [] }
+
+fn Shift.define(edit self, tag: Str, definition: Definition) {
+  expect @site.supervisor.put("{@site.path}/alarms/{tag}", json.encode(definition)).status() == 200
+  @plant.define(tag, definition)
+}
+
+fn Shift.post(edit self, batch: Batch) {
+  reply = @site.field.post("{@site.path}/events", json.encode(batch))
+  expect reply.int_at("accepted") == @plant.post(batch.events)
+  @batches.push(batch)
+}
+
+fn Shift.take_step(edit self, edit rng: Rng, now: Moment) {
+  tag = one_of(edit rng, tags)
+  match rng.below(10) {
+    0 => @define(tag, random_definition(edit rng))
+    1 if not @batches.is_empty() => @post(one_of(edit rng, @batches))
+    2..=4 => for _ in 0..3 {
+      action = one_of(edit rng, model.Action.all)
+      expect @site.act(tag, action.name).status() == @plant.act(operator_areas, tag, action)
+    }
+    else => {
+      var events = List<Event>()
+      for _ in 0..1 + rng.below(10) { events.push(random_event(edit rng, now)) }
+      @post(Batch { events })
+    }
+  }
+}
+
+fn Shift.compare(self, client: TestClient, areas: [Int]) {
+  alarms = client.get("{@site.path}/alarms").json_at("items")
+  expect json.decode<List<AlarmShown>>(alarms) == @plant.alarms_shown(areas)
+}
+
+test "the control room sees what the model does, after every step of a random shift" {
+  set_time_limit(10m)
+  var rng = random.new(each(0..20))
+  with_server(() => {
+    var shift = Shift { site: add_site(), plant: model.Plant {} }
+    for tag in tags { shift.define(tag, random_definition(edit rng)) }
+
+    for step in 0..50 {
+      shift.take_step(edit rng, origin + 1s * step)
+      shift.compare(shift.site.supervisor, every_area)
+      shift.compare(shift.site.operator, operator_areas)
+    }
+  })
+}
