@@ -64,9 +64,17 @@ fn Alarm.hear(edit self, event: Event, meaning: Meaning) {
   }
 }
 
+// An alarm goes active at a trip, if it has returned to normal since each earlier one.
+fn Alarm.activations(self) -> List<Moment> {
+  (trips, normals) = (@times_of(:trip), @times_of(:normal))
+  trips.filter(at => trips.all(other => other >= at or normals.any(normal => other < normal <= at)))
+}
+
 // ## The plant
 
-pub data Plant { alarms: List<Alarm> = [] }
+pub data Rule is Json { flood_alarms: Int, flood_seconds: Int, latch_seconds: Int }
+
+pub data Plant { rule: Rule, alarms: List<Alarm> = [], floods: List<Flood> = [] }
 
 pub fn Plant.define(edit self, tag: Str, definition: Definition) {
   if edit @alarms.first_where(alarm => alarm.tag == tag) is some(alarm) {
@@ -85,6 +93,7 @@ pub fn Plant.post(edit self, events: [Event]) -> Int {
     accepted += 1
   }
 
+  @regroup()
   accepted
 }
 
@@ -125,4 +134,102 @@ pub fn Plant.alarms_shown(self, areas: [Int]) -> List<AlarmShown> {
       value: alarm.latest_reading()?.value,
       value_at: alarm.latest_reading()?.at,
     })
+}
+
+// ## Floods
+
+pub data Activation { tag: Text, priority: Priority, at: Moment, area: Int }
+
+data Flood { from: Moment, until: Moment, first_out: Activation? = none }
+
+// Returns those within the flood, with its first-out first.
+fn Plant.activations_in(self, flood: Flood) -> List<Activation> {
+  var found = List<Activation>()
+  for alarm in @alarms {
+    Definition { area, priority, .. } = alarm.definition
+    for at in alarm.activations() {
+      if flood.from <= at < flood.until {
+        found.push(Activation { tag: alarm.tag, priority, at, area })
+      }
+    }
+  }
+
+  found.sorted_by(one => (one.at, Int(one.priority), one.tag[..]))
+}
+
+fn Plant.tags_in(self, flood: Flood) -> Set<Text> {
+  Set.of(@activations_in(flood).map(one => copy one.tag))
+}
+
+// Looks at each instant where a crowded window or a latched flood begins or ends. A flood goes on
+// through it if one of those does, unless a second latched flood begins there.
+fn Plant.regroup(edit self) {
+  latched = @floods.filter(flood => flood.first_out is not none)
+  crowded = @alarms
+    .flat_map(alarm => alarm.activations())
+    .map(at => Flood { from: at, until: at + 1s * @rule.flood_seconds })
+    .filter(window => @tags_in(window).size >= @rule.flood_alarms)
+  pieces = latched + crowded
+
+  var floods = List<Flood>(), open: Flood? = none
+  for at in Set.of(pieces.flat_map(piece => [piece.from, piece.until])).keys().sorted() {
+    first_out = latched.first_where(flood => flood.from == at)?.first_out
+    if open is some(flood) {
+      is_second_latch = first_out is not none and flood.first_out is not none
+      if is_second_latch or not pieces.any(piece => piece.from < at < piece.until) {
+        floods.push(Flood { ..flood, until: at })
+        open = none
+      }
+    }
+
+    if pieces.any(piece => piece.from <= at < piece.until) {
+      open = Flood {
+        from: open?.from else at,
+        until: at,
+        first_out: open?.first_out else first_out,
+      }
+    }
+  }
+
+  @floods = floods
+}
+
+pub fn Plant.latch(edit self) {
+  @floods = @floods.map(flood => {
+    Flood { ..flood, first_out: flood.first_out else @activations_in(flood)[0] }
+  })
+}
+
+pub data FloodShown is Json {
+  id: Int = 0,
+  started_at: Moment,
+  ends_at: Moment,
+  alarm_count: Int,
+  is_latched: Bool,
+  first_out: Activation?,
+  followed_by: Int?,
+}
+
+// Returns them newest first, without their ids. Only a supervisor sees a flood that late events
+// have left with no activations.
+pub fn Plant.floods_shown(self, areas: [Int], is_supervisor: Bool) -> List<FloodShown> {
+  @floods
+    .filter(flood => is_supervisor or @activations_in(flood).any(one => areas.has(one.area)))
+    .map(flood => {
+      tags = @tags_in(flood)
+      first_out = flood.first_out.map(first => Activation { ..first, area: @area_of(first.tag) })
+      FloodShown {
+        started_at: flood.from,
+        ends_at: flood.until,
+        alarm_count: tags.size,
+        is_latched: first_out is not none,
+        first_out: if first_out is some(first) and areas.has(first.area) { first } else { none },
+        followed_by: first_out.map(first => tags.count(tag => tag != first.tag)),
+      }
+    })
+    .reversed()
+}
+
+fn Plant.area_of(self, tag: Str) -> Int {
+  @alarms.first_where(alarm => alarm.tag == tag)?.definition.area else panic("it's defined")
 }

@@ -3,7 +3,7 @@ import json { Json }
 import keys
 import random { Rng }
 import server/scenarios { TestClient }
-import ./model { AlarmShown, Definition, Event, Limit, Number }
+import ./model { AlarmShown, Definition, Event, FloodShown, Limit, Number }
 import ./scene { Site, add_site, origin, with_server }
 
 with scenarios
@@ -64,12 +64,16 @@ fn Shift.post(edit self, batch: Batch) {
 
 fn Shift.take_step(edit self, edit rng: Rng, now: Moment) {
   tag = one_of(edit rng, tags)
-  match rng.below(10) {
+  match rng.below(11) {
     0 => @define(tag, random_definition(edit rng))
     1 if not @batches.is_empty() => @post(one_of(edit rng, @batches))
     2..=4 => for _ in 0..3 {
       action = one_of(edit rng, model.Action.all)
       expect @site.act(tag, action.name).status() == @plant.act(operator_areas, tag, action)
+    }
+    5 => {
+      scenarios.wait(1s * @plant.rule.latch_seconds + 2s)
+      @plant.latch()
     }
     else => {
       var events = List<Event>()
@@ -82,13 +86,25 @@ fn Shift.take_step(edit self, edit rng: Rng, now: Moment) {
 fn Shift.compare(self, client: TestClient, areas: [Int]) {
   alarms = client.get("{@site.path}/alarms").json_at("items")
   expect json.decode<List<AlarmShown>>(alarms) == @plant.alarms_shown(areas)
+
+  // A field that the model doesn't allow is refused here.
+  floods = json.decode_strict<List<FloodShown>>(client.get("{@site.path}/floods").json_at("items"))
+  expect floods.map(flood => FloodShown { ..flood, id: 0 })
+    == @plant.floods_shown(areas, is_supervisor: areas == every_area)
 }
 
 test "the control room sees what the model does, after every step of a random shift" {
   set_time_limit(10m)
   var rng = random.new(each(0..20))
   with_server(() => {
-    var shift = Shift { site: add_site(), plant: model.Plant {} }
+    // The latch is slow enough that it only happens in the step that waits for it.
+    rule = model.Rule {
+      flood_alarms: 2 + rng.below(2),
+      flood_seconds: 1 + rng.below(3),
+      latch_seconds: 10,
+    }
+
+    var shift = Shift { site: add_site(rule: json.encode(rule)), plant: model.Plant { rule } }
     for tag in tags { shift.define(tag, random_definition(edit rng)) }
 
     for step in 0..50 {

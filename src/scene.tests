@@ -40,7 +40,7 @@ pub fn enrol(plant_id: Int, name: Str, role: Role, areas: [Area] = []) -> Person
 }
 
 // A plant with a member in each role. Its operator covers areas 1 and 3, and three alarms in ten
-// seconds are a flood.
+// seconds are a flood, unless it's given another rule.
 pub data Site {
   id: Int,
   path: Text,
@@ -49,9 +49,8 @@ pub data Site {
   supervisor: TestClient,
 }
 
-pub fn add_site(name: Str = "North") -> Site {
-  rule = json.object().put("flood_alarms", 3).put("flood_seconds", 10)
-  body = json.object().put("name", name).object("rule", rule).finish()
+pub fn add_site(name: Str = "North", rule: Str = `{"flood_alarms":3,"flood_seconds":10}`) -> Site {
+  body = "\{\"name\":{json.quote(name)},\"rule\":{rule}}"
   id = admin().post("/admin/plants", body).int_at("id")
   Site {
     id,
