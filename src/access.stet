@@ -149,6 +149,10 @@ pub fn all_members(admin: Staff<Text>) -> sql.Writable<Members, sql.Everyone> {
 
 pub fn row_of(plant: Tenant) -> sql.Rows<Plants> { Plants.readable(plant) }
 
+// Alarms and floods have random ids, since the gaps between counted ones would tell an operator
+// what other areas hold. JavaScript can read a number of this size exactly.
+pub fn random_id() -> Int { 1 + Random.below((1 << 53) - 1) }
+
 // ## Alarms
 
 pub type Alarms {}

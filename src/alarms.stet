@@ -92,8 +92,9 @@ fn define(caller: Supervisor, edit tx: Tx, tag: Str, new: Definition) -> AlarmVi
   name = error.check_field("tag", Tag.of(copy tag), "must be 1 to 100 letters, digits and _-.:")
   summaries.forget(edit tx, caller.plant)
   row.required(tx.execute_one<Alarm>("""
-    insert into {caller.alarms()} (tag, description, area, priority, direction, setpoint, deadband)
-    values ({name}, {new.description}, {new.area}, {new.priority},
+    insert into {caller.alarms()}
+      (id, tag, description, area, priority, direction, setpoint, deadband)
+    values ({access.random_id()}, {name}, {new.description}, {new.area}, {new.priority},
       {new.limit?.direction}, {new.limit?.setpoint}, {new.limit?.deadband})
     on conflict (tag) do update set
       description = excluded.description, area = excluded.area, priority = excluded.priority,

@@ -9,7 +9,7 @@ import ./plants { FloodRule }
 import ./summaries
 
 data StoredFlood is Row { id: Int, span: Span }
-data NewFlood is Row { span: Span, latch_at: Moment }
+data NewFlood is Row { id: Int, span: Span, latch_at: Moment }
 
 // Call this under the plant's lock, with the times at which an activation has appeared or gone.
 // Floods that aren't latched yet are worked out afresh, since a late event can move, join or undo
@@ -46,7 +46,7 @@ pub fn regroup(edit tx: Tx, plant: Tenant, changed: [Moment]) {
       tx.save(floods, before, StoredFlood { ..before, span: flood.span })
     } else {
       latch_at = Clock.now() + Duration.from_seconds(rule.latch_seconds)
-      tx.insert(floods, NewFlood { span: flood.span, latch_at })
+      tx.insert(floods, NewFlood { id: access.random_id(), span: flood.span, latch_at })
     }
   }
 

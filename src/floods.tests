@@ -7,43 +7,54 @@ import ./scene { add_site, reading, trips, wait_for_latch, with_server }
 with scenarios
 with Keys, keys.KeyChecks = scene.fake_keys()
 
-// Each is a flood's id, and its span in seconds from the scene's origin.
-fn stored() -> List<Text> {
-  test_db.rows("""
-    select format('%s: %s..%s', id, extract(epoch from starts_at)::int8 - 1803888000,
+// Ids are random, so this numbers floods in the order that it first sees them.
+type Watcher { ids: List<Text> = [] }
+
+// Each is a flood's number, and its span in seconds from the scene's origin.
+fn Watcher.stored(edit self) -> List<Text> {
+  var floods = List<Text>()
+  for row in test_db.rows("""
+    select id, format('%s..%s', extract(epoch from starts_at)::int8 - 1803888000,
       extract(epoch from ends_at)::int8 - 1803888000)
     from flood order by starts_at
-    """)
-    .map(row => row[0] else panic("it isn't null"))
+    """) {
+    [some(id), some(span)] = row else panic("neither is null")
+    @ids.push_unique(id)
+    floods.push("{1 + (@ids.find(id) else panic("it was just added"))}: {span}")
+  }
+
+  floods
 }
 
 test "a flood begins with the third alarm in ten seconds, and lasts while they keep coming" {
   with_server(() => {
     site = add_site()
+    var watcher = Watcher {}
     site.define_all("A B C D E")
     site.send(trips("A", 0s) + trips("B", 5s))
-    expect stored().is_empty()
+    expect watcher.stored().is_empty()
     site.send(trips("C", 9s))
-    expect stored() == ["1: 0..10"]
+    expect watcher.stored() == ["1: 0..10"]
     site.send(trips("D", 14s) + trips("E", 40s))
-    expect stored() == ["1: 0..15"]
+    expect watcher.stored() == ["1: 0..15"]
   })
 }
 
 test "before its latch, a late event can move a flood, join it to another or undo it" {
   with_server(() => {
     site = add_site()
+    var watcher = Watcher {}
     site.define_all("A B C D E F G H")
     site.send(trips("A B C", 10s) + trips("D E F", 25s))
-    expect stored() == ["1: 10..20", "2: 25..35"]
+    expect watcher.stored() == ["1: 10..20", "2: 25..35"]
     site.send(trips("G", 8s))
-    expect stored() == ["1: 8..20", "2: 25..35"]
+    expect watcher.stored() == ["1: 8..20", "2: 25..35"]
     site.send(trips("H", 18s))
-    expect stored() == ["1: 8..35"]
+    expect watcher.stored() == ["1: 8..35"]
 
     // These were active all along, so they didn't go active in the flood.
     site.send(trips("A B C D E", -1h))
-    expect stored() == ["3: -3600..-3590"]
+    expect watcher.stored() == ["3: -3600..-3590"]
   })
 }
 
@@ -93,16 +104,18 @@ test "field systems that post at the same moment make one flood" {
 test "nothing that comes after the latch changes the first-out" {
   with_server(() => {
     site = add_site()
+    var watcher = Watcher {}
     site.define_all("A B C D Earlier")
     site.send(trips("B C D", 5s))
     wait_for_latch()
     latched = site.floods().json_at("items.0.first_out")
+    expect watcher.stored() == ["1: 5..15"]
 
     site.send(trips("A", 5s) + trips("Earlier", 4s))
     site.define("B", priority: :low)
     wait_for_latch()
     expect site.floods().json_at("items.0.first_out") == latched
-    expect site.floods().int_at("items.0.alarm_count") == 5 and stored() == ["1: 4..15"]
+    expect site.floods().int_at("items.0.alarm_count") == 5 and watcher.stored() == ["1: 4..15"]
 
     expect not scene.database_accepts("update flood set first_tag = 'A'")
     expect not scene.database_accepts("delete from flood")
@@ -166,12 +179,14 @@ test "a latch that the database refuses is tried again, and holds up no other" {
 test "late events that bridge two latched floods don't join them" {
   with_server(() => {
     site = add_site()
+    var watcher = Watcher {}
     site.define_all("A B C D E F G")
     site.send(trips("A B C", 0s) + trips("D E F", 15s))
     wait_for_latch()
+    expect watcher.stored() == ["1: 0..10", "2: 15..25"]
     site.send(trips("G", 8s))
 
-    expect stored() == ["1: 0..15", "2: 15..25"]
+    expect watcher.stored() == ["1: 0..15", "2: 15..25"]
     floods = site.floods()
     expect floods.text_at("items.0.first_out.tag") == "D"
     expect floods.text_at("items.1.first_out.tag") == "A"

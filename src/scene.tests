@@ -105,6 +105,11 @@ pub fn Site.send(self, events: [Reading]) {
 
 pub fn Site.floods(self) -> Reply { @supervisor.get("{@path}/floods") }
 
+// Returns the path of the flood that's at this place in the supervisor's list.
+pub fn Site.flood_path(self, place: Int) -> Text {
+  "{@path}/floods/{@floods().int_at("items.{place}.id")}"
+}
+
 // Waits until every flood that has been seen so far is latched.
 pub fn wait_for_latch() { scenarios.wait(7s) }
 

@@ -16,7 +16,7 @@ test "a flood counts each alarm that went active in it once, even if it's shelve
     site.send([reading("Shelved", -1s, 50), reading("A", 2s, 50)])
     site.send(trips("A B C", 1s) + trips("A Before Shelved", 3s) + trips("After", 11s))
 
-    flood = site.supervisor.get("{site.path}/floods/1")
+    flood = site.supervisor.get(site.flood_path(0))
     expect flood.text_at("started_at") == "2027-03-01T08:00:01.000Z"
     expect flood.text_at("ends_at") == "2027-03-01T08:00:13.000Z"
     expect flood.int_at("alarm_count") == 5
@@ -33,12 +33,13 @@ test "floods are listed newest first, and an operator sees those that touch thei
 
     newest = site.supervisor.get("{site.path}/floods?limit=1")
     older = site.supervisor.get("{site.path}/floods?limit=1&after={newest.text_at("next")}")
-    expect newest.int_at("items.0.id") == 2 and older.int_at("items.0.id") == 1
+    expect newest.text_at("items.0.started_at") == "2027-03-01T08:01:00.000Z"
+    expect older.text_at("items.0.started_at") == "2027-03-01T08:00:00.000Z"
 
     seen = site.operator.get("{site.path}/floods")
     expect seen.int_at("items.size") == 1 and seen.int_at("items.0.alarm_count") == 3
-    expect site.operator.get("{site.path}/floods/1").status() == 404
-    expect site.operator.get("{site.path}/floods/2").status() == 200
+    expect site.operator.get(site.flood_path(1)).status() == 404
+    expect site.operator.get(site.flood_path(0)).status() == 200
     expect site.field.get("{site.path}/floods").status() == 403
   })
 }
@@ -55,7 +56,7 @@ test "a first-out in another area is withheld from an operator" {
     seen = site.operator.get("{site.path}/floods")
     expect seen.text_at("items.0.first_out.tag") == "Mine3"
     expect seen.json_at("items.1.is_latched") == "true" and not seen.contains("Theirs")
-    expect not site.operator.get("{site.path}/floods/1").contains("Theirs")
+    expect not site.operator.get(site.flood_path(1)).contains("Theirs")
     expect site.floods().text_at("items.1.first_out.tag") == "Theirs1"
   })
 }
