@@ -52,6 +52,19 @@ test "an operator's actions follow the allowed transitions" {
   })
 }
 
+test "unshelving clears an alarm only if its latest value is past the deadband" {
+  (latest, state) = each((97.999999, "cleared"), (98.0, "unacknowledged"))
+  with_server(() => {
+    site = add_site()
+    site.define("A")
+    site.send([scene.reading("A", 0s, 105)])
+    expect site.act("A", "shelve").status() == 200
+
+    site.send([scene.reading("A", 1s, 50), scene.reading("A", 2s, latest)])
+    expect site.act("A", "unshelve").text_at("state") == state and site.state_of("A") == state
+  })
+}
+
 fn database_moves_to(state: Str) -> Bool {
   scene.database_accepts("update alarm set state = {state}")
 }

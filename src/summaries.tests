@@ -24,6 +24,21 @@ test "a flood counts each alarm that went active in it once, even if it's shelve
   })
 }
 
+test "an alarm counts until a microsecond before the flood ends, and shows it to its operator" {
+  (at, is_within) = each((10s - 1us, true), (10s, false), (-10s, false))
+  with_server(() => {
+    site = add_site()
+    site.define_all("A B C", area: 2)
+    site.define("Mine")
+    site.send(trips("A B C", 0s) + trips("Mine", at))
+
+    flood = site.supervisor.get(site.flood_path(0))
+    expect flood.text_at("ends_at") == "2027-03-01T08:00:10.000Z"
+    expect flood.int_at("alarm_count") == if is_within { 4 } else { 3 }
+    expect site.operator.get(site.flood_path(0)).status() == if is_within { 200 } else { 404 }
+  })
+}
+
 test "floods are listed newest first, and an operator sees those that touch their areas" {
   with_server(() => {
     site = add_site()
