@@ -13,9 +13,9 @@ pub fn Span.overlaps(self, other: Span) -> Bool {
   @starts_at < other.ends_at and other.starts_at < @ends_at
 }
 
-pub spec fn Span.includes(self, at: Moment) -> Bool { @starts_at <= at < @ends_at }
+spec fn Span.includes(self, at: Moment) -> Bool { @starts_at <= at < @ends_at }
 
-pub spec fn Span.contains(self, other: Span) -> Bool {
+spec fn Span.contains(self, other: Span) -> Bool {
   @starts_at <= other.starts_at and other.ends_at <= @ends_at
 }
 
@@ -55,29 +55,8 @@ pub fn merged(spans: [Span]) -> List<Span> {
   sorted = spans.sorted_by(span => span.starts_at)
   var joined = List<Span>()
   for done, span in sorted {
-    invariant are_in_order_and_apart(joined)
     invariant every whole in joined {
       every i in done..sorted.size { whole.starts_at <= sorted[i].starts_at }
-    }
-
-    invariant every i in 0..done {
-      any whole in joined { whole.contains(sorted[i]) }
-    }
-
-    invariant every whole in joined {
-      any one in spans { one.starts_at == whole.starts_at and whole.contains(one) }
-    }
-
-    invariant every whole in joined {
-      any one in spans { one.ends_at == whole.ends_at }
-    }
-
-    invariant every whole in joined {
-      every at: Moment {
-        if whole.runs_through(at) {
-          any one in spans { one.runs_through(at) }
-        }
-      }
     }
 
     if edit joined.last() is some(last) and span.starts_at < last.ends_at {
@@ -94,7 +73,7 @@ pub fn merged(spans: [Span]) -> List<Span> {
 // They have to be distinct so that one chattering alarm can't start a flood, or keep one going.
 pub data Threshold { alarms: Int, window: Duration }
 
-pub spec fn alarms_within(activations: [Activation], span: Span) -> SpecSet<Text> {
+spec fn alarms_within(activations: [Activation], span: Span) -> SpecSet<Text> {
   claim every tag: Text {
     result.has(tag) == any one in activations { one.tag == tag and span.includes(one.at) }
   }
@@ -126,7 +105,6 @@ proof fn subset_is_no_larger(keys: [Text], others: [Text]) {
   pigeonhole(keys, key => key, others)
 }
 
-// Returns the crowded windows, in order.
 fn crowded_windows(threshold: Threshold, activations: [Activation]) -> List<Span> {
   require threshold.window > 0s
 
@@ -143,6 +121,7 @@ fn crowded_windows(threshold: Threshold, activations: [Activation]) -> List<Span
   var crowded = List<Span>()
   var in_window = Map<Text, Int>(), next = 0
   for done, first in sorted {
+    // `in_window` counts each alarm's activations from this one up to `next`.
     invariant done <= next <= sorted.size
     invariant every tag: Text {
       (in_window.get(tag) else 0) == sorted[done..next].count(one => one.tag == tag)
@@ -170,12 +149,13 @@ fn crowded_windows(threshold: Threshold, activations: [Activation]) -> List<Span
       }
 
       invariant every _, count in in_window { count > 0 }
-      invariant every i in done..next { sorted[i].at < window.ends_at }
 
       in_window.increment(sorted[next].tag)
       next += 1
     }
 
+    // `in_window` never has too many alarms. It lacks some only if this activation ties with the
+    // one before it, and then the same window has been looked at already.
     spec within = alarms_within(activations, window)
     prove every tag, _ in in_window {
       any i in done..next { sorted[i].tag == tag }
@@ -190,10 +170,6 @@ fn crowded_windows(threshold: Threshold, activations: [Activation]) -> List<Span
     prove if done == 0 or sorted[done - 1].at < first.at { within.size() <= in_window.size } by {
       prove every i in 0..sorted.size {
         if window.includes(sorted[i].at) { done <= i < next }
-      }
-
-      prove every one in activations {
-        if window.includes(one.at) { in_window.has(one.tag) }
       }
 
       prove every tag in within.keys() { in_window.keys().has(tag) } by {
@@ -267,10 +243,6 @@ proof fn wider_span_has_no_fewer(activations: [Activation], part: Span, whole: S
   claim alarms_within(activations, part).size() <= alarms_within(activations, whole).size()
 
   (some_tags, all_tags) = (alarms_within(activations, part), alarms_within(activations, whole))
-  prove every tag in some_tags.keys() { all_tags.keys().has(tag) } by {
-    prove some_tags.has(tag)
-    prove all_tags.has(tag)
-  }
 
   subset_is_no_larger(some_tags.keys(), all_tags.keys())
 }
@@ -341,8 +313,9 @@ pub fn arranged(latched: [Flood], crowded: [Span]) -> List<Flood> {
     latched.has(piece) or (piece.latched_id is none and crowded.has(piece.span))
   }
 
-  prove every flood in latched { sorted.has(flood) }
   prove every span in crowded { sorted.has(Flood { span }) }
+
+  // So when a latched flood is cut short at the start of the next, it loses nothing of its own.
   prove if is_valid {
     every later in 0..sorted.size {
       every earlier in 0..later {
@@ -375,10 +348,6 @@ pub fn arranged(latched: [Flood], crowded: [Span]) -> List<Flood> {
     }
 
     invariant if is_valid {
-      every flood in floods { flood.span.starts_at < flood.span.ends_at }
-    }
-
-    invariant if is_valid {
       every i in 0..done {
         sorted[i].latched_id is none or any flood in floods { flood.has_grown_from(sorted[i]) }
       }
@@ -387,12 +356,6 @@ pub fn arranged(latched: [Flood], crowded: [Span]) -> List<Flood> {
     invariant if is_valid {
       every flood in floods {
         flood.latched_id is none or any i in 0..done { flood.has_grown_from(sorted[i]) }
-      }
-    }
-
-    invariant if is_valid and are_in_order_and_apart(crowded) {
-      every flood in floods {
-        flood.latched_id is not none or any i in 0..done { flood == sorted[i] }
       }
     }
 

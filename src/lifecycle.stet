@@ -254,7 +254,6 @@ pub fn Status.after_events(self, limit: Limit?, events: [Event]) -> Outcome {
     spec midway = on_clearing else self
 
     invariant status.tripped_at == midway.tripped_at or has_newer_trip(midway, status)
-    invariant status.state == midway.state or has_newer_trip(midway, status)
     invariant if on_clearing is some(cleared) { cleared.state is :cleared }
     invariant every earlier in events[..done] {
       earlier.signal(limit) != some(:trip)
