@@ -215,8 +215,8 @@ pub spec fn may_follow(limit: Limit?, before: Status, after: Status) -> Bool {
   }
 }
 
-// Later events can hide that an alarm cleared, or the value that cleared it. So if it was active
-// before them, `on_clearing` is its status when it last cleared.
+// Later events can hide that an acknowledged alarm cleared, or the value that cleared an alarm. If
+// they do, `on_clearing` is its status when it last cleared, which has to be saved first.
 pub data Outcome { on_clearing: Status?, at_end: Status }
 
 pub fn Status.after_events(self, limit: Limit?, events: [Event]) -> Outcome {
@@ -254,7 +254,10 @@ pub fn Status.after_events(self, limit: Limit?, events: [Event]) -> Outcome {
     spec midway = on_clearing else self
 
     invariant status.tripped_at == midway.tripped_at or has_newer_trip(midway, status)
-    invariant if on_clearing is some(cleared) { cleared.state is :cleared }
+    invariant if on_clearing is some(cleared) {
+      cleared.state is :cleared and @state is not :cleared
+    }
+
     invariant every earlier in events[..done] {
       earlier.signal(limit) != some(:trip)
         or (status.tripped_at is some(tripped) and tripped >= earlier.at)
@@ -265,5 +268,11 @@ pub fn Status.after_events(self, limit: Limit?, events: [Event]) -> Outcome {
     if was_active and status.state is :cleared and @state is not :cleared { on_clearing = status }
   }
 
-  Outcome { on_clearing, at_end: status }
+  is_hidden = if status.state is :cleared {
+    not status.may_clear(limit)
+  } else {
+    @state is :acknowledged
+  }
+
+  Outcome { on_clearing: if is_hidden { on_clearing } else { none }, at_end: status }
 }
