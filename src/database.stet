@@ -133,13 +133,17 @@ pub Migrations is db.Schema {
         """,
     ),
     // A flood starts at its earliest activation until it's latched. If an alarm's priority changes
-    // while its flood is being latched, this refuses the latch, which is then tried again.
-    db_rules.on_update(
-      "first_out_came_first",
-      "flood",
+    // while its flood is being latched, this may refuse the latch, which is then tried again.
+    //
+    // The flood's lock keeps its activations as they are. db_rules doesn't know that, so it would
+    // add a trigger to every signal, and have all plants' batches take turns to commit.
+    db.step(
+      "check_first_out_came_first",
       """
-        case when old.first_tag is not null or new.first_tag is null then true else
-          (new.first_at, new.first_priority, new.first_tag) = (
+        create function check_first_out() returns trigger language plpgsql
+        set plan_cache_mode = force_custom_plan as $$
+        begin
+          if (new.first_at, new.first_priority, new.first_tag) = (
             select tied.at, tied.priority, tied.tag
             from (
               select signal.at, signal.tag,
@@ -150,7 +154,14 @@ pub Migrations is db.Schema {
             ) tied
             order by array_position(array['critical', 'high', 'medium', 'low'], tied.priority), tied.tag
             limit 1)
-        end
+          then
+            return null;
+          end if;
+          raise 'flood % would latch an alarm that did not come first', new.id;
+        end $$;
+        create trigger first_out_came_first after update on flood for each row
+          when (old.first_tag is null and new.first_tag is not null)
+          execute function check_first_out()
         """,
     ),
     db_rules.on_update(
