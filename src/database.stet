@@ -53,7 +53,7 @@ pub Migrations is db.Schema {
           constraint whole_limit check (num_nulls(direction, setpoint, deadband) in (0, 3)))
         """,
     ),
-    // With alarm_returns_by_a_new_trip, this allows just the transitions in README.md.
+    // With check_alarm_clears_and_returns, this allows just the transitions in README.md.
     db_rules.on_update(
       "alarm_moves_as_allowed",
       "alarm",
@@ -169,27 +169,36 @@ pub Migrations is db.Schema {
       "flood",
       "old.first_tag is null or (new.starts_at <= old.starts_at and new.ends_at >= old.ends_at)",
     ),
-    // An older build saves only where a batch leaves an alarm, which these two rules can refuse.
-    db_rules.on_update(
-      "alarm_clears_past_deadband",
-      "alarm",
+    // As db_rules rules, these would slow every update of an alarm, and most only change its value.
+    // An older build saves just where a batch leaves an alarm, which this can refuse.
+    db.step(
+      "check_alarm_clears_and_returns",
       """
-        old.state = 'cleared' or new.state <> 'cleared' or (
-          (new.tripped_at is null or new.normal_at > new.tripped_at)
-          and case new.direction
-            when 'high' then new.value < new.setpoint - new.deadband
-            when 'low' then new.value > new.setpoint + new.deadband
-            else true
-          end)
+        create function check_new_state() returns trigger language plpgsql as $$
+        begin
+          if new.state = 'cleared' and old.state <> 'cleared' and (
+            (new.tripped_at is null or new.normal_at > new.tripped_at)
+            and case new.direction
+              when 'high' then new.value < new.setpoint - new.deadband
+              when 'low' then new.value > new.setpoint + new.deadband
+              else true
+            end) is not true
+          then
+            raise 'alarm % would clear while it is active or inside its deadband', new.id;
+          end if;
+
+          if new.state = 'unacknowledged' and old.state not in ('unacknowledged', 'shelved')
+            and (old.state = 'cleared' and new.tripped_at > coalesce(old.tripped_at, '-infinity'))
+              is not true
+          then
+            raise 'alarm % would return without clearing and going active again', new.id;
+          end if;
+
+          return null;
+        end $$;
+        create trigger alarm_clears_and_returns after update of state on alarm for each row
+          execute function check_new_state()
         """,
     ).block_rollback(),
-    db_rules.on_update(
-      "alarm_returns_by_a_new_trip",
-      "alarm",
-      """
-        new.state <> 'unacknowledged' or old.state in ('unacknowledged', 'shelved')
-          or (old.state = 'cleared' and new.tripped_at > coalesce(old.tripped_at, '-infinity'))
-        """,
-    ),
   ]
 }
