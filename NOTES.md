@@ -3,7 +3,7 @@
 ## Open questions
 1. **What is a flood?** The spec doesn't say. Here, any 60 seconds that begin with an alarm going active, and in which at least 10 distinct alarms go active, are part of a flood, and such windows that overlap are one flood. A plant can be created with other numbers. So an unrelated alarm just before an upset can be its first-out.
 2. **What if the real first alarm is reported late?** "Never changes" and "the same events always latch the same alarm" can't both hold for an event that arrives after the latch. The latch waits 5 seconds from when the flood is first seen, and until then the order of arrival makes no difference. After that, "never changes" wins: the late alarm is counted, and moves the flood's start back, but doesn't become its first-out.
-3. **May an operator see a first-out in an area that they don't cover?** Here they may not. They see the floods that touch their areas, with the whole plant's counts, and such a first-out is withheld.
+3. **May an operator see a first-out in an area that they don't cover?** Here they may not. They see the floods that touch their areas, with the whole plant's counts, and such a first-out is withheld. So they do learn when a flood starts and ends, which is usually when its first-out tripped, whether it's latched, and how many alarms elsewhere are in it.
 4. **How long is history kept?** For ever, as the spec gives no limit. It grows by a row for each event, apart from values inside the deadband.
 
 ## Rules that must always hold
@@ -21,11 +21,14 @@ Alarms
 - An alarm with a setpoint is cleared by its value alone, whatever the event's kind, unless that's `active`. One without a setpoint follows its `active` and `clear` events.
 - An alarm clears whether or not it was acknowledged.
 - A shelved alarm stays shelved until someone unshelves it, and has to be acknowledged again then. If its value is inside the deadband, it comes back unacknowledged.
-- An alarm that's defined again keeps its state, and its new limit applies from its next event. Alarms can't be deleted.
+- An alarm that's defined again keeps its state, and its new limit applies from its next event or unshelving, even if that event is late or sent again. Alarms can't be deleted.
+- A cleared alarm stays cleared if its value comes back inside the deadband.
 - Supervisors cover every area, and may do all that an operator may.
 
 Events
 - Events count in the order of their timestamps. A late one goes into the history, but doesn't undo what a newer one did to the alarm's state. Sending one again doesn't count it twice.
+- A late return to normal doesn't clear an alarm whose newest value is inside the deadband. If it trips again, that still counts as going active.
+- Events with the same timestamp are taken in the order that they arrive, so the last one's value is shown.
 - If an alarm has a trip and a return to normal at the same instant, it stays active.
 - An event is rejected, and the rest of its batch kept, if its tag isn't defined, it's over a minute ahead of the server's clock or before 1970, its value is beyond ±10¹², or it lacks a value that it needs. A `value` needs one, as does a `clear` of an alarm with a setpoint. Malformed JSON or a missing field refuses the whole batch.
 - Values are rounded to six decimal places, and timestamps are kept to the microsecond.
@@ -34,7 +37,12 @@ Floods
 - A flood includes `started_at`, and not `ends_at`, which is in the future while it goes on. A plant's rule for floods can't be changed.
 - A shelved alarm that goes active counts in a flood, and can be its first-out.
 - Until it's latched, late events can move a flood, join it to another or undo it, so its id may disappear. Once it's latched its span only grows, and it's never joined to another latched flood.
+- A late trip can show that an alarm was active before a latched flood. It's then no longer counted, even if it's the first-out, so the count can fall below the plant's threshold.
 - A first-out shows the priority that it had at the latch, and the area that it's in now.
+
+Ids
+- New alarms and floods get random ids, below 2⁵³, so that an id tells nothing of other areas. Those from an older build keep their counted ones.
+- Searches' ids are counted across all plants, so a gap shows that another plant has saved one.
 
 Searches
 - Saved searches are shared by the plant's control room, and each has its own name.

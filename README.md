@@ -39,10 +39,12 @@ api $olu GET /plants/1/floods
 The last reply has this flood. `first_out` and `followed_by` are null until it's latched.
 
 ```json
-{"id": 1, "started_at": "2027-01-04T10:00:00.000Z", "ends_at": "2027-01-04T10:01:00.000Z",
+{"id": 4821907735120416, "started_at": "2027-01-04T10:00:00.000Z", "ends_at": "2027-01-04T10:01:00.000Z",
  "alarm_count": 3, "is_latched": true, "followed_by": 2,
  "first_out": {"tag": "PT-101", "priority": "high", "at": "2027-01-04T10:00:00.000Z", "area": 3}}
 ```
+
+**When you upgrade** a database that doesn't have the migration `check_alarm_clears_and_returns` yet, stop the older copies first. It refuses some of their batches, and they can't start again after it.
 
 ## Routes
 
@@ -78,16 +80,37 @@ A search is a list of terms, as above, or a filter such as `state != "cleared" a
 
 ## What's proved, and what's tested
 
-Proved, of the code that decides:
+A proof can't see what a SQL statement reads or writes, so each one here is about the code between the statements.
+
+### Proved
+
+Alarms
 - An event or an operator's action moves an alarm only as that table says, and an action is refused just when the table has no row for it.
 - An alarm with a setpoint clears only when its latest value is outside the deadband, on the safe side.
-- A trip leaves an alarm cleared only if a later event has said that it's normal. A return to normal that's later than its other events clears it, unless it's shelved.
-- Of the activations that it's given, the latch chooses the earliest, then the highest priority, then the first tag name, whatever their order. Finding a flood's activations is only tested.
-- A flood's summary withholds its first-out from just those who don't cover its area. Looking up their areas is only tested.
+- Both rules hold of each status that a batch or an action saves, under the limit that was loaded with the alarm. A cleared alarm is saved as active only with a newer trip. That covers every caller of the function that saves a status. A statement that went round it would meet only the database's checks.
+- A trip leaves an alarm cleared only if a later event has said that it's normal, however long the batch. A return to normal that's later than its other events clears it, unless it's shelved. Giving each alarm its own events, in order, is only tested.
 
-Checked by the database at each commit: a latched first-out is never changed or deleted, a plant's floods never overlap, a shelved alarm doesn't become acknowledged, and a cleared one doesn't become acknowledged or shelved.
+Floods, of the activations that the code is given
+- Every window in which enough distinct alarms go active is within one span, and spans have no other time in them. Each starts with such a window and ends with one, so too few alarms never make a flood, however they chatter.
+- Fitting those spans among the latched floods loses no time, adds none, and puts none in two floods. A latched flood is never dropped or shrunk, and a span that overlaps none is a flood of its own. Those two rely on the stored floods keeping the database's constraints.
+- The time that's read again around a new or late activation takes in every window that it's in. Reading it, and saving the floods, are only tested.
+- The latch chooses the earliest activation, then the highest priority, then the first tag name, whatever their order.
 
-Only tested:
-- Where floods start and end, and their counts. They're compared with a plain model, on events that are shuffled, tied and late.
-- Loading and saving alarms, searches, the cache, and keeping plants, roles and areas apart.
+Summaries
+- A batch that changes any activations has the floods regrouped. That, a latch and defining an alarm each ask for the cached summaries to be ended. Finding the changes, and the cache itself, are only tested.
+- A summary has the span and the counts that its query found. **The counting itself is only tested.** It's left in SQL, since fetching the activations to count them was up to twice as slow, and ran out of memory on a flood of 1.5 million.
+- A summary withholds its first-out from just those who don't cover its area. Which alarm it is, its priority and its area then make no difference to that summary. Looking up their areas, and which floods they see, is only tested.
+
+### Checked by the database, on every write
+
+- An alarm moves only as the table says, and a cleared one returns only with a newer trip.
+- An alarm clears only with a value past its deadband, if it has a setpoint, and a return to normal that's later than its last trip.
+- A flood is latched only with the right one of all the stored activations at its start. So a latch that was given the wrong ones is refused.
+- A latched first-out is never changed or deleted, a latched flood never shrinks, and a plant's floods never overlap.
+
+### Only tested
+
+- Which events are activations, the floods' counts, and loading and saving. After every step of random shifts, the alarms' states and values and the floods' spans, counts and first-outs have to equal a plain model's, for a supervisor and for an operator. A shift has high and low alarms and some with no setpoint, operators' actions, alarms that are defined again, and events that are late, tied, repeated or a microsecond apart.
+- That an operator's replies don't depend on other areas. One small scene is run with and without hidden alarms and a hidden flood, and their replies from every route have to match. Larger scenes compare their lists, searches, pages, refusals and shared floods before and after hidden changes. How long a reply takes isn't compared.
+- Searches, the cache, and keeping plants and roles apart.
 - Callers who act at once, crashes and lost replies, and two copies of the server taking the largest batches.
