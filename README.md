@@ -98,14 +98,14 @@ Floods, of the activations that the code is given
 
 Summaries
 - A batch that changes any activations has the floods regrouped. That, a latch and defining an alarm each ask for the cached summaries to be ended. Finding the changes, and the cache itself, are only tested.
-- A summary has the span and the counts that its query found. **The counting itself is only tested.** It's left in SQL, since fetching the activations to count them was up to twice as slow, and ran out of memory on a flood of 1.5 million.
+- A summary has the span and the counts that its query found. **The counting itself is only tested.** It's left in SQL, since fetching the activations to count them took about twice as long for a page of floods, and ran out of memory on a flood of 1.5 million.
 - A summary withholds its first-out from just those who don't cover its area. Which alarm it is, its priority and its area then make no difference to that summary. Looking up their areas, and which floods they see, is only tested.
 
-### Checked by the database, on every write
+### Checked by the database, whichever program writes
 
 - An alarm moves only as the table says, and a cleared one returns only with a newer trip.
 - An alarm clears only with a value past its deadband, if it has a setpoint, and a return to normal that's later than its last trip.
-- A flood is latched only with the right one of all the stored activations at its start. So a latch that was given the wrong ones is refused.
+- A waiting flood is latched only with the right one of all the stored activations at its start. So a latch that was given the wrong ones is refused.
 - A latched first-out is never changed or deleted, a latched flood never shrinks, and a plant's floods never overlap.
 
 ### Only tested
