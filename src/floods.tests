@@ -101,6 +101,27 @@ test "field systems that post at the same moment make one flood" {
   })
 }
 
+test "a tie that arrives in time is latched, even if it waits behind other batches" {
+  with_server(() => {
+    site = add_site()
+    tags = ["A", "B", "C", "D", "E", "Urgent"]
+    for tag in tags {
+      site.define(tag, priority: if tag == "Urgent" { :critical } else { :low })
+    }
+
+    // They all arrive within a second, and then each takes seconds to save.
+    scenarios.set_peer("sql", :slow(200ms))
+    _ = tasks.map_index(tags.size, at => {
+      scenarios.wait(100ms * at)
+      site.send(trips("A B {tags[at]} C", 0s))
+    })
+
+    scenarios.set_peer("sql", :ok)
+    wait_for_latch()
+    expect site.floods().text_at("items.0.first_out.tag") == "Urgent"
+  })
+}
+
 test "nothing that comes after the latch changes the first-out" {
   with_server(() => {
     site = add_site()
