@@ -1,8 +1,9 @@
 import keys
+import random
 import tasks
 import server/scenarios
 import server/test_db
-import ./scene { add_site, reading, trips, wait_for_latch, with_server }
+import ./scene { Reading, add_site, reading, trips, wait_for_latch, with_server }
 
 with scenarios
 with Keys, keys.KeyChecks = scene.fake_keys()
@@ -119,6 +120,40 @@ test "a tie that arrives in time is latched, even if it waits behind other batch
     scenarios.set_peer("sql", :ok)
     wait_for_latch()
     expect site.floods().text_at("items.0.first_out.tag") == "Urgent"
+  })
+}
+
+data Arrival { delay: Duration, batch: List<Reading> }
+
+test "however long batches wait, each latch counts those that arrived within its time" {
+  set_time_limit(5m)
+  var rng = random.new(each(0..6))
+  with_server(() => {
+    site = add_site(rule: `{"flood_alarms":2,"flood_seconds":10,"latch_seconds":2}`)
+
+    // Three upsets are each reported in four batches. The last has the alarm that came first.
+    var arrivals = List<Arrival>()
+    for upset in 0..3 {
+      began = 1ms * rng.below(6000)
+      for part in 0..4 {
+        tags = "U{upset}.{3 - part}a U{upset}.{3 - part}b"
+        site.define_all(tags)
+        delay = began + 500ms * part + 1ms * rng.below(500)
+        arrivals.push(Arrival { delay, batch: trips(tags, 1m * upset) })
+      }
+    }
+
+    scenarios.set_peer("sql", :slow(1ms * (20 + rng.below(60))))
+    _ = tasks.map_index(arrivals.size, at => {
+      scenarios.wait(arrivals[at].delay)
+      site.send(arrivals[at].batch)
+    })
+
+    scenarios.set_peer("sql", :ok)
+    wait_for_latch()
+    floods = site.floods()
+    expect List.filled_by(3, at => floods.text_at("items.{at}.first_out.tag"))
+      == ["U2.0a", "U1.0a", "U0.0a"]
   })
 }
 

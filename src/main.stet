@@ -14,8 +14,12 @@ import ./plants
 import ./alarms
 import ./events
 import ./summaries
+import ./first_out
 import ./floods
 import ./searches
+
+// A first-out is chosen only under its plant's lock, and so after the batches that were in line.
+claim before first_out.choose(_) inside db.transaction { Tx.lock(_, _) returned _ }
 
 fn add_routes(edit router: http.Router<Text>) {
   plants.add_routes(edit router)
