@@ -2,7 +2,7 @@
 
 ## Open questions
 1. **What is a flood?** The spec doesn't say. Here, any 60 seconds that begin with an alarm going active, and in which at least 10 distinct alarms go active, are part of a flood, and such windows that overlap are one flood. A plant can be created with other numbers. So an unrelated alarm just before an upset can be its first-out.
-2. **What if the real first alarm is reported late?** "Never changes" and "the same events always latch the same alarm" can't both hold for an event that arrives after the latch. The latch waits 5 seconds from when the flood is first seen, and until then the order of arrival makes no difference. After that, "never changes" wins: the late alarm is counted, and moves the flood's start back, but doesn't become its first-out.
+2. **What if the real first alarm is reported late?** "Never changes" and "the same events always latch the same alarm" can't both hold for an event that arrives after the latch. The latch waits 5 seconds from when the flood is first seen, and then for every batch that has reached the database by that time. Among those, the order of arrival makes no difference. After that, "never changes" wins: the late alarm is counted, and moves the flood's start back, but doesn't become its first-out.
 3. **May an operator see a first-out in an area that they don't cover?** Here they may not. They see the floods that touch their areas, with the whole plant's counts, and such a first-out is withheld. So they do learn when a flood starts and ends, which is usually when its first-out tripped, whether it's latched, and how many alarms elsewhere are in it.
 4. **How long is history kept?** For ever, as the spec gives no limit. It grows by a row for each event, apart from values inside the deadband.
 

@@ -94,7 +94,7 @@ Floods, of the activations that the code is given
 - Every window in which enough distinct alarms go active is within one span, and spans have no other time in them. Each starts with such a window and ends with one, so too few alarms never make a flood, however they chatter.
 - Fitting those spans among the latched floods loses no time, adds none, and puts none in two floods. A latched flood is never dropped or shrunk, and a span that overlaps none is a flood of its own. Those two rely on the stored floods keeping the database's constraints.
 - The time that's read again around a new or late activation takes in every window that it's in. Reading it, and saving the floods, are only tested.
-- The latch chooses the earliest activation, then the highest priority, then the first tag name, whatever their order.
+- The latch chooses the earliest activation, then the highest priority, then the first tag name, whatever their order. It does so only once it has the plant's lock. That this puts it behind the batches that arrived in time is only tested.
 
 Summaries
 - A batch that changes any activations has the floods regrouped. That, a latch and defining an alarm each ask for the cached summaries to be ended. Finding the changes, and the cache itself, are only tested.

@@ -8,7 +8,6 @@ import sql { Row }
 import server/auth
 import server/db { Tx }
 import server/http { SignedIn, Staff }
-import server/jobs_sql
 import server/owned
 import server/row_ids
 import server/tables
@@ -207,8 +206,8 @@ pub fn signals_of(plant: Tenant) -> sql.Writable<Signals> { Signals.writable(pla
 
 pub fn floods_of(plant: Tenant) -> sql.Writable<Floods> { Floods.writable(plant) }
 
-pub fn latch_times() -> jobs_sql.Times<Floods, Plant> {
-  jobs_sql.times(Floods.whole(), "latch_at", key: "id")
+pub fn waiting_floods() -> owned.Due<Floods, Plant> {
+  Floods.whole().due_when("latch_at is not null")
 }
 
 // ## Saved searches

@@ -132,10 +132,9 @@ pub Migrations is db.Schema {
           unique (plant_id, name))
         """,
     ),
-    // A flood starts at its earliest activation until it's latched. If an alarm's priority changes
-    // while its flood is being latched, this may refuse the latch, which is then tried again.
+    // A flood starts at its earliest activation until it's latched.
     //
-    // The flood's lock keeps its activations as they are. db_rules doesn't know that, so it would
+    // The plant's lock keeps its activations as they are. db_rules doesn't know that, so it would
     // add a trigger to every signal, and have all plants' batches take turns to commit.
     db.step(
       "check_first_out_came_first",

@@ -1,6 +1,8 @@
 // Keeps each plant's floods in step with its history, and latches their first-out alarms.
 import sql { Row }
 import server/db { Tx }
+import server/jobs
+import server/jobs_sql
 import server/row
 import ./access { Tenant }
 import ./first_out { Activation }
@@ -24,7 +26,7 @@ pub fn regroup(edit tx: Tx, plant: Tenant, changed: [Moment]) {
     window: Duration.from_seconds(rule.flood_seconds),
   }
 
-  // These locks keep a flood from being latched while it's being changed.
+  // These locks hold off an older copy of the server, which latches without the plant's lock.
   var waiting = tx.all<StoredFlood>(
     "select * from {floods} where latch_at is not null order by starts_at for update"
   )
@@ -78,22 +80,55 @@ fn activations_in(edit tx: Tx, plant: Tenant, spans: [Span]) -> List<Activation>
     """)
 }
 
-pub fn latch_when_due() { access.latch_times().when_due_as_owner(latch) }
+// ## Latching
 
-// The flood is locked by now, and `regroup` waits for that. Taking the plant's lock as well could
-// deadlock, since `regroup` takes that first.
-fn latch(plant: Tenant, edit tx: Tx, id: Str) {
+// A backlog is latched this many at a time, so that it doesn't keep the operators waiting.
+const latches_per_turn = 200
+
+// A latch stands in line for the plant's lock, so it counts every batch that got there in time. A
+// job's own steps can't do that, since they've locked the flood, and `regroup` would deadlock.
+pub fn latch_when_due() {
+  jobs_sql.run_due_as_owner(
+    "latches",
+    () => access.waiting_floods(),
+    "latch_at",
+    once_per: "id",
+    (_: Tenant, edit _: Tx, flood: StoredFlood, _: Bool) => some(flood.id),
+    (plant: Tenant, job: jobs.Job<Int>) => db.transaction(
+      tx => take_turn(edit tx, plant, job.value)
+    ),
+    (_: Tenant, edit _: Tx, _: StoredFlood?, _: ()) => {},
+    jobs.Options { max_concurrent_per_owner: 1 },
+  )
+}
+
+// Latches the flood `id`, and others that are due. Those that fall due during the wait are left for
+// another turn, since their batches may be further back in the line.
+fn take_turn(edit tx: Tx, plant: Tenant, id: Int) {
   claim if succeeds { summaries.forget called }
 
-  floods = access.floods_of(plant)
-  flood = row.required(tx.one<StoredFlood>("select * from {floods} where id = {id}::int8"))
+  joined_at = row.required(tx.one<Moment>("select now()"))
+  tx.lock(plant)
+  due = tx.all<StoredFlood>("""
+    select * from {access.floods_of(plant)} where latch_at <= {joined_at}
+    order by id = {id} desc, latch_at limit {latches_per_turn}
+    """)
+  for flood in due {
+    tx.savepoint(same => latch(edit same, plant, flood)) catch e {
+      Log.line("couldn't latch flood {flood.id}, which will be tried again: {e}")
+    }
+  }
+
+  summaries.forget(edit tx, plant)
+}
+
+fn latch(edit tx: Tx, plant: Tenant, flood: StoredFlood) {
   first = first_out.choose(activations_in(edit tx, plant, [flood.span]))
     else panic("until it's latched, a flood starts at an activation")
 
   tx.must_change("""
-    update {floods} set latch_at = null,
+    update {access.floods_of(plant)} set latch_at = null,
       first_tag = {first.tag}, first_priority = {first.priority}, first_at = {first.at}
     where id = {flood.id}
     """)
-  summaries.forget(edit tx, plant)
 }
