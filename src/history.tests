@@ -1,3 +1,4 @@
+import json
 import keys
 import server/scenarios
 import server/test_db
@@ -38,5 +39,22 @@ test "a late event takes its place in the history" {
 
     site.send([reading("A", 5s, 50)])
     expect activations() == "A1 A5"
+  })
+}
+
+test "readings that are sent again after the limit has changed don't go active a second time" {
+  (value, setpoint, expected) = each((105.0, 200, "A1"), (50.0, 40, ""))
+  with_server(() => {
+    site = add_site()
+    site.define("A")
+    batch = [reading("A", 1s, value), reading("A", 2s, value), reading("A", 3s, value)]
+    site.send(batch)
+    expect activations() == expected
+
+    limit = json.object().put("direction", "high").put("setpoint", setpoint).put("deadband", 2)
+    body = json.object().put("area", 1).put("priority", "low").object("limit", limit).finish()
+    expect site.supervisor.put("{site.path}/alarms/A", body).status() == 200
+    site.send(batch)
+    expect activations() == expected
   })
 }
