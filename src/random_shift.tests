@@ -3,6 +3,7 @@ import json { Json }
 import keys
 import random { Rng }
 import server/scenarios { TestClient }
+import server/test_db
 import ./model { AlarmShown, Definition, Event, FloodShown, Limit, Number }
 import ./scene { Site, add_site, origin, with_server }
 
@@ -111,6 +112,47 @@ test "the control room sees what the model does, after every step of a random sh
       shift.take_step(edit rng, origin + 1s * step)
       shift.compare(shift.site.supervisor, every_area)
       shift.compare(shift.site.operator, operator_areas)
+    }
+  })
+}
+
+fn activations() -> List<List<Text?>> {
+  test_db.rows("select tag, at from signal where went_active order by at, tag")
+}
+
+// This doesn't ask the model, which could share a mistaken rule with the server.
+test "sending a batch again never changes when alarms went active, whatever has happened since" {
+  set_time_limit(5m)
+  var rng = random.new(each(0..5))
+  with_server(() => {
+    site = add_site()
+    var batches = List<Batch>()
+    for step in 0..20 {
+      for tag in tags {
+        if step > 0 and rng.below(3) > 0 { continue }
+        definition = json.encode(random_definition(edit rng))
+        expect site.supervisor.put("{site.path}/alarms/{tag}", definition).status() == 200
+      }
+
+      if not batches.is_empty() {
+        before = activations()
+        again = json.encode(one_of(edit rng, batches))
+        expect site.field.post("{site.path}/events", again).status() == 200
+        expect activations() == before
+      }
+
+      // Only an event that was accepted can be repeated.
+      var batch = Batch { events: [] }
+      for _ in 0..12 {
+        batch.events.push(random_event(edit rng, origin + 1s * step))
+      }
+
+      reply = site.field.post("{site.path}/events", json.encode(batch))
+      for at in reverse 0..reply.int_at("rejected.size") {
+        _ = batch.events.remove(reply.int_at("rejected.{at}.index"))
+      }
+
+      batches.push(batch)
     }
   })
 }
