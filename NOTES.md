@@ -21,7 +21,8 @@ Alarms
 - An alarm with a setpoint is cleared by its value alone, whatever the event's kind, unless that's `active`. One without a setpoint follows its `active` and `clear` events.
 - An alarm clears whether or not it was acknowledged.
 - A shelved alarm stays shelved until someone unshelves it, and has to be acknowledged again then. If its value is inside the deadband, it comes back unacknowledged.
-- An alarm that's defined again keeps its state, and its new limit applies from its next event or unshelving, even if that event is late or sent again. Alarms can't be deleted.
+- An alarm that's defined again keeps its state. Its new limit applies to unshelving, and to events that are newer than any it had by then. Any other event goes into the history under the limit of its own time, and reaches the alarm's state and value only if it means the same under the present one.
+- Alarms can't be deleted.
 - A cleared alarm stays cleared if its value comes back inside the deadband.
 - Supervisors cover every area, and may do all that an operator may.
 

@@ -191,6 +191,15 @@ Signals is tables.OfTenant {
   mentions = ["tag"]
 }
 
+pub type PastLimits {}
+
+PastLimits is tables.OfTenant {
+  Tenant = Plant
+  name = "past_limit"
+  tenant_column = "plant_id"
+  mentions = ["tag"]
+}
+
 pub type Floods {}
 
 Floods is tables.OfTenant {
@@ -203,6 +212,8 @@ Floods is tables.OfTenant {
 pub fn alarms_of(plant: Tenant) -> sql.Rows<Alarms> { Alarms.readable(plant) }
 
 pub fn signals_of(plant: Tenant) -> sql.Writable<Signals> { Signals.writable(plant) }
+
+pub fn past_limits_of(plant: Tenant) -> sql.Writable<PastLimits> { PastLimits.writable(plant) }
 
 pub fn floods_of(plant: Tenant) -> sql.Writable<Floods> { Floods.writable(plant) }
 

@@ -11,6 +11,7 @@ import ./access { Alarms, Area, ControlRoom, FieldSystem, Supervisor }
 import ./lifecycle { Action, Deadband, Direction, Event, Limit, State, Status, Value }
 import ./plants { Paging }
 import ./tags { Priority, Tag }
+import ./past_limits
 import ./summaries
 
 pub fn add_routes(edit router: http.Router<Text>) {
@@ -84,12 +85,18 @@ data Definition is Json {
   limit: Limit? = none,
 }
 
-// An alarm that's defined again keeps its state. Its new limit applies from its next event.
+// An alarm that's defined again keeps its state. Its new limit applies to newer events than it has.
 fn define(caller: Supervisor, edit tx: Tx, tag: Str, new: Definition) -> AlarmView {
   // Who may see a flood, and its first-out, depends on its alarms' areas.
   claim if succeeds { summaries.forget called }
 
   name = error.check_field("tag", Tag.of(copy tag), "must be 1 to 100 letters, digits and _-.:")
+  if tx.one<Alarm>("select * from {caller.alarms()} where tag = {name}") is some(before)
+      and before.limit() != new.limit
+      and before.status.latest_at() is some(until) {
+    past_limits.keep(edit tx, caller.plant, name, before.limit(), until)
+  }
+
   summaries.forget(edit tx, caller.plant)
   row.required(tx.execute_one<Alarm>("""
     insert into {caller.alarms()}

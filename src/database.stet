@@ -199,5 +199,20 @@ pub Migrations is db.Schema {
           execute function check_new_state()
         """,
     ).block_rollback(),
+    db.step(
+      "create_past_limit",
+      """
+        create table past_limit (
+          plant_id bigint not null,
+          tag text collate "C" not null,
+          until timestamptz not null,
+          direction text,
+          setpoint numeric(19, 6),
+          deadband numeric(19, 6),
+          primary key (plant_id, tag, until),
+          foreign key (plant_id, tag) references alarm (plant_id, tag),
+          constraint whole_limit check (num_nulls(direction, setpoint, deadband) in (0, 3)))
+        """,
+    ),
   ]
 }

@@ -9,6 +9,7 @@ import ./lifecycle { Event, Kind, Number, Value }
 import ./tags { Tag }
 import ./history { NewSignal }
 import ./floods
+import ./past_limits
 
 pub fn add_routes(edit router: http.Router<Text>) {
   router.with(http.Options { max_body: 4 << 20, cpu: 2s }, group => {
@@ -73,12 +74,18 @@ fn post(caller: FieldSystem, edit tx: Tx, batch: Batch) -> Receipt {
   }
 
   accepted.sort_by(tagged => tagged.event.at)
+  past = past_limits.load(edit tx, caller.plant, names, since: accepted.first()?.event.at else now)
   var signals = List<NewSignal>(), events_by_tag = Map<Text, List<Event>>()
   for tagged in accepted {
-    events_by_tag.get_or_insert(tagged.tag, []).push(tagged.event)
-    if tagged.event.signal(known[tagged.tag].limit()) is some(signal) {
-      signals.push(NewSignal { tag: tagged.tag, at: tagged.event.at, is_trip: signal is :trip })
+    TaggedEvent { tag, event } = tagged
+    limit = known[tag].limit()
+    signal = event.signal(past.limit_at(tag, event.at, limit))
+    if signal is some(said) {
+      signals.push(NewSignal { tag, at: event.at, is_trip: said is :trip })
     }
+
+    // The state follows the present limit, so it's left alone by an event that this would misread.
+    if signal == event.signal(limit) { events_by_tag.get_or_insert(tag, []).push(event) }
   }
 
   for tag, events in events_by_tag { alarms.apply_events(caller, edit tx, known[tag], events) }

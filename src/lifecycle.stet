@@ -94,6 +94,11 @@ pub Status is Row
 
 pub fn Status.new() -> Status { Status {} }
 
+// Returns the time of the newest event that has left a mark here.
+pub fn Status.latest_at(self) -> Moment? {
+  [@value_at, @tripped_at, @normal_at].filter_map(at => at).max()
+}
+
 fn is_before(time: Moment, other: Moment?) -> Bool { other is some(later) and time < later }
 
 fn Status.may_clear(self, limit: Limit?) -> Bool {

@@ -18,29 +18,41 @@ pub data Event is Json { tag: Text, kind: Kind, at: Moment, value: Number? }
 
 type Meaning = trip | normal | neither
 
-// An event means what it did under the limit that its alarm had when it arrived.
-data Heard { at: Moment, value: Number?, meaning: Meaning }
+data Heard { at: Moment, value: Number?, meaning: Meaning, limit: Limit? }
 
-data Alarm { tag: Text, definition: Definition, state: State = :cleared, heard: List<Heard> = [] }
+// `history` has every event that was accepted, and `heard` has those that its state has followed.
+data Alarm {
+  tag: Text,
+  definition: Definition,
+  state: State = :cleared,
+  history: List<Heard> = [],
+  heard: List<Heard> = [],
+}
 
 fn Limit.meaning_of(self, value: Number) -> Meaning {
   past_setpoint = if @direction is :high { value - @setpoint } else { @setpoint - value }
   if past_setpoint >= 0 { :trip } else if -past_setpoint <= @deadband { :neither } else { :normal }
 }
 
-// Returns none if the event is rejected.
-fn Alarm.meaning_of(self, event: Event) -> Meaning? {
-  match (event.kind, @definition.limit, event.value) {
+// Returns none if the event lacks a value that it needs.
+fn Event.meaning_under(self, limit: Limit?) -> Meaning? {
+  match (@kind, limit, @value) {
     (:active, _, _) => :trip
     (:clear, none, _) => :normal
     (_, _, none) => none
     (:value, none, _) => :neither
-    (_, some(limit), some(value)) => limit.meaning_of(value)
+    (_, some(bounds), some(value)) => bounds.meaning_of(value)
   }
 }
 
-fn Alarm.times_of(self, meaning: Meaning) -> List<Moment> {
-  @heard.filter(one => one.meaning == meaning).map(one => one.at)
+// An event is judged by the limit that the alarm had when it first got one as new as that.
+fn Alarm.limit_at(self, at: Moment) -> Limit? {
+  first = @history.first_where(one => one.at >= at) else return @definition.limit
+  first.limit
+}
+
+fn times_of(events: [Heard], meaning: Meaning) -> List<Moment> {
+  events.filter(one => one.meaning == meaning).map(one => one.at)
 }
 
 fn Alarm.latest_reading(self) -> Heard? {
@@ -48,7 +60,8 @@ fn Alarm.latest_reading(self) -> Heard? {
 }
 
 fn Alarm.is_normal(self) -> Bool {
-  is_every_trip_over = @times_of(:trip).all(trip => @times_of(:normal).any(normal => normal > trip))
+  is_every_trip_over =
+    times_of(@heard, :trip).all(trip => times_of(@heard, :normal).any(normal => normal > trip))
   limit = @definition.limit else return is_every_trip_over
   is_every_trip_over
     and @latest_reading()?.value is some(value)
@@ -56,9 +69,15 @@ fn Alarm.is_normal(self) -> Bool {
 }
 
 fn Alarm.hear(edit self, event: Event, meaning: Meaning) {
-  @heard.push(Heard { at: event.at, value: event.value, meaning })
+  limit = @limit_at(event.at)
+  at_its_time = event.meaning_under(limit) else :neither
+  @history.push(Heard { at: event.at, value: event.value, meaning: at_its_time, limit })
+  if at_its_time != meaning { return }
+
+  @heard.push(Heard { at: event.at, value: event.value, meaning, limit })
   match (meaning, @state) {
-    (:trip, :cleared) if @times_of(:normal).all(at => at <= event.at) => @state = :unacknowledged
+    (:trip, :cleared) if times_of(@heard, :normal).all(at => at <= event.at) =>
+      @state = :unacknowledged
     (:normal, :unacknowledged | :acknowledged) if @is_normal() => @state = :cleared
     else => {}
   }
@@ -66,7 +85,7 @@ fn Alarm.hear(edit self, event: Event, meaning: Meaning) {
 
 // An alarm goes active at a trip, if it has returned to normal since each earlier one.
 fn Alarm.activations(self) -> List<Moment> {
-  (trips, normals) = (@times_of(:trip), @times_of(:normal))
+  (trips, normals) = (times_of(@history, :trip), times_of(@history, :normal))
   trips.filter(at => trips.all(other => other >= at or normals.any(normal => other < normal <= at)))
 }
 
@@ -89,7 +108,7 @@ pub fn Plant.post(edit self, events: [Event]) -> Int {
   var accepted = 0
   for event in events.sorted_by(event => event.at) {
     edit alarm = @alarms.first_where(alarm => alarm.tag == event.tag) else continue
-    alarm.hear(event, alarm.meaning_of(event) else continue)
+    alarm.hear(event, event.meaning_under(alarm.definition.limit) else continue)
     accepted += 1
   }
 
