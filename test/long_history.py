@@ -1,0 +1,106 @@
+#!/usr/bin/env python3
+"""Runs the built server on a plant that has more activations than one request could hold."""
+import json
+import os
+import subprocess
+import time
+import urllib.error
+import urllib.request
+from datetime import datetime, timedelta, timezone
+
+ADMIN = "the-admin-token-for-this-script"
+ORIGIN = datetime.now(timezone.utc) - timedelta(days=30)
+OUTAGE = 500_000  # seconds, which is nearly six days
+
+
+def call(token, method, path, body=None):
+    request = urllib.request.Request(
+        os.environ["URL"].rstrip("/") + path,
+        method=method,
+        data=None if body is None else json.dumps(body).encode(),
+        headers={"authorization": f"Bearer {token}", "content-type": "application/json"},
+    )
+    with urllib.request.urlopen(request, timeout=60) as reply:
+        return json.loads(reply.read())
+
+
+def sql(statement):
+    subprocess.run(["psql", "-Xqc", statement, os.environ["DATABASE_URL"]], check=True)
+
+
+def wait_until(is_done):
+    deadline = time.monotonic() + 60
+    while not is_done():
+        assert time.monotonic() < deadline, "gave up waiting"
+        time.sleep(0.2)
+
+
+def is_up():
+    try:
+        call(ADMIN, "GET", "/admin/plants")
+        return True
+    except (urllib.error.URLError, ConnectionError):
+        return False
+
+
+def tag(name):
+    return name.ljust(100, "x")
+
+
+def at(second):
+    return (ORIGIN + timedelta(seconds=second)).isoformat()
+
+
+def check():
+    plant = call(ADMIN, "POST", "/admin/plants", {"name": "North", "rule": {"latch_seconds": 3600}})
+    path = f"/plants/{plant['id']}"
+
+    def enrol(role, areas=()):
+        member = {"plant_id": plant["id"], "name": role, "role": role, "areas": areas}
+        return call(ADMIN, "POST", "/admin/members", member)["token"]
+
+    field, supervisor = enrol("field"), enrol("supervisor")
+
+    def post(what, events):
+        began = time.monotonic()
+        batch = [{"tag": tag(name), "kind": kind, "at": at(second)} for name, kind, second in events]
+        assert call(field, "POST", f"{path}/events", {"events": batch})["accepted"] == len(batch)
+        print(f"{what}: {time.monotonic() - began:.2f} s", flush=True)
+
+    def floods(token=supervisor):
+        return call(token, "GET", f"{path}/floods")["items"]
+
+    def pulses(name, seconds):
+        return [(name, kind, s + d) for s in seconds for kind, d in (("active", 0), ("clear", 1))]
+
+    for name in [f"Chatter{n}" for n in range(8)] + ["Late1", "Late2"]:
+        call(supervisor, "PUT", f"{path}/alarms/{tag(name)}", {"area": 1, "priority": "low"})
+
+    # Eight alarms chatter for days, which is too few for a flood. Posting that would take minutes,
+    # so just its 800,000 activations are written straight to the database.
+    sql(f"""
+        insert into signal (plant_id, tag, at, is_trip, went_active)
+        select plant_id, tag, '{at(0)}'::timestamptz + second * interval '1s', true, true
+        from alarm, generate_series(0, {OUTAGE}, 5) second where tag like 'Chatter%'
+        """)
+
+    # A field system that was cut off for those days catches up.
+    post("days of one alarm", pulses("Late1", range(3, OUTAGE, 100)))
+    assert floods() == []
+
+
+server = subprocess.Popen(
+    [os.environ["PROGRAM"]],
+    env={**os.environ, "ADMIN_TOKEN": ADMIN},
+    stdout=subprocess.DEVNULL,
+    stderr=open("server.log", "w"),
+)
+try:
+    wait_until(is_up)
+    check()
+except BaseException:
+    print(*open("server.log").readlines()[-10:], sep="")
+    raise
+finally:
+    server.terminate()
+    server.wait()
