@@ -9,7 +9,7 @@ import urllib.request
 from datetime import datetime, timedelta, timezone
 
 ADMIN = "the-admin-token-for-this-script"
-ORIGIN = datetime.now(timezone.utc) - timedelta(days=30)
+ORIGIN = datetime.now(timezone.utc).replace(microsecond=0) - timedelta(days=30)
 OUTAGE = 500_000  # seconds, which is nearly six days
 
 
@@ -87,6 +87,22 @@ def check():
     # A field system that was cut off for those days catches up.
     post("days of one alarm", pulses("Late1", range(3, OUTAGE, 100)))
     assert floods() == []
+
+    # A tenth alarm makes all of that one flood. Everything that reads a flood has to cope with it.
+    post("days of another", pulses("Late2", range(3, OUTAGE, 100)))
+    post("one trip while it waits", pulses("Late2", [2 * OUTAGE]))
+    [flood] = floods()
+    span = [datetime.fromisoformat(flood[name].replace("Z", "+00:00")) for name in ("started_at", "ends_at")]
+    assert [moment.isoformat() for moment in span] == [at(0), at(OUTAGE - 97 + 60)], flood
+    assert (flood["alarm_count"], flood["is_latched"]) == (10, False), flood
+
+    sql("update flood set latch_at = now()")
+    wait_until(lambda: floods()[0]["is_latched"])
+    post("days more, once it's latched", pulses("Late1", range(53, OUTAGE - 100, 100)))
+    [latched] = floods(enrol("operator", [1]))
+    assert (latched["id"], latched["ends_at"]) == (flood["id"], flood["ends_at"]), latched
+    assert (latched["first_out"]["tag"], latched["followed_by"]) == (tag("Chatter0"), 9), latched
+    assert floods(enrol("operator", [2])) == []
 
 
 server = subprocess.Popen(
