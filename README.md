@@ -93,7 +93,7 @@ Alarms
 Floods, of the activations that the code is given
 - Every window in which enough distinct alarms go active is within one span, and spans have no other time in them. Each starts with such a window and ends with one, so too few alarms never make a flood, however they chatter.
 - Fitting those spans among the latched floods loses no time, adds none, and puts none in two floods. A latched flood is never dropped or shrunk, and a span that overlaps none is a flood of its own. Those two rely on the stored floods keeping the database's constraints.
-- The time that's read again around a new or late activation takes in every window that it's in. Reading it, and saving the floods, are only tested.
+- The time that's read again around a new or late activation takes in every window that it's in. Reading it in pages, joining their spans, and saving the floods, are only tested.
 - The latch chooses the earliest activation, then the highest priority, then the first tag name, whatever their order. It does so only once it has the plant's lock. That this puts it behind the batches that arrived in time is only tested.
 
 Summaries
@@ -114,3 +114,4 @@ Summaries
 - That an operator's replies don't depend on other areas. One small scene is run with and without hidden alarms and a hidden flood, and their replies from every route have to match. Larger scenes compare their lists, searches, pages, refusals and shared floods before and after hidden changes. How long a reply takes isn't compared.
 - Searches, the cache, and keeping plants and roles apart.
 - Callers who act at once, crashes and lost replies, and two copies of the server taking the largest batches.
+- Late batches, a latch and summaries on a history of 800,000 activations. That script needs `psql`.

@@ -2,8 +2,8 @@
 import sql { Row }
 import ./tags { Priority }
 
-// One time that an alarm went active.
-pub data Activation is Row { tag: Text, priority: Priority, at: Moment }
+// An activation that may be the first-out.
+pub data Candidate is Row { tag: Text, priority: Priority, at: Moment }
 
 spec fn urgency(priority: Priority) -> Int {
   match priority {
@@ -15,13 +15,13 @@ spec fn urgency(priority: Priority) -> Int {
 }
 
 // Tag names are compared byte by byte, so T10 comes before T9.
-spec fn beats(one: Activation, other: Activation) -> Bool {
+spec fn beats(one: Candidate, other: Candidate) -> Bool {
   if one.at != other.at { return one.at < other.at }
   if one.priority != other.priority { return urgency(one.priority) > urgency(other.priority) }
   one.tag < other.tag
 }
 
-pub fn choose(activations: [Activation]) -> Activation? {
+pub fn choose(activations: [Candidate]) -> Candidate? {
   claim (result is none) == activations.is_empty()
   claim if result is some(first) {
     activations.has(first) and every other in activations { other == first or beats(first, other) }
@@ -36,7 +36,7 @@ pub fn choose(activations: [Activation]) -> Activation? {
 }
 
 // Neither their order nor a repeat makes any difference.
-pub proof fn same_activations_same_choice(ours: [Activation], theirs: [Activation]) {
+pub proof fn same_activations_same_choice(ours: [Candidate], theirs: [Candidate]) {
   require every one in ours { theirs.has(one) }
   require every one in theirs { ours.has(one) }
 
@@ -45,11 +45,11 @@ pub proof fn same_activations_same_choice(ours: [Activation], theirs: [Activatio
 
 test "a tie is broken by priority, and then by tag name" {
   at = Moment.epoch()
-  winner = Activation { tag: "T10", priority: :high, at }
+  winner = Candidate { tag: "T10", priority: :high, at }
   var activations = [
-    Activation { tag: "A", priority: :critical, at: at + 1us },
-    Activation { tag: "B", priority: :medium, at },
-    Activation { tag: "T9", priority: :high, at },
+    Candidate { tag: "A", priority: :critical, at: at + 1us },
+    Candidate { tag: "B", priority: :medium, at },
+    Candidate { tag: "T9", priority: :high, at },
     copy winner,
   ]
 

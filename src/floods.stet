@@ -5,8 +5,8 @@ import server/jobs
 import server/jobs_sql
 import server/row
 import ./access { Tenant }
-import ./first_out { Activation }
-import ./grouping { Flood, Span, Threshold }
+import ./first_out { Candidate }
+import ./grouping { Activation, Flood, Span, Threshold }
 import ./plants { FloodRule }
 import ./summaries
 
@@ -32,10 +32,7 @@ pub fn regroup(edit tx: Tx, plant: Tenant, changed: [Moment]) {
   )
 
   near_changes = changed.map(at => threshold.reach_of(at))
-  crowded = grouping.crowded_spans(
-    threshold,
-    activations_in(edit tx, plant, near_changes + waiting.map(flood => flood.span)),
-  )
+  crowded = crowded_in(edit tx, plant, threshold, near_changes + waiting.map(flood => flood.span))
 
   latched = latched_among(edit tx, plant, crowded)
   pieces = latched.map(flood => Flood { span: flood.span, latched_id: flood.id })
@@ -66,18 +63,57 @@ fn latched_among(edit tx: Tx, plant: Tenant, spans: [Span]) -> List<StoredFlood>
     """)
 }
 
-// `offset 0` has Postgres look each span up in the index, whatever its statistics say.
-fn activations_in(edit tx: Tx, plant: Tenant, spans: [Span]) -> List<Activation> {
-  apart = grouping.merged(spans)
-  (starts, ends) = (apart.map(span => span.starts_at), apart.map(span => span.ends_at))
-  tx.all<Activation>("""
-    select found.tag, found.at,
-      (select priority from {access.alarms_of(plant)} where alarm.tag = found.tag) as priority
-    from unnest({starts}::timestamptz[], {ends}::timestamptz[]) span (starts_at, ends_at)
+// A late batch can span more activations than a request can hold, so they're read in pages.
+const page_size = 8192
+
+// Goes from the newest page to the oldest, and carries along what earlier windows need.
+fn crowded_in(edit tx: Tx, plant: Tenant, threshold: Threshold, spans: [Span]) -> List<Span> {
+  var unread = grouping.merged(spans).reversed()
+  var (before_at, before_tag) = ((unread.first() else return []).ends_at, Text(""))
+  var crowded = List<Span>(), carried = List<Activation>()
+  loop {
+    page = page_before(edit tx, plant, unread, before_at, before_tag)
+    known = page + carried
+    crowded.append(grouping.crowded_spans(threshold, known))
+    if page.size < page_size { return grouping.merged(crowded) }
+
+    carried = grouping.earliest_of_each(known)
+    (before_at, before_tag) = (page[page_size - 1].at, copy page[page_size - 1].tag)
+    unread.retain(span => span.starts_at <= before_at)
+  }
+}
+
+// Returns the newest activations before this time and tag. `spans` are apart and newest first.
+fn page_before(
+  edit tx: Tx,
+  plant: Tenant,
+  spans: [Span],
+  at: Moment,
+  tag: Str,
+) -> List<Activation> {
+  (starts, ends) =
+    (spans.map(span => span.starts_at), spans.map(span => min(span.ends_at, at + 1us)))
+
+  // Postgres has to walk the index, and stop once the page is full. If it may sort, and its
+  // statistics are out of date, it reads all that's left for each page.
+  tx.execute("set local enable_sort = off")
+  page = tx.all<Activation>("""
+    select found.tag, found.at
+    from unnest({starts}::timestamptz[], {ends}::timestamptz[])
+        with ordinality span (starts_at, ends_at, place)
       cross join lateral (
         select tag, at from {access.signals_of(plant)}
-        where went_active and at >= span.starts_at and at < span.ends_at offset 0) found
+        where went_active and at >= span.starts_at and at < span.ends_at
+          and (at < {at} or tag < {tag})
+        order by at desc, tag desc limit {page_size}) found
+    order by span.place limit {page_size}
     """)
+  tx.execute("set local enable_sort to default")
+  if not page.map(one => (one.at, one.tag[..])).reversed().is_sorted() {
+    panic("a lateral join keeps the order of each span's rows")
+  }
+
+  page
 }
 
 // ## Latching
@@ -109,6 +145,9 @@ fn take_turn(edit tx: Tx, plant: Tenant, id: Int) {
 
   joined_at = row.required(tx.one<Moment>("select now()"))
   tx.lock(plant)
+
+  // A plan that was kept from when the history was young may be slow.
+  tx.execute("set local plan_cache_mode = force_custom_plan")
   due = tx.all<StoredFlood>("""
     select * from {access.floods_of(plant)} where latch_at <= {joined_at}
     order by id = {id} desc, latch_at limit {latches_per_turn}
@@ -123,8 +162,18 @@ fn take_turn(edit tx: Tx, plant: Tenant, id: Int) {
 }
 
 fn latch(edit tx: Tx, plant: Tenant, flood: StoredFlood) {
-  first = first_out.choose(activations_in(edit tx, plant, [flood.span]))
-    else panic("until it's latched, a flood starts at an activation")
+  // The rest of the flood can't have come first, and may be too much to read.
+  signals = access.signals_of(plant)
+  earliest = tx.all<Candidate>("""
+    select tag, at, (select priority from {access.alarms_of(plant)} where alarm.tag = signal.tag)
+    from {signals}
+    where went_active and at = (
+      select at from {signals}
+      where went_active and at >= {flood.span.starts_at} and at < {flood.span.ends_at}
+      order by at limit 1)
+    """)
+  first =
+    first_out.choose(earliest) else panic("until it's latched, a flood starts at an activation")
 
   tx.must_change("""
     update {access.floods_of(plant)} set latch_at = null,

@@ -1,6 +1,8 @@
 // Works out which stretches of time are floods. Nothing here reads a clock or the database.
 import sql { Row }
-import ./first_out { Activation }
+
+// One time that an alarm went active.
+pub data Activation is Row { tag: Text, at: Moment }
 
 // It includes its start, and not its end.
 pub data Span is Row { starts_at: Moment, ends_at: Moment }
@@ -245,6 +247,30 @@ proof fn wider_span_has_no_fewer(activations: [Activation], part: Span, whole: S
   (some_tags, all_tags) = (alarms_within(activations, part), alarms_within(activations, whole))
 
   subset_is_no_larger(some_tags.keys(), all_tags.keys())
+}
+
+// Returns each alarm's first activation.
+pub fn earliest_of_each(activations: [Activation]) -> List<Activation> {
+  // Nothing is made up, and an earlier window loses none of its alarms.
+  claim every kept in result { activations.has(kept) }
+  claim every one in activations {
+    any kept in result { kept.tag == one.tag and kept.at <= one.at }
+  }
+
+  claim result.all_distinct(kept => kept.tag)
+
+  var earliest = Map<Text, Activation>()
+  for done, one in activations {
+    invariant every tag, kept in earliest { kept.tag == tag and activations.has(kept) }
+    invariant every i in 0..done {
+      earliest.get(activations[i].tag) is some(kept) and kept.at <= activations[i].at
+    }
+
+    if earliest.get(one.tag) is some(kept) and kept.at <= one.at { continue }
+    earliest[one.tag] = one
+  }
+
+  earliest.values()
 }
 
 // `latched_id` is that of a flood whose first-out is latched.

@@ -8,7 +8,7 @@ fn Span.has(self, second: Int) -> Bool { @starts_at <= Moment.from_seconds(secon
 
 fn crowded(trips: [(Str, Int)]) -> List<Span> {
   crowded_spans(threshold, trips.map(((tag, second)) => {
-    Activation { tag, priority: :low, at: Moment.from_seconds(second) }
+    Activation { tag, at: Moment.from_seconds(second) }
   }))
 }
 
@@ -38,6 +38,19 @@ test "the floods cover just the seconds that are in a crowded window" (
   for second in 0..50 {
     is_crowded = starts.any(start => start <= second < start + 10)
     expect found.count(one => one.has(second)) == if is_crowded { 1 } else { 0 }
+  }
+}
+
+test "the floods are the same if the newer activations are taken first, and carried along" (
+  trips: List<(Letter, Second)>,
+) {
+  all = trips
+    .map(((letter, at)) => Activation { tag: letter.name, at: Moment.from_seconds(at) })
+    .sorted_by(one => one.at)
+  for cut in 0..=all.size {
+    newer = crowded_spans(threshold, all[cut..])
+    older = crowded_spans(threshold, all[..cut] + earliest_of_each(all[cut..]))
+    expect merged(newer + older) == crowded_spans(threshold, all)
   }
 }
 

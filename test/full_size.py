@@ -104,6 +104,14 @@ def check(pool):
     timed("the same batch again", lambda: post(many, copy=1))
     page = timed("rebuilding a page of summaries", lambda: floods(1))
     assert [flood["alarm_count"] for flood in page] == [10] * 100
+
+    # They're more than are read at once, and none is lost between two pages of activations.
+    reply, counts = {"next": ""}, []
+    while "next" in reply:
+        reply = call(supervisor, "GET", f"{path}/floods?after={reply['next']}")
+        counts += [flood["alarm_count"] for flood in reply["items"]]
+    assert counts == [10] * 1000 + [ALARMS]
+
     timed("a thousand reloads", lambda: list(pool.map(floods, range(1000))))
 
     # Every alarm goes active while those floods are waiting for their latch.
