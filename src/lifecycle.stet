@@ -220,6 +220,11 @@ pub spec fn may_follow(limit: Limit?, before: Status, after: Status) -> Bool {
   }
 }
 
+spec fn is_all_before(status: Status, at: Moment) -> Bool {
+  not (status.tripped_at is some(tripped) and tripped >= at)
+    and not (status.value_at is some(latest) and latest > at)
+}
+
 // Later events can hide that an acknowledged alarm cleared, or the value that cleared an alarm. If
 // they do, `on_clearing` is its status when it last cleared, which has to be saved first.
 pub data Outcome { on_clearing: Status?, at_end: Status }
@@ -242,6 +247,14 @@ pub fn Status.after_events(self, limit: Limit?, events: [Event]) -> Outcome {
 
   claim result.at_end.state == @state
     or (@state is not :shelved and result.at_end.state is :unacknowledged | :cleared)
+
+  // No alarm is stuck: it clears if the batch ends with a return to normal, later than all else.
+  claim if events.last() is some(last)
+      and last.signal(limit) == some(:normal)
+      and is_all_before(self, last.at)
+      and every i in 0..events.size - 1 { events[i].at < last.at } {
+    result.at_end.state is :cleared | :shelved
+  }
 
   // No event's value is newer than the one that's kept.
   claim every event in events {
@@ -266,6 +279,17 @@ pub fn Status.after_events(self, limit: Limit?, events: [Event]) -> Outcome {
     invariant every earlier in events[..done] {
       earlier.signal(limit) != some(:trip)
         or (status.tripped_at is some(tripped) and tripped >= earlier.at)
+    }
+
+    invariant if events.last() is some(last)
+        and last.signal(limit) == some(:normal)
+        and is_all_before(self, last.at)
+        and every i in 0..events.size - 1 { events[i].at < last.at } {
+      if done < events.size {
+        is_all_before(status, last.at)
+      } else {
+        status.state is :cleared | :shelved
+      }
     }
 
     was_active = status.state is not :cleared
