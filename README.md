@@ -64,7 +64,7 @@ The last reply has this flood. `first_out` and `followed_by` are null until it's
 | | `GET /plants/:plant/searches`, `…/searches/:id/alarms` | Lists the searches, or runs one |
 | Anyone | `GET /healthz` | |
 
-A list has up to 100 `items`, or `?limit=`. Pass its `next` as `?after=` for the following page.
+A list has up to 100 `items`, or fewer with `?limit=`. Pass its `next` as `?after=` for the following page.
 
 A search is a list of terms, as above, or a filter such as `state != "cleared" and (area in (3, 4) or tag starts_with "PT")`. A filter can name `id`, `tag`, `description`, `area`, `priority`, `state`, `value`, `value_at`, `direction`, `setpoint`, `deadband`, `tripped_at` and `normal_at`.
 
@@ -88,7 +88,7 @@ Alarms
 - An event or an operator's action moves an alarm only as that table says, and an action is refused just when the table has no row for it.
 - An alarm with a setpoint clears only when its latest value is outside the deadband, on the safe side.
 - Both rules hold of each status that a batch or an action saves, under the limit that was loaded with the alarm. A cleared alarm is saved as active only with a newer trip. That covers every caller of the function that saves a status. A statement that went round it would meet only the database's checks.
-- A trip leaves an alarm cleared only if a later event has said that it's normal, however long the batch. A return to normal that's later than its other events clears it, unless it's shelved. Giving each alarm its own events, in order, is only tested.
+- A trip leaves an alarm cleared only if a later event has said that it's normal, however long the batch. A return to normal that's later than its other events clears it, unless it's shelved. Giving each alarm its own events, in order, and holding back old ones that a new limit would misread, is only tested.
 
 Floods, of the activations that the code is given
 - Every window in which enough distinct alarms go active is within one span, and spans have no other time in them. Each starts with such a window and ends with one, so too few alarms never make a flood, however they chatter.
@@ -111,6 +111,7 @@ Summaries
 ### Only tested
 
 - Which events are activations, the floods' counts, and loading and saving. After every step of random shifts, the alarms' states and values and the floods' spans, counts and first-outs have to equal a plain model's, for a supervisor and for an operator. A shift has high and low alarms and some with no setpoint, operators' actions, alarms that are defined again, and events that are late, tied, repeated or a microsecond apart.
+- That sending a batch again never changes when alarms went active, even after their limits have changed.
 - That an operator's replies don't depend on other areas. One small scene is run with and without hidden alarms and a hidden flood, and their replies from every route have to match. Larger scenes compare their lists, searches, pages, refusals and shared floods before and after hidden changes. How long a reply takes isn't compared.
 - Searches, the cache, and keeping plants and roles apart.
 - Callers who act at once, crashes and lost replies, and two copies of the server taking the largest batches.
