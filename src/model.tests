@@ -27,6 +27,7 @@ data Alarm {
   state: State = :cleared,
   history: List<Heard> = [],
   heard: List<Heard> = [],
+  acknowledged_trips: List<Moment> = [],
 }
 
 fn Limit.meaning_of(self, value: Number) -> Meaning {
@@ -89,6 +90,10 @@ fn Alarm.activations(self) -> List<Moment> {
   trips.filter(at => trips.all(other => other >= at or normals.any(normal => other < normal <= at)))
 }
 
+fn Alarm.has_unseen_activation(self) -> Bool {
+  @activations().any(at => @acknowledged_trips.all(seen => at > seen))
+}
+
 // ## The plant
 
 pub data Rule is Json { flood_alarms: Int, flood_seconds: Int, latch_seconds: Int }
@@ -109,6 +114,10 @@ pub fn Plant.post(edit self, events: [Event]) -> Int {
   for event in events.sorted_by(event => event.at) {
     edit alarm = @alarms.first_where(alarm => alarm.tag == event.tag) else continue
     alarm.hear(event, event.meaning_under(alarm.definition.limit) else continue)
+    if alarm.state is :acknowledged and alarm.has_unseen_activation() {
+      alarm.state = :unacknowledged
+    }
+
     accepted += 1
   }
 
@@ -127,6 +136,7 @@ pub fn Plant.act(edit self, areas: [Int], tag: Str, action: Action) -> Int {
     else => return 409
   }
 
+  if action is :acknowledge { alarm.acknowledged_trips = times_of(alarm.history, :trip) }
   200
 }
 
