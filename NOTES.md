@@ -6,7 +6,6 @@
 3. **May an operator see a first-out in an area that they don't cover?** Here they may not. They see the floods that touch their areas, with the whole plant's counts, and such a first-out is withheld. So they do learn when a flood starts and ends, which is usually when its first-out tripped, whether it's latched, and how many alarms elsewhere are in it.
 4. **How long is history kept?** For ever, as the spec gives no limit. It grows by a row for each event, apart from values inside the deadband. Two things slow down as it grows. A late batch keeps its plant's other writes waiting for about 4 seconds for each million activations that it spans, and has to be split if that would pass 30 seconds. And each new activation ends the cached summaries, which take about a second to rebuild for each million activations in the floods listed, once for each set of areas.
 5. **What does a trip and a return to normal at the same instant mean?** Here the alarm stays active, so that the order of arrival doesn't matter. But if it was a short pulse on a coarse clock, an alarm with no setpoint stays active until its next `clear`. Its next real trip then isn't announced again, isn't counted, and can't be a first-out. The alternative is to read the pair as a pulse if the alarm was normal before it, which could hide a real trip.
-6. **Should a late return to normal undo an acknowledgement?** Here it doesn't. If an acknowledged alarm clears and trips again, and the clearing arrives last, the new trip counts in floods but the alarm stays acknowledged. The alternative is to have it acknowledged again.
 7. **Should a latched flood's count be able to fall?** Here it follows the history. A late trip can show that an alarm was active before the flood, even its first-out, and it's then no longer counted. The count can reach 0, and an operator stops seeing a flood that has none of their alarms left. The alternative is to keep whatever has been counted.
 8. **Should an event that can't be read refuse its whole batch?** Here it does, with a 400 that names it, so the trips beside it wait until the sender mends it. The alternative is to reject it alone.
 9. **May a supervisor learn that other plants save searches?** Here searches' ids are counted across all plants, so a gap shows that, and nothing else. Random ids would hide it.
@@ -19,6 +18,7 @@
 4. The same events always latch the same alarm: the earliest, then the highest priority, then the first tag name.
 5. A flood's alarm count is the number of distinct alarms that went active within it.
 6. An operator sees and acts on only the areas that they cover, and nobody reaches another plant.
+7. An alarm is never shown as acknowledged when its events show that it went active after the last trip that was acknowledged. Nothing else undoes an acknowledgement but clearing or shelving.
 
 ## Other rules
 Alarms
@@ -26,14 +26,15 @@ Alarms
 - A high alarm goes active at or above its setpoint, and a low one at or below it. The deadband's edge is inside it.
 - An alarm with a setpoint is cleared by its value alone, whatever the event's kind, unless that's `active`. One without a setpoint follows its `active` and `clear` events.
 - An alarm clears whether or not it was acknowledged.
+- An acknowledgement covers the alarm's trips up to the timestamp of the newest that had arrived by then. An alarm that was acknowledged under an older build is covered up to its newest trip at the upgrade.
 - A shelved alarm stays shelved until someone unshelves it, and has to be acknowledged again then. If its value is inside the deadband, it comes back unacknowledged.
-- An alarm that's defined again keeps its state. Its new limit applies to unshelving, and to events that are newer than any it had by then. Any other event goes into the history under the limit of its own time, and reaches the alarm's state and value only if it means the same under the present one.
+- An alarm that's defined again keeps its state. Its new limit applies to unshelving, and to events that are newer than any it had by then. Any other event goes into the history under the limit of its own time, and reaches the alarm's state and value only if it means the same under the present one. Either way, an acknowledgement goes by the history.
 - Alarms can't be deleted.
 - A cleared alarm stays cleared if its value comes back inside the deadband.
 - Supervisors cover every area, and may do all that an operator may.
 
 Events
-- Events count in the order of their timestamps. A late one goes into the history, but doesn't undo what a newer one did to the alarm's state. Sending one again doesn't count it twice.
+- Events count in the order of their timestamps. A late one goes into the history, but doesn't undo what a newer one did to the alarm's state. It can show that an acknowledged alarm went active again. Sending one again doesn't count it twice.
 - A late return to normal doesn't clear an alarm whose newest value is inside the deadband. If it trips again, that still counts as going active.
 - Events with the same timestamp are taken in the order that they arrive, so the last one's value is shown.
 - If an alarm has a trip and a return to normal at the same instant, it stays active.

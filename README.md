@@ -44,7 +44,7 @@ The last reply has this flood. `first_out` and `followed_by` are null until it's
  "first_out": {"tag": "PT-101", "priority": "high", "at": "2027-01-04T10:00:00.000Z", "area": 3}}
 ```
 
-**When you upgrade** a database that doesn't have the migration `check_alarm_clears_and_returns` yet, stop the older copies first. It refuses some of their batches, and they can't start again after it.
+**When you upgrade** a database that doesn't have the migration `add_acknowledged_to` yet, stop the older copies first. They'd leave new trips acknowledged, the database refuses some of their writes, and they can't start again after it.
 
 ## Routes
 
@@ -74,6 +74,7 @@ A search is a list of terms, as above, or a filter such as `state != "cleared" a
 |-|-|-|
 | cleared | unacknowledged | It goes active |
 | unacknowledged | acknowledged | It's acknowledged |
+| acknowledged | unacknowledged | Its events show that it went active later than the newest trip that had arrived when it was acknowledged, and don't clear it |
 | unacknowledged, acknowledged | shelved | It's shelved |
 | unacknowledged, acknowledged | cleared | It returns to normal |
 | shelved | cleared, or else unacknowledged | It's unshelved, and is back to normal, or isn't |
@@ -88,6 +89,7 @@ Alarms
 - An event or an operator's action moves an alarm only as that table says, and an action is refused just when the table has no row for it.
 - An alarm with a setpoint clears only when its latest value is outside the deadband, on the safe side.
 - Both rules hold of each status that a batch or an action saves, under the limit that was loaded with the alarm. A cleared alarm is saved as active only with a newer trip. That covers every caller of the function that saves a status. A statement that went round it would meet only the database's checks.
+- An acknowledgement covers just up to the newest trip that it's given. A batch never leaves an alarm acknowledged if it's given a later activation, and otherwise ends an acknowledgement only by clearing the alarm. Finding that trip and that activation in the history is only tested.
 - A trip leaves an alarm cleared only if a later event has said that it's normal, however long the batch. A return to normal that's later than its other events clears it, unless it's shelved. Giving each alarm its own events, in order, and holding back old ones that a new limit would misread, is only tested.
 
 Floods, of the activations that the code is given
@@ -104,6 +106,7 @@ Summaries
 ### Checked by the database, whichever program writes
 
 - An alarm moves only as the table says, and a cleared one returns only with a newer trip.
+- An acknowledged alarm becomes unacknowledged only if its row says that it went active after the trips that were acknowledged, and can't stay acknowledged then. The row isn't compared with the history.
 - An alarm clears only with a value past its deadband, if it has a setpoint, and a return to normal that's later than its last trip.
 - A waiting flood is latched only with the right one of all the stored activations at its start. So a latch that was given the wrong ones is refused.
 - A latched first-out is never changed or deleted, a latched flood never shrinks, and a plant's floods never overlap.
@@ -111,6 +114,7 @@ Summaries
 ### Only tested
 
 - Which events are activations, the floods' counts, and loading and saving. After every step of random shifts, the alarms' states and values and the floods' spans, counts and first-outs have to equal a plain model's, for a supervisor and for an operator. A shift has high and low alarms and some with no setpoint, operators' actions, alarms that are defined again, and events that are late, tied, repeated or a microsecond apart.
+- That an acknowledgement lasts just until its alarm clears, or the history shows a later activation, over random events and limits. And that one from before the upgrade covers its alarm's newest trip.
 - That sending a batch again never changes when alarms went active, even after their limits have changed.
 - That an operator's replies don't depend on other areas. One small scene is run with and without hidden alarms and a hidden flood, and their replies from every route have to match. Larger scenes compare their lists, searches, pages, refusals and shared floods before and after hidden changes. How long a reply takes isn't compared.
 - Searches, the cache, and keeping plants and roles apart.

@@ -1,6 +1,12 @@
 // An acknowledgement covers the trips that had arrived, and no later ones.
 import keys
+import sql
+import tasks
+import server/db { Schema }
 import server/scenarios
+import server/test_db
+import ./database
+import ./main
 import ./scene { Site, add_site, reading, with_server }
 
 with scenarios
@@ -68,6 +74,85 @@ test "a new trip is announced if it ties with a return to normal, in either orde
     site = tripped_site()
     acknowledge(site)
     site.send([reading("H", 5s, first), reading("H", 5s, second)])
+    expect site.state_of("H") == "unacknowledged"
+  })
+}
+
+fn raise_setpoint(site: Site) {
+  body = `{"area":1,"priority":"low","limit":{"direction":"high","setpoint":200,"deadband":2}}`
+  expect site.supervisor.put("{site.path}/alarms/H", body).status() == 200
+}
+
+test "a late trip under an old limit is announced, unless it arrived before the acknowledgement" {
+  is_covered = each(false, true)
+  with_server(() => {
+    site = tripped_site()
+    site.send([reading("H", 20s, 99), reading("H", 30s, 99)])
+    site.send([reading("H", 5s, 50)])
+    raise_setpoint(site)
+
+    // The present limit would read this as normal, so only the history has it.
+    late_trip = [reading("H", 10s, 105)]
+    if is_covered { site.send(late_trip) }
+    acknowledge(site)
+    site.send(late_trip)
+    expect site.state_of("H") == if is_covered { "acknowledged" } else { "unacknowledged" }
+  })
+}
+
+test "an acknowledgement that races a new trip covers it only if it came second" {
+  with_server(() => {
+    site = tripped_site()
+    replies = tasks.map_index(3, i => match i {
+      0 => site.post_events([reading("H", 10s, 110)])
+      1 => site.act("H", "acknowledge")
+      else => site.post_events([reading("H", 10s, 110)])
+    })
+
+    expect replies.all(reply => reply.status() == 200)
+    site.send([reading("H", 5s, 50)])
+    was_seen = replies[1].json_at("value") == "110.000000"
+    expect site.state_of("H") == if was_seen { "acknowledged" } else { "unacknowledged" }
+  })
+}
+
+fn database_sets(state: Str, went_active: Duration) -> Bool {
+  scene.database_accepts(
+    "update alarm set state = {state}, went_active_at = {scene.origin + went_active}"
+  )
+}
+
+test "the database ends an acknowledgement just when the alarm went active after it" {
+  with_server(() => {
+    site = tripped_site()
+    site.send([reading("H", 10s, 105)])
+    acknowledge(site)
+    expect not database_sets("unacknowledged", 10s) and database_sets("acknowledged", 10s)
+    expect not database_sets("acknowledged", 10s + 1us)
+      and database_sets("unacknowledged", 10s + 1us)
+  })
+}
+
+// H tripped at 1s and 10s. Only its history has the trip at 12s, as if its limit had been changed.
+const before_upgrade: Sql = """
+  insert into plant (name) values ('Old');
+  insert into alarm
+    (plant_id, tag, description, area, priority, state, tripped_at)
+    values (1, 'H', '', 1, 'low', 'acknowledged', '2027-03-01T08:00:10Z');
+  insert into signal values
+    (1, 'H', '2027-03-01T08:00:01Z', true, true),
+    (1, 'H', '2027-03-01T08:00:10Z', true, false),
+    (1, 'H', '2027-03-01T08:00:12Z', true, false)
+  """
+
+test "an alarm that's acknowledged at the upgrade is covered up to its newest trip" {
+  test_db.run(main.main, database.Migrations.steps[..18], inserts: [before_upgrade], () => {
+    site = scene.staff_site(1, "Old")
+    site.define("H")
+    site.send([reading("H", 20s, 99)])
+    site.send([reading("H", 5s, 50), reading("H", 11s, 50), reading("H", 13s, 50)])
+    expect site.state_of("H") == "acknowledged"
+    site.send([reading("H", 14s, 105)])
     expect site.state_of("H") == "unacknowledged"
   })
 }

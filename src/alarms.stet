@@ -11,6 +11,7 @@ import ./access { Alarms, Area, ControlRoom, FieldSystem, Supervisor }
 import ./lifecycle { Action, Deadband, Direction, Event, Limit, State, Status, Value }
 import ./plants { Paging }
 import ./tags { Priority, Tag }
+import ./history
 import ./past_limits
 import ./summaries
 
@@ -139,7 +140,15 @@ fn unshelve(caller: ControlRoom, edit tx: Tx, tag: Tag) -> AlarmView {
 fn act(caller: ControlRoom, edit tx: Tx, tag: Tag, action: Action) -> AlarmView {
   var alarm = find(caller, edit tx, tag)
   var status = copy alarm.status
-  if not status.act(alarm.limit(), action) {
+
+  // An alarm that isn't active may have months of normal values to look through.
+  newest_trip = if action is :acknowledge and status.state is :unacknowledged {
+    history.newest_trip(edit tx, caller.plant, tag, since: status.tripped_at)
+  } else {
+    none
+  }
+
+  if not status.act(alarm.limit(), action, newest_trip) {
     fail error.conflict(
       "You can't {action} an alarm that's {alarm.status.state}.",
       code: "wrong_state",
@@ -150,8 +159,14 @@ fn act(caller: ControlRoom, edit tx: Tx, tag: Tag, action: Action) -> AlarmView 
   alarm.view()
 }
 
-pub fn apply_events(caller: FieldSystem, edit tx: Tx, take alarm: Alarm, events: [Event]) {
-  outcome = alarm.status.after_events(alarm.limit(), events)
+pub fn apply_events(
+  caller: FieldSystem,
+  edit tx: Tx,
+  take alarm: Alarm,
+  events: [Event],
+  activation: Moment?,
+) {
+  outcome = alarm.status.after_events(alarm.limit(), events, activation)
   if outcome.on_clearing is some(cleared) { alarm.save_status(edit tx, caller.alarms(), cleared) }
   alarm.save_status(edit tx, caller.alarms(), outcome.at_end)
 }

@@ -214,5 +214,49 @@ pub Migrations is db.Schema {
           constraint whole_limit check (num_nulls(direction, setpoint, deadband) in (0, 3)))
         """,
     ),
+    // An alarm that's acknowledged already is covered up to its newest trip. An older build would
+    // leave later ones acknowledged.
+    db.step(
+      "add_acknowledged_to",
+      """
+        alter table alarm
+          add went_active_at timestamptz,
+          add acknowledged_to timestamptz,
+          add constraint acknowledgement_hides_nothing check (state <> 'acknowledged'
+            or went_active_at is null or went_active_at <= coalesce(acknowledged_to, '-infinity'));
+
+        update alarm set acknowledged_to = greatest(tripped_at, (
+          select max(at) from signal
+          where signal.plant_id = alarm.plant_id and signal.tag = alarm.tag
+            and is_trip and at >= alarm.tripped_at))
+        where state = 'acknowledged';
+
+        create or replace function check_new_state() returns trigger language plpgsql as $$
+        begin
+          if new.state = 'cleared' and old.state <> 'cleared' and (
+            (new.tripped_at is null or new.normal_at > new.tripped_at)
+            and case new.direction
+              when 'high' then new.value < new.setpoint - new.deadband
+              when 'low' then new.value > new.setpoint + new.deadband
+              else true
+            end) is not true
+          then
+            raise 'alarm % would clear while it is active or inside its deadband', new.id;
+          end if;
+
+          if new.state = 'unacknowledged' and (
+            case old.state
+              when 'cleared' then new.tripped_at > coalesce(old.tripped_at, '-infinity')
+              when 'acknowledged' then new.went_active_at > coalesce(old.acknowledged_to, '-infinity')
+              else old.state in ('unacknowledged', 'shelved')
+            end) is not true
+          then
+            raise 'alarm % would return without going active again', new.id;
+          end if;
+
+          return null;
+        end $$
+        """,
+    ).block_rollback(),
   ]
 }

@@ -55,8 +55,8 @@ fn rounded(sent: F64) -> Value? { Value.of(try Number.from_float(sent, :half_eve
 
 fn post(caller: FieldSystem, edit tx: Tx, batch: Batch) -> Receipt {
   // No flood or cached count is left behind by an activation that has appeared or gone.
-  claim after history.record(_, _, _) returned times {
-    times.is_empty() or floods.regroup(changed: times) called
+  claim after history.record(_, _, _) returned changes {
+    changes.times.is_empty() or floods.regroup(changed: changes.times) called
   }
 
   names = batch.events.filter_map(posted => Tag.of(posted.tag))
@@ -85,13 +85,17 @@ fn post(caller: FieldSystem, edit tx: Tx, batch: Batch) -> Receipt {
     }
 
     // The state follows the present limit, so it's left alone by an event that this would misread.
-    if signal == event.signal(limit) { events_by_tag.get_or_insert(tag, []).push(event) }
+    // The alarm is listed either way, since that event may still show that it went active.
+    edit followed = events_by_tag.get_or_insert(tag, [])
+    if signal == event.signal(limit) { followed.push(event) }
   }
 
-  for tag, events in events_by_tag { alarms.apply_events(caller, edit tx, known[tag], events) }
+  changes = history.record(edit tx, caller.plant, signals)
+  for tag, events in events_by_tag {
+    alarms.apply_events(caller, edit tx, known[tag], events, changes.newest_by_tag.get(tag))
+  }
 
-  changed = history.record(edit tx, caller.plant, signals)
-  if not changed.is_empty() { floods.regroup(edit tx, caller.plant, changed) }
+  if not changes.times.is_empty() { floods.regroup(edit tx, caller.plant, changes.times) }
 
   Receipt { accepted: accepted.size, rejected }
 }

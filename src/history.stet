@@ -9,9 +9,11 @@ pub data NewSignal is Row { tag: Tag, at: Moment, is_trip: Bool }
 
 data MarkedTrip is Row { tag: Text, at: Moment, is_trip: Bool, went_active: Bool }
 
-// Returns the times at which an activation has appeared or gone. One goes when a late trip shows
-// that its alarm was active already.
-pub fn record(edit tx: Tx, plant: Tenant, new: [NewSignal]) -> List<Moment> {
+// `times` are those at which an activation has appeared or gone. One goes when a late trip shows
+// that its alarm was active already. `newest_by_tag` has each alarm's newest that has appeared.
+pub data Changes { times: List<Moment>, newest_by_tag: Map<Text, Moment> }
+
+pub fn record(edit tx: Tx, plant: Tenant, new: [NewSignal]) -> Changes {
   signals = access.signals_of(plant)
 
   // One batch can multiply a young table's size, so a plan that was kept from before may be slow.
@@ -43,5 +45,19 @@ pub fn record(edit tx: Tx, plant: Tenant, new: [NewSignal]) -> List<Moment> {
     changed,
     on_conflict: "(tag, at, is_trip) do update set went_active = excluded.went_active",
   )
-  changed.map(trip => trip.at)
+
+  var newest_by_tag = Map<Text, Moment>()
+  for trip in changed {
+    if not trip.went_active { continue }
+    newest_by_tag[trip.tag] = max(trip.at, newest_by_tag.get(trip.tag) else trip.at)
+  }
+
+  Changes { times: changed.map(trip => trip.at), newest_by_tag }
+}
+
+pub fn newest_trip(edit tx: Tx, plant: Tenant, tag: Tag, since: Moment?) -> Moment? {
+  tx.one<Moment>("""
+    select at from {access.signals_of(plant)}
+    where tag = {tag} and is_trip and at >= {since else Moment.epoch()} order by at desc limit 1
+    """)
 }

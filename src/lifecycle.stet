@@ -84,11 +84,16 @@ pub type Status {
   pub readonly value_at: Moment? = none,
   pub readonly tripped_at: Moment? = none,
   pub readonly normal_at: Moment? = none,
+  pub readonly went_active_at: Moment? = none,   // as the history has shown it
+  pub readonly acknowledged_to: Moment? = none,  // the newest trip at the last acknowledgement
 }
   // An alarm is never shown as cleared while the latest word from the field is that it's active.
   claim if @state is :cleared and @tripped_at is some(tripped) {
     @normal_at is some(normal) and normal > tripped
   }
+
+  // Nor is it shown as acknowledged if it has gone active since the last trip that was.
+  claim if @state is :acknowledged { not is_newer(@went_active_at, @acknowledged_to) }
 
 pub Status is Row
 
@@ -100,6 +105,18 @@ pub fn Status.latest_at(self) -> Moment? {
 }
 
 fn is_before(time: Moment, other: Moment?) -> Bool { other is some(later) and time < later }
+
+// Any time is newer than none.
+fn is_newer(time: Moment?, other: Moment?) -> Bool {
+  claim result == (time is some(at) and not (other is some(known) and known >= at))
+
+  at = time else return false
+  at > (other else return true)
+}
+
+fn newest(one: Moment?, other: Moment?) -> Moment? {
+  if is_newer(one, other) { one } else { other }
+}
 
 fn Status.may_clear(self, limit: Limit?) -> Bool {
   if @tripped_at is some(tripped) and not is_before(tripped, @normal_at) { return false }
@@ -167,10 +184,17 @@ pub fn Status.apply(edit self, limit: Limit?, event: Event) {
   }
 }
 
+// Only the history can show that an alarm went active, if the events around that came out of order.
+fn Status.note_activation(edit self, at: Moment?) {
+  if @state is :acknowledged and is_newer(at, @acknowledged_to) { @state = :unacknowledged }
+  @went_active_at = newest(at, @went_active_at)
+}
+
 pub type Action = acknowledge | shelve | unshelve
 
-// Returns false, and changes nothing, if the alarm's state doesn't allow the action.
-pub fn Status.act(edit self, limit: Limit?, action: Action) -> Bool {
+// Returns false, and changes nothing, if the alarm's state doesn't allow the action. `newest_trip`
+// is the history's, which also has the trips that a new limit has kept from the status.
+pub fn Status.act(edit self, limit: Limit?, action: Action, newest_trip: Moment? = none) -> Bool {
   claim result == match old @state {
     :unacknowledged => action is :acknowledge | :shelve
     :acknowledged => action is :shelve
@@ -188,7 +212,15 @@ pub fn Status.act(edit self, limit: Limit?, action: Action) -> Bool {
     }
   }
 
-  claim self == Status { ..old self, state: @state }
+  // An acknowledgement covers every trip that has arrived, and no time after them.
+  claim if result and action is :acknowledge {
+    trips = [newest_trip, @tripped_at, @went_active_at]
+    trips.has(@acknowledged_to) and every trip in trips { not is_newer(trip, @acknowledged_to) }
+  } else {
+    @acknowledged_to == old @acknowledged_to
+  }
+
+  claim self == Status { ..old self, state: @state, acknowledged_to: @acknowledged_to }
   claim if @state is :cleared and old @state is not :cleared { allows_clearing(limit, @value) }
 
   @state = match (action, @state) {
@@ -196,6 +228,10 @@ pub fn Status.act(edit self, limit: Limit?, action: Action) -> Bool {
     (:shelve, :unacknowledged | :acknowledged) => :shelved
     (:unshelve, :shelved) => if @may_clear(limit) { :cleared } else { :unacknowledged }
     else => return false
+  }
+
+  if action is :acknowledge {
+    @acknowledged_to = newest(newest_trip, newest(@tripped_at, @went_active_at))
   }
 
   true
@@ -212,8 +248,9 @@ spec fn has_newer_trip(before: Status, after: Status) -> Bool {
 // One saved status may follow another only by README.md's transitions, and past the deadband.
 pub spec fn may_follow(limit: Limit?, before: Status, after: Status) -> Bool {
   before.state == after.state or match after.state {
-    :unacknowledged =>
-      before.state is :shelved or (before.state is :cleared and has_newer_trip(before, after))
+    :unacknowledged => before.state is :shelved
+      or (before.state is :cleared and has_newer_trip(before, after))
+      or (before.state is :acknowledged and is_newer(after.went_active_at, before.acknowledged_to))
     :acknowledged => before.state is :unacknowledged
     :shelved => before.state is :unacknowledged | :acknowledged
     :cleared => allows_clearing(limit, after.value)
@@ -229,7 +266,8 @@ spec fn is_all_before(status: Status, at: Moment) -> Bool {
 // they do, `on_clearing` is its status when it last cleared, which has to be saved first.
 pub data Outcome { on_clearing: Status?, at_end: Status }
 
-pub fn Status.after_events(self, limit: Limit?, events: [Event]) -> Outcome {
+// `activation` is the newest that these events have added to the history.
+pub fn Status.after_events(self, limit: Limit?, events: [Event], activation: Moment?) -> Outcome {
   claim may_follow(limit, self, result.on_clearing else self)
   claim may_follow(limit, result.on_clearing else self, result.at_end)
 
@@ -247,6 +285,15 @@ pub fn Status.after_events(self, limit: Limit?, events: [Event]) -> Outcome {
 
   claim result.at_end.state == @state
     or (@state is not :shelved and result.at_end.state is :unacknowledged | :cleared)
+
+  // An acknowledgement never hides a later activation. Nothing else ends it but a return to normal.
+  claim result.at_end.acknowledged_to == @acknowledged_to
+  claim if is_newer(activation, @acknowledged_to) {
+    result.at_end.state is not :acknowledged
+  } else if @state is :acknowledged and result.at_end.state is not :acknowledged {
+    (result.on_clearing else result.at_end).state is :cleared
+      and any event in events { event.signal(limit) == some(:normal) }
+  }
 
   // No alarm is stuck: it clears if the batch ends with a return to normal, later than all else.
   claim if events.last() is some(last)
@@ -297,6 +344,7 @@ pub fn Status.after_events(self, limit: Limit?, events: [Event]) -> Outcome {
     if was_active and status.state is :cleared and @state is not :cleared { on_clearing = status }
   }
 
+  status.note_activation(activation)
   is_hidden = if status.state is :cleared {
     not status.may_clear(limit)
   } else {

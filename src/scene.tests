@@ -51,7 +51,10 @@ pub data Site {
 
 pub fn add_site(name: Str = "North", rule: Str = `{"flood_alarms":3,"flood_seconds":10}`) -> Site {
   body = "\{\"name\":{json.quote(name)},\"rule\":{rule}}"
-  id = admin().post("/admin/plants", body).int_at("id")
+  staff_site(admin().post("/admin/plants", body).int_at("id"), name)
+}
+
+pub fn staff_site(id: Int, name: Str) -> Site {
   Site {
     id,
     path: "/plants/{id}",

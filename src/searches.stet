@@ -69,10 +69,17 @@ fn list(caller: ControlRoom, edit tx: Tx, paging: Paging) -> Page<Search> {
   tx.page<Search>(caller.searches(), "id", paging.page())
 }
 
+data Found is Row { tag: Text }
+
 // The areas are those of whoever runs the search, and not of whoever saved it.
 fn run(caller: ControlRoom, edit tx: Tx, id: Int, paging: Paging) -> Page<AlarmView> {
   search = error.found(tx.find<Search>(caller.searches(), id))
   rows = caller.alarms().read_only()
   query = db_query.build("alarms", search_text.parse(search.query), [], _ => alarm_table(rows))
-  alarms.view_page(query.page_in<Alarm>(edit tx, paging.page()))
+
+  // A query only reads the fields that a search can name, and an Alarm has more.
+  page = query.page_in<Found>(edit tx, paging.page())
+  tags = page.items.map(found => found.tag)
+  items = tx.all<Alarm>("select * from {rows} where tag = any({tags}) order by tag")
+  alarms.view_page(Page { items, next: page.next })
 }
