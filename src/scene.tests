@@ -75,6 +75,13 @@ pub fn Site.define_all(self, tags: Str, area: Area = 1) {
   for tag in tags.words() { @define(tag, area) }
 }
 
+// Defines alarms that have no setpoint, and so follow their `active` and `clear` events.
+pub fn Site.define_plain(self, tags: Str) {
+  for tag in tags.words() {
+    expect @supervisor.put("{@path}/alarms/{tag}", `{"area":1,"priority":"medium"}`).status() == 200
+  }
+}
+
 pub fn Site.act(self, tag: Str, action: Str) -> Reply {
   @operator.post("{@path}/alarms/{tag}/{action}", "")
 }
@@ -86,11 +93,15 @@ pub fn Site.state_of(self, tag: Str) -> Text {
 // 2027-03-01T08:00:00Z, which is an hour before each scene begins.
 pub const origin = Moment.from_seconds(1_803_888_000)
 
-pub data Reading is Json { tag: Text, kind: Text, at: Moment, value: F64 }
+pub data Reading is Json { tag: Text, kind: Text, at: Moment, value: F64? }
 data Readings is Json { events: List<Reading> }
 
 pub fn reading(tag: Str, after_origin: Duration, value: F64) -> Reading {
   Reading { tag, kind: "value", at: origin + after_origin, value }
+}
+
+pub fn alarm_event(tag: Str, kind: Str, after_origin: Duration) -> Reading {
+  Reading { tag, kind, at: origin + after_origin, value: none }
 }
 
 // Returns a value past the setpoint for each of the words in `tags`.
