@@ -1,8 +1,9 @@
 import json
 import keys
+import random
 import server/scenarios
 import server/test_db
-import ./scene { add_site, alarm_event, reading, with_server }
+import ./scene { Reading, add_site, alarm_event, reading, with_server }
 
 with scenarios
 with Keys, keys.KeyChecks = scene.fake_keys()
@@ -90,5 +91,51 @@ test "the trip after a pulse is announced, counted and latched, and only once" {
     expect site.state_of("P") == "acknowledged" and site.floods().body == floods.body
     site.send([alarm_event("P", "clear", 31m)])
     expect site.state_of("P") == "cleared"
+  })
+}
+
+// An alarm's tag spells what it does in each of three seconds: it's quiet, trips, returns to
+// normal, or does both, which is a pulse.
+fn every_short_history() -> List<Text> {
+  var tags: List<Text> = [""]
+  for _ in 0..3 {
+    tags = tags.flat_map(tag => ["{tag}q", "{tag}t", "{tag}n", "{tag}p"])
+  }
+
+  tags.sorted()
+}
+
+fn events_of(tag: Str) -> List<Reading> {
+  var events = List<Reading>()
+  for second, does in tag.bytes {
+    if does is 't' | 'p' { events.push(reading(tag, 1s * second, 105)) }
+    if does is 'n' | 'p' { events.push(reading(tag, 1s * second, 50)) }
+  }
+
+  events
+}
+
+test "a trip counts unless it just repeats the last, in every short history and in any order" {
+  var rng = random.new(each(0..6))
+  with_server(() => {
+    site = add_site(rule: `{"flood_alarms":100}`)
+    tags = every_short_history()
+    var batches = List.filled(6, List<Reading>())
+    for tag in tags {
+      site.define(tag)
+      for event in events_of(tag) { batches[rng.below(6)].push(event) }
+    }
+
+    for batch in batches { site.send(batch) }
+
+    var expected = List<Text>()
+    for second in 0..3 {
+      for tag in tags {
+        is_repeat = tag[second] == 't' and tag[..second].replace("q", "").ends_with("t")
+        if tag[second] is 't' | 'p' and not is_repeat { expected.push("{tag}{second}") }
+      }
+    }
+
+    expect activations() == expected.join(" ")
   })
 }

@@ -30,10 +30,11 @@ fn went_active(samples: [Sample], tag: Str, at: Int) -> Bool {
   var is_active = false
   for second in 0..=at {
     now = samples.filter(sample => sample.tag == tag and sample.second == second)
-    if now.any(sample => sample.value < 98) { is_active = false }
+    is_normal = now.any(sample => sample.value < 98)
+    if is_normal { is_active = false }
     if now.any(sample => sample.value >= 100) {
       if second == at { return not is_active }
-      is_active = true
+      is_active = not is_normal  // The trip after a pulse counts too.
     }
   }
 

@@ -84,10 +84,12 @@ fn Alarm.hear(edit self, event: Event, meaning: Meaning) {
   }
 }
 
-// An alarm goes active at a trip, if it has returned to normal since each earlier one.
+// An alarm goes active at a trip, if it has returned to normal at or since each earlier one.
 fn Alarm.activations(self) -> List<Moment> {
   (trips, normals) = (times_of(@history, :trip), times_of(@history, :normal))
-  trips.filter(at => trips.all(other => other >= at or normals.any(normal => other < normal <= at)))
+  trips.filter(
+    at => trips.all(other => other >= at or normals.any(normal => other <= normal <= at))
+  )
 }
 
 fn Alarm.has_unseen_activation(self) -> Bool {
