@@ -5,7 +5,6 @@
 2. **What if the real first alarm is reported late?** "Never changes" and "the same events always latch the same alarm" can't both hold for an event that arrives after the latch. The latch waits 5 seconds from when the flood is first seen, and then for every batch that has reached the database by that time. Among those, the order of arrival makes no difference. After that, "never changes" wins: the late alarm is counted, and moves the flood's start back, but doesn't become its first-out.
 3. **May an operator see a first-out in an area that they don't cover?** Here they may not. They see the floods that touch their areas, with the whole plant's counts, and such a first-out is withheld. So they do learn when a flood starts and ends, which is usually when its first-out tripped, whether it's latched, and how many alarms elsewhere are in it.
 4. **How long is history kept?** For ever, as the spec gives no limit. It grows by a row for each event, apart from values inside the deadband. Two things slow down as it grows. A late batch keeps its plant's other writes waiting for about 4 seconds for each million activations that it spans, and has to be split if that would pass 30 seconds. And each new activation ends the cached summaries, which take about a second to rebuild for each million activations in the floods listed, once for each set of areas.
-5. **What does a trip and a return to normal at the same instant mean?** Here the alarm stays active, so that the order of arrival doesn't matter. But if it was a short pulse on a coarse clock, an alarm with no setpoint stays active until its next `clear`. Its next real trip then isn't announced again, isn't counted, and can't be a first-out. The alternative is to read the pair as a pulse if the alarm was normal before it, which could hide a real trip.
 7. **Should a latched flood's count be able to fall?** Here it follows the history. A late trip can show that an alarm was active before the flood, even its first-out, and it's then no longer counted. The count can reach 0, and an operator stops seeing a flood that has none of their alarms left. The alternative is to keep whatever has been counted.
 8. **Should an event that can't be read refuse its whole batch?** Here it does, with a 400 that names it, so the trips beside it wait until the sender mends it. The alternative is to reject it alone.
 9. **May a supervisor learn that other plants save searches?** Here searches' ids are counted across all plants, so a gap shows that, and nothing else. Random ids would hide it.
@@ -37,7 +36,7 @@ Events
 - Events count in the order of their timestamps. A late one goes into the history, but doesn't undo what a newer one did to the alarm's state. It can show that an acknowledged alarm went active again. Sending one again doesn't count it twice.
 - A late return to normal doesn't clear an alarm whose newest value is inside the deadband. If it trips again, that still counts as going active.
 - Events with the same timestamp are taken in the order that they arrive, so the last one's value is shown.
-- If an alarm has a trip and a return to normal at the same instant, it stays active.
+- If an alarm has a trip and a return to normal at the same instant, with or without a setpoint, that pulse counts as going active, and it stays active. Its next later trip counts as going active too. History that an older build stored isn't worked out again, except beside an event that arrives now.
 - An event is rejected, and the rest of its batch kept, if its tag isn't defined, it's over a minute ahead of the server's clock or before 1970, its value is beyond ±10¹², or it lacks a value that it needs. A `value` needs one, as does a `clear` of an alarm with a setpoint. Malformed JSON refuses the whole batch, as does a missing or unknown field, an unknown `kind`, a time that can't be read or has no zone, or a value that isn't a 64-bit float.
 - Values are read as 64-bit floats, which keep 15 digits, and rounded to six decimal places. A limit with more places is refused.
 - Timestamps are kept to the microsecond.

@@ -79,6 +79,8 @@ A search is a list of terms, as above, or a filter such as `state != "cleared" a
 | unacknowledged, acknowledged | cleared | It returns to normal |
 | shelved | cleared, or else unacknowledged | It's unshelved, and is back to normal, or isn't |
 
+**A pulse shows as active until a later return to normal.** If a trip and a return to normal have the same timestamp, the events can't tell which came first. So the alarm goes active and stays so, and its next trip counts as going active again.
+
 ## What's proved, and what's tested
 
 A proof can't see what a SQL statement reads or writes, so each one here is about the code between the statements.
@@ -114,6 +116,7 @@ Summaries
 ### Only tested
 
 - Which events are activations, the floods' counts, and loading and saving. After every step of random shifts, the alarms' states and values and the floods' spans, counts and first-outs have to equal a plain model's, for a supervisor and for an operator. A shift has high and low alarms and some with no setpoint, operators' actions, alarms that are defined again, and events that are late, tied, repeated or a microsecond apart.
+- That the trip after a pulse counts, in every history of three instants, with its events in random orders.
 - That an acknowledgement lasts just until its alarm clears, or the history shows a later activation, over random events and limits. And that one from before the upgrade covers its alarm's newest trip.
 - That sending a batch again never changes when alarms went active, even after their limits have changed.
 - That an operator's replies don't depend on other areas. One small scene is run with and without hidden alarms and a hidden flood, and their replies from every route have to match. Larger scenes compare their lists, searches, pages, refusals and shared floods before and after hidden changes. How long a reply takes isn't compared.

@@ -20,23 +20,28 @@ pub fn record(edit tx: Tx, plant: Tenant, new: [NewSignal]) -> Changes {
   tx.execute("set local plan_cache_mode = force_custom_plan")
   _ = tx.insert_all(signals, new, on_conflict: "(tag, at, is_trip) do nothing")
 
-  // A trip is an activation unless the signal before it is a trip too. So a new signal can only
-  // affect itself and the one after it. The rows are read by key here, and written by key below,
-  // since a join with the batch can take minutes if the table's statistics are out of date.
+  // A trip is an activation unless the signal before it is a trip too. A return to normal that ties
+  // with a trip may have come on either side of it, so it counts both for that one and for the
+  // next. So a new signal can only affect a trip at its own instant, and the signal after that.
+  //
+  // The rows are read by key here, and written by key below, since a join with the batch can take
+  // minutes if the table's statistics are out of date.
   tags = new.map(signal => signal.tag)
   times = new.map(signal => signal.at)
-  trips = new.map(signal => signal.is_trip)
   changed = tx.all<MarkedTrip>("""
     select distinct near.tag, near.at, near.is_trip, not near.went_active as went_active
-    from unnest({tags}::text[], {times}::timestamptz[], {trips}::bool[]) sent (tag, at, is_trip)
+    from unnest({tags}::text[], {times}::timestamptz[]) sent (tag, at)
       cross join lateral (
         select * from {signals} later
-        where later.tag = sent.tag and (later.at, later.is_trip) >= (sent.at, sent.is_trip)
+        where later.tag = sent.tag and (later.at, later.is_trip) >= (sent.at, true)
         order by later.at, later.is_trip limit 2) near
     where near.is_trip and near.went_active = coalesce(
-      (select earlier.is_trip from {signals} earlier
-        where earlier.tag = near.tag and (earlier.at, earlier.is_trip) < (near.at, true)
-        order by earlier.at desc, earlier.is_trip desc limit 1),
+      (select last_two.is_trip
+        from (
+          select earlier.at, earlier.is_trip from {signals} earlier
+          where earlier.tag = near.tag and (earlier.at, earlier.is_trip) < (near.at, true)
+          order by earlier.at desc, earlier.is_trip desc limit 2) last_two
+        order by last_two.at desc, last_two.is_trip limit 1),
       false)
     """)
 
