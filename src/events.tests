@@ -81,6 +81,62 @@ test "a bad event is rejected by itself" {
   })
 }
 
+test "an unreadable event is rejected by itself, and the trips beside it are kept" {
+  with_server(() => {
+    site = add_site(rule: `{"flood_alarms":3,"flood_seconds":60}`)
+    site.define_plain("P A B")
+    site.define("H")
+    body = """
+      \{"events":[
+        \{"tag":"P","kind":"active","at":"2027-03-01T08:00:00Z"},
+        \{"tag":"H","kind":"value","at":"2027-03-01T08:00:00Z","value":"NaN"},
+        \{"tag":"A","kind":"ack","at":"2027-03-01T08:00:00Z"},
+        \{"tag":"Undefined","kind":"active","at":"2027-03-01T08:00:00Z"},
+        7,
+        \{"tag":"B","kind":"active","at":"2027-03-01T08:00:01Z"}]}
+      """
+    reply = site.field.post("{site.path}/events", body)
+    expect reply.status() == 200 and reply.int_at("accepted") == 2
+    expect List.filled_by(reply.int_at("rejected.size"), at => reply.json_at("rejected.{at}")) == [
+      `{"index":1,"reason":"unreadable","error":"events[1].value: must be a finite number"}`,
+      `{"index":2,"reason":"unreadable","error":"events[2].kind: must be active, clear or value"}`,
+      `{"index":3,"reason":"unknown_tag"}`,
+      `{"index":4,"reason":"unreadable","error":"events[4]: must be an object"}`,
+    ]
+
+    for tag in ["P", "B"] { expect site.state_of(tag) == "unacknowledged" }
+    for tag in ["A", "H"] { expect site.state_of(tag) == "cleared" }
+    expect site.operator.get("{site.path}/alarms/H").json_at("value") == "null"
+    expect site.floods().int_at("items.size") == 0
+  })
+}
+
+test "a body that isn't a batch, or is too large, is still refused whole" {
+  with_server(() => {
+    site = add_site()
+    site.define("A")
+    path = "{site.path}/events"
+    trip = `{"tag":"A","kind":"active","at":"2027-03-01T08:00:00Z"}`
+    for shape in [
+      "",
+      `{}`,
+      `[TRIP]`,
+      `{"events":3}`,
+      `{"events":null}`,
+      `{"events":TRIP}`,
+      `{"events":[TRIP]`,
+      `{"events":[TRIP,{"value":NaN}]}`,
+      `{"events":[TRIP],"more":1}`,
+      `{"events":[TRIP],"events":[TRIP]}`,
+      "\{\"events\":[TRIP{",7".repeat(10_000)}]}",
+    ] {
+      expect site.field.post(path, shape.replace("TRIP", trip)).status() == 400
+    }
+
+    expect site.state_of("A") == "cleared"
+  })
+}
+
 test "only a field system posts events, and it can do nothing else" {
   with_server(() => {
     site = add_site()
