@@ -6,7 +6,6 @@
 3. **May an operator see a first-out in an area that they don't cover?** Here they may not. They see the floods that touch their areas, with the whole plant's counts, and such a first-out is withheld. So they do learn when a flood starts and ends, which is usually when its first-out tripped, whether it's latched, and how many alarms elsewhere are in it.
 4. **How long is history kept?** For ever, as the spec gives no limit. It grows by a row for each event, apart from values inside the deadband. Two things slow down as it grows. A late batch keeps its plant's other writes waiting for about 4 seconds for each million activations that it spans, and has to be split if that would pass 30 seconds. And each new activation ends the cached summaries, which take about a second to rebuild for each million activations in the floods listed, once for each set of areas.
 7. **Should a latched flood's count be able to fall?** Here it follows the history. A late trip can show that an alarm was active before the flood, even its first-out, and it's then no longer counted. The count can reach 0, and an operator stops seeing a flood that has none of their alarms left. The alternative is to keep whatever has been counted.
-8. **Should an event that can't be read refuse its whole batch?** Here it does, with a 400 that names it, so the trips beside it wait until the sender mends it. The alternative is to reject it alone.
 9. **May a supervisor learn that other plants save searches?** Here searches' ids are counted across all plants, so a gap shows that, and nothing else. Random ids would hide it.
 10. **Should a search's `direction` be checked, as its priority and state are?** Here it isn't, so `direction = "High"` is saved, and finds nothing.
 
@@ -18,6 +17,7 @@
 5. A flood's alarm count is the number of distinct alarms that went active within it.
 6. An operator sees and acts on only the areas that they cover, and nobody reaches another plant.
 7. An alarm is never shown as acknowledged when its events show that it went active after the last trip that was acknowledged. Nothing else undoes an acknowledgement but clearing or shelving.
+8. A rejected event changes nothing: the rest of its batch has the same effect as if it had been left out.
 
 ## Other rules
 Alarms
@@ -37,7 +37,9 @@ Events
 - A late return to normal doesn't clear an alarm whose newest value is inside the deadband. If it trips again, that still counts as going active.
 - Events with the same timestamp are taken in the order that they arrive, so the last one's value is shown.
 - If an alarm has a trip and a return to normal at the same instant, with or without a setpoint, that pulse counts as going active, and it stays active. Its next later trip counts as going active too. History that an older build stored isn't worked out again, except beside an event that arrives now.
-- An event is rejected, and the rest of its batch kept, if its tag isn't defined, it's over a minute ahead of the server's clock or before 1970, its value is beyond ±10¹², or it lacks a value that it needs. A `value` needs one, as does a `clear` of an alarm with a setpoint. Malformed JSON refuses the whole batch, as does a missing or unknown field, an unknown `kind`, a time that can't be read or has no zone, or a value that isn't a 64-bit float.
+- An event is rejected, and the rest of its batch kept, if its tag isn't defined, it's over a minute ahead of the server's clock or before 1970, its value is beyond ±10¹², or it lacks a value that it needs. A `value` needs one, as does a `clear` of an alarm with a setpoint.
+- An event is rejected as `unreadable`, before any other reason, if it isn't an object, or has a missing, unknown or repeated field, a tag that isn't text, an unknown `kind`, a time that can't be read or has no zone, or a value that isn't a finite 64-bit float. Its `error` gives the first such fault.
+- A batch is refused whole only if it's malformed JSON, isn't an object with just an `events` list, or has over 10,000 events or 4 MiB. A `NaN` without quotes is malformed JSON, as are bytes that aren't UTF-8.
 - Values are read as 64-bit floats, which keep 15 digits, and rounded to six decimal places. A limit with more places is refused.
 - Timestamps are kept to the microsecond.
 

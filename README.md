@@ -54,7 +54,7 @@ The last reply has this flood. `first_out` and `followed_by` are null until it's
 | | `POST`, `GET /admin/members` | A new member's `token` is shown once |
 | | `PUT /admin/members/:id/duty` | Sets their `role` and `areas` |
 | | `POST /admin/members/:id/token`, `DELETE /admin/members/:id` | Each ends their token |
-| Field systems | `POST /plants/:plant/events` | Up to 10,000 events, of the `kind` `active`, `clear` or `value`. The reply lists any that were `rejected`, by `index` and `reason` |
+| Field systems | `POST /plants/:plant/events` | Up to 10,000 events, of the `kind` `active`, `clear` or `value`. The reply lists any that were `rejected`, by `index` and `reason`. One that's `unreadable` also has an `error`, such as `events[1].value: must be a finite number` |
 | Supervisors | `PUT /plants/:plant/alarms/:tag` | Its `area`, its `priority` (`critical`, `high`, `medium` or `low`), and optionally a `description` and a `high` or `low` `limit` |
 | | `POST /plants/:plant/searches`, `DELETE …/searches/:id` | |
 | Operators and supervisors | `GET /plants/:plant` | |
@@ -118,6 +118,7 @@ Summaries
 - Which events are activations, the floods' counts, and loading and saving. After every step of random shifts, the alarms' states and values and the floods' spans, counts and first-outs have to equal a plain model's, for a supervisor and for an operator. A shift has high and low alarms and some with no setpoint, operators' actions, alarms that are defined again, and events that are late, tied, repeated or a microsecond apart.
 - That the trip after a pulse counts, in every history of three instants, with its events in random orders.
 - That an acknowledgement lasts just until its alarm clears, or the history shows a later activation, over random events and limits. And that one from before the upgrade covers its alarm's newest trip.
+- That a rejected event changes nothing, over batches with events that are spoiled at random.
 - That sending a batch again never changes when alarms went active, even after their limits have changed.
 - That an operator's replies don't depend on other areas. One small scene is run with and without hidden alarms and a hidden flood, and their replies from every route have to match. Larger scenes compare their lists, searches, pages, refusals and shared floods before and after hidden changes. How long a reply takes isn't compared.
 - Searches, the cache, and keeping plants and roles apart.

@@ -1,7 +1,9 @@
 // Takes in the alarm events and process values that field systems post.
+import error
 import json { Json }
 import server/db { Tx }
 import server/http
+import server/row_ids
 import server/verbs { Verbs }
 import ./access { FieldSystem }
 import ./alarms { Alarm }
@@ -22,13 +24,44 @@ pub fn add_routes(edit router: http.Router<Text>) {
 const max_clock_lead = 1m
 
 data Posted is Json { tag: Text, kind: Kind, at: Moment, value: F64? = none }
-type PostedList = List<Posted> where it.size <= 10_000
-data Batch is Json { events: PostedList }
+type Item = readable(Posted) | unreadable(Text)
+
+const max_events = 10_000
+
+// Fails with a 400 unless the body is an object with just a list of events. Each of those is left
+// unparsed until it's read, so that even a repeated name in one doesn't refuse the rest.
+fn read_batch(body: [u8]) -> List<Item> {
+  options = json.Options { max_depth: 2, keep_deeper_raw: true, from_request: true }
+  batch = json.parse_with(body, options)
+  for member in batch.root().entries() {
+    if member.name == "events" { continue }
+    fail error.with_field(
+      error.bad_request("isn't a known field", code: "unknown_name"),
+      member.name,
+    )
+  }
+
+  batch.at("events").list(max_items: max_events, item => read_item(item))
+}
+
+fn read_item(item: json.Node) -> Item {
+  :readable(item.decode_strict<Posted>(accepts_non_finite: false) catch e {
+    return :unreadable("{e.path}: {e.reason}")
+  })
+}
 
 // One bad event is left out by itself, so that it can't hold up the alarms that came with it.
-type Reason = unknown_tag | in_the_future | before_1970 | needs_value | value_out_of_range
+type Reason =
+  | unreadable
+  | unknown_tag
+  | in_the_future
+  | before_1970
+  | needs_value
+  | value_out_of_range
 
-data Rejection is Json { index: Int, reason: Reason }
+data Rejection is Json { index: Int, reason: Reason, error: Text? = none }
+Rejection is row_ids.Searchable { skip error }  // It only quotes the request.
+
 data Receipt is Json { accepted: Int, rejected: List<Rejection> }
 
 data TaggedEvent { tag: Tag, event: Event }
@@ -53,24 +86,29 @@ fn Posted.check(self, known: Map<Text, Alarm>, now: Moment) -> TaggedEvent {
 // Instruments send floats, such as 98.30000305175781.
 fn rounded(sent: F64) -> Value? { Value.of(try Number.from_float(sent, :half_even)) }
 
-fn post(caller: FieldSystem, edit tx: Tx, batch: Batch) -> Receipt {
+fn post(caller: FieldSystem, edit tx: Tx, body: http.Body) -> Receipt {
   // No flood or cached count is left behind by an activation that has appeared or gone.
   claim after history.record(_, _, _) returned changes {
     changes.times.is_empty() or floods.regroup(changed: changes.times) called
   }
 
-  names = batch.events.filter_map(posted => Tag.of(posted.tag))
+  items = read_batch(body.bytes)
+  names =
+    items.filter_map(item => if item is :readable(posted) { Tag.of(posted.tag) } else { none })
   stored = tx.all<Alarm>("select * from {caller.alarms()} where tag = any({names})")
   var known = Map<Text, Alarm>()
   for alarm in stored { known[alarm.tag] = alarm }
 
   now = Clock.now()
   var accepted = List<TaggedEvent>(), rejected = List<Rejection>()
-  for index, posted in batch.events {
-    accepted.push(posted.check(known, now) catch reason {
-      rejected.push(Rejection { index, reason })
-      continue
-    })
+  for index, item in items {
+    match item {
+      :unreadable(why) => rejected.push(Rejection { index, reason: :unreadable, error: why })
+      :readable(posted) => accepted.push(posted.check(known, now) catch reason {
+        rejected.push(Rejection { index, reason })
+        continue
+      })
+    }
   }
 
   accepted.sort_by(tagged => tagged.event.at)

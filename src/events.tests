@@ -134,6 +134,7 @@ test "a body that isn't a batch, or is too large, is still refused whole" {
     }
 
     expect site.state_of("A") == "cleared"
+    expect site.field.post(path, `{"events":[],"more":1}`).text_at("code") == "unknown_name"
   })
 }
 

@@ -114,6 +114,13 @@ def check(pool):
 
     timed("a thousand reloads", lambda: list(pool.map(floods, range(1000))))
 
+    # All but the last of a batch's events are unreadable.
+    spoiled = [reading(n % ALARMS, 650_000, "NaN") for n in range(BATCH - 1)]
+    batch = {"events": spoiled + [reading(0, 650_000, 50)]}
+    reply = timed("unreadable events", lambda: call(field, "POST", f"{path}/events", batch))
+    assert reply["accepted"] == 1
+    assert [one["index"] for one in reply["rejected"]] == list(range(BATCH - 1))
+
     # Every alarm goes active while those floods are waiting for their latch.
     timed("another upset", lambda: post([reading(n % ALARMS, 700_000, 105) for n in range(BATCH)]))
     query = "priority high, area 3, unacknowledged"
