@@ -69,3 +69,34 @@ test "only a supervisor saves or deletes a search, and a bad one isn't saved" {
     expect site.operator.get("{path}/{id}/alarms").status() == 404
   })
 }
+
+test "a search for a direction is saved only if it can find one" {
+  with_server(() => {
+    site = add_site()
+    site.define_plain("P A B")
+    site.define("H")
+    for query in [
+      `direction = "High"`,
+      `direction in ("high", "lo")`,
+      `direction starts_with "h"`,
+    ] {
+      expect post_search(site, "Bad", query).status() == 400
+    }
+
+    expect tags_in(site.operator.get(saved(site, `direction = "high"`))) == ["H"]
+    expect tags_in(site.operator.get(saved(site, "direction = null"))) == ["A", "B", "P"]
+    expect tags_in(site.operator.get(saved(site, "direction != null"))) == ["H"]
+  })
+}
+
+test "a search that was saved before directions were checked still runs" {
+  with_server(() => {
+    site = add_site()
+    site.define("H")
+    path = saved(site, "true")
+    expect scene.database_accepts("update search set query = {`direction starts_with "h"`}")
+    expect tags_in(site.operator.get(path)) == ["H"]
+    expect scene.database_accepts("update search set query = {`direction = "High"`}")
+    expect tags_in(site.operator.get(path)).is_empty()
+  })
+}
