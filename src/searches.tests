@@ -1,5 +1,6 @@
 import keys
 import server/scenarios { Reply }
+import server/test_db
 import ./scene { Site, add_site, tags_in, trips, with_server }
 
 with scenarios
@@ -98,5 +99,36 @@ test "a search that was saved before directions were checked still runs" {
     expect tags_in(site.operator.get(path)) == ["H"]
     expect scene.database_accepts("update search set query = {`direction = "High"`}")
     expect tags_in(site.operator.get(path)).is_empty()
+  })
+}
+
+// The columns come from the database, so one that's added later is tested too.
+test "a column that isn't free text is searched only for names that it can hold, by =, != or in" {
+  with_server(() => {
+    site = add_site()
+    site.define("H")
+    columns = test_db.rows("""
+      select column_name::text, to_jsonb(alarm) ->> column_name::text
+      from information_schema.columns, alarm
+      where table_name = 'alarm' and data_type = 'text' and column_name not in ('tag', 'description')
+      """)
+    expect not columns.is_empty()
+
+    for row in columns {
+      [some(column), some(name)] = row else panic("H has a value in each")
+      for form in ["F = X", "X = F", "F != X", "F in (X)", "area = 1 and (false or F not in (X))"] {
+        query = form.replace("F", column)
+        expect post_search(site, query, query.replace("X", json.quote(name))).status() == 201
+        for wrong in [name.upper_ascii(), name.first_bytes(2), "{name} ", ""] {
+          expect post_search(site, "Bad", query.replace("X", json.quote(wrong))).status() == 400
+        }
+      }
+
+      for comparison in ["<", "<=", ">", ">=", "contains", "starts_with", "like", "not like"] {
+        expect post_search(site, "Bad", "{column} {comparison} {json.quote(name)}").status() == 400
+      }
+
+      expect post_search(site, "Bad", "{column} = tag").status() == 400
+    }
   })
 }
