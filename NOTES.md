@@ -7,7 +7,6 @@
 4. **How long is history kept?** For ever, as the spec gives no limit. It grows by a row for each event, apart from values inside the deadband. Two things slow down as it grows. A late batch keeps its plant's other writes waiting for about 4 seconds for each million activations that it spans, and has to be split if that would pass 30 seconds. And each new activation ends the cached summaries, which take about a second to rebuild for each million activations in the floods listed, once for each set of areas.
 7. **Should a latched flood's count be able to fall?** Here it follows the history. A late trip can show that an alarm was active before the flood, even its first-out, and it's then no longer counted. The count can reach 0, and an operator stops seeing a flood that has none of their alarms left. The alternative is to keep whatever has been counted.
 9. **May a supervisor learn that other plants save searches?** Here searches' ids are counted across all plants, so a gap shows that, and nothing else. Random ids would hide it.
-10. **Should a search's `direction` be checked, as its priority and state are?** Here it isn't, so `direction = "High"` is saved, and finds nothing.
 
 ## Rules that must always hold
 1. An alarm moves only along allowed transitions. A shelved one can't be acknowledged until it's unshelved, and a cleared one returns only by going active again.
@@ -55,4 +54,4 @@ Ids
 Searches
 - Saved searches are shared by the plant's control room, and each has its own name.
 - In a list of terms, several about the same thing are alternatives, as in `area 3, area 4`.
-- A search isn't saved if it misspells a priority or a state, or compares one by anything but `=`, `!=` or `in`.
+- A search isn't saved if it misspells a priority, a state or a direction, or compares one by anything but `=`, `!=` or `in`. `direction = null` finds the alarms with no setpoint, and `!= null` the others. A search that's saved already isn't checked again.

@@ -4,15 +4,18 @@
 //     priority = "high" and area in (3, 4) and state != "cleared"
 import error
 import filters { Filter, Operand, Value }
-import ./lifecycle { State }
+import ./lifecycle { Direction, State }
 import ./tags { Priority }
 
 // Fails with a 400 that says what's wrong.
 pub fn parse(text: Str) -> Filter {
-  filter = short_form(text) else filters.parse(text)
+  filter = parse_saved(text)
   check_choices(filter)
   filter
 }
+
+// A search that's saved already goes on running, even if it would be refused today.
+pub fn parse_saved(text: Str) -> Filter { short_form(text) else filters.parse(text) }
 
 // An alarm has one priority, one area and one state, so several terms about the same one are
 // alternatives, as in "area 3, area 4".
@@ -37,8 +40,8 @@ fn short_term(term: Str) -> (Text, Value)? {
   }
 }
 
-// A misspelled priority or state would match nothing, and an empty alarm list looks like good news.
-// Their names aren't in order either, so `priority >= "high"` would find the low ones.
+// A misspelled priority, state or direction would match nothing, and an empty alarm list looks like
+// good news. Their names aren't in order either, so `priority >= "high"` would find the low ones.
 fn check_choices(filter: Filter) {
   match filter {
     :all_of(parts) | :any_of(parts) | :none_of(parts) => for part in parts { check_choices(part) }
@@ -47,7 +50,7 @@ fn check_choices(filter: Filter) {
     :compare(:value(value), :equal, right) => check_choice(right, value)
     :compare(left, _, right) => error.check(
       choices(left) is none and choices(right) is none,
-      "Compare a priority or a state with a name, by =, != or in.",
+      "Compare a priority, a state or a direction with a name, by =, != or in.",
     )
     :is_null(_) | :exists(_, _) => {}
   }
@@ -57,7 +60,7 @@ fn check_choice(operand: Operand, value: Value) {
   names = choices(operand) else return
   error.check(
     value is :text(name) and names.has(name),
-    "A priority is critical, high, medium or low, and a state is unacknowledged, acknowledged, shelved or cleared.",
+    "A priority is critical, high, medium or low, a state is unacknowledged, acknowledged, shelved or cleared, and a direction is high or low.",
   )
 }
 
@@ -66,6 +69,7 @@ fn choices(operand: Operand) -> List<Text>? {
   match name.text {
     "priority" => Priority.all.map(priority => copy priority.name)
     "state" => State.all.map(state => copy state.name)
+    "direction" => Direction.all.map(direction => copy direction.name)
     else => none
   }
 }

@@ -75,7 +75,8 @@ data Found is Row { tag: Text }
 fn run(caller: ControlRoom, edit tx: Tx, id: Int, paging: Paging) -> Page<AlarmView> {
   search = error.found(tx.find<Search>(caller.searches(), id))
   rows = caller.alarms().read_only()
-  query = db_query.build("alarms", search_text.parse(search.query), [], _ => alarm_table(rows))
+  query =
+    db_query.build("alarms", search_text.parse_saved(search.query), [], _ => alarm_table(rows))
 
   // A query only reads the fields that a search can name, and an Alarm has more.
   page = query.page_in<Found>(edit tx, paging.page())
