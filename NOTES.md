@@ -1,18 +1,13 @@
 # Notes
 
 ## Open questions
-1. **What is a flood?** The spec doesn't say. Here, any 60 seconds that begin with an alarm going active, and in which at least 10 distinct alarms go active, are part of a flood, and such windows that overlap are one flood. A plant can be created with other numbers. So an unrelated alarm just before an upset can be its first-out.
-2. **What if the real first alarm is reported late?** "Never changes" and "the same events always latch the same alarm" can't both hold for an event that arrives after the latch. The latch waits 5 seconds from when the flood is first seen, and then for every batch that has reached the database by that time. Among those, the order of arrival makes no difference. After that, "never changes" wins: the late alarm is counted, and moves the flood's start back, but doesn't become its first-out.
-3. **May an operator see a first-out in an area that they don't cover?** Here they may not. They see the floods that touch their areas, with the whole plant's counts, and such a first-out is withheld. So they do learn when a flood starts and ends, which is usually when its first-out tripped, whether it's latched, and how many alarms elsewhere are in it.
-4. **How long is history kept?** For ever, as the spec gives no limit. It grows by a row for each event, apart from values inside the deadband. Two things slow down as it grows. A late batch keeps its plant's other writes waiting for about 4 seconds for each million activations that it spans, and has to be split if that would pass 30 seconds. And each new activation ends the cached summaries, which take about a second to rebuild for each million activations in the floods listed, once for each set of areas.
-7. **Should a latched flood's count be able to fall?** Here it follows the history. A late trip can show that an alarm was active before the flood, even its first-out, and it's then no longer counted. The count can reach 0, and an operator stops seeing a flood that has none of their alarms left. The alternative is to keep whatever has been counted.
-9. **May a supervisor learn that other plants save searches?** Here searches' ids are counted across all plants, so a gap shows that, and nothing else. Random ids would hide it.
+None.
 
 ## Rules that must always hold
 1. An alarm moves only along allowed transitions. A shelved one can't be acknowledged until it's unshelved, and a cleared one returns only by going active again.
 2. An alarm never clears while its value is inside the deadband around its setpoint.
 3. Once a flood's first-out alarm is latched, it never changes.
-4. The same events always latch the same alarm: the earliest, then the highest priority, then the first tag name.
+4. The same events always latch the same alarm: the earliest, then the highest priority, then the first tag name. For an event that arrives after the latch, rule 3 wins.
 5. A flood's alarm count is the number of distinct alarms that went active within it.
 6. An operator sees and acts on only the areas that they cover, and nobody reaches another plant.
 7. An alarm is never shown as acknowledged when its events show that it went active after the last trip that was acknowledged. Nothing else undoes an acknowledgement but clearing or shelving.
@@ -41,15 +36,21 @@ Events
 - A batch is refused whole only if it's malformed JSON, isn't an object with just an `events` list, or has over 10,000 events or 4 MiB. A `NaN` without quotes is malformed JSON, as are bytes that aren't UTF-8.
 - Values are read as 64-bit floats, which keep 15 digits, and rounded to six decimal places. A limit with more places is refused.
 - Timestamps are kept to the microsecond.
+- History is kept for ever, with a row for each event apart from values inside the deadband.
 
 Floods
+- Any 60 seconds that begin with an alarm going active, and in which at least 10 distinct alarms go active, are part of a flood, and such windows that overlap are one flood. A plant can be created with other numbers. So an unrelated alarm just before an upset can be its first-out.
 - A flood includes `started_at`, and not `ends_at`, which is in the future while it goes on. A plant's rule for floods can't be changed.
 - A shelved alarm that goes active counts in a flood, and can be its first-out.
 - Until it's latched, late events can move a flood, join it to another or undo it, so its id may disappear. Once it's latched its span only grows, and it's never joined to another latched flood.
+- The latch waits 5 seconds from when the flood is first seen, and then for every batch that has reached the database by that time. Among those, the order of arrival makes no difference. An earlier alarm that's reported after that is counted, and moves the flood's start back, but doesn't become its first-out.
+- A latched flood's count follows the history, so it can fall. A late trip can show that an alarm was active before the flood, even its first-out, and it's then no longer counted. The count can reach 0, and an operator stops seeing a flood that has none of their alarms left.
+- An operator sees the floods that touch their areas, with the whole plant's counts, but a first-out in another area is withheld. So they do learn when such a flood starts and ends, whether it's latched, and how many alarms elsewhere are in it.
 - A first-out shows the priority that it had at the latch, and the area that it's in now.
 
 Ids
 - New alarms and floods get random ids, below 2⁵³, so that an id tells nothing of other areas. Those from an older build keep their counted ones.
+- Searches' ids are counted across all plants, so a gap shows that another plant has saved one, and nothing else.
 
 Searches
 - Saved searches are shared by the plant's control room, and each has its own name.

@@ -1,6 +1,6 @@
 # Alarm flood summaries
 
-An HTTP service that tracks a process plant's alarms through the unacknowledged, acknowledged, shelved and cleared states, and latches the first-out alarm of each flood. It keeps its data in Postgres 14 or later, and several copies can share one database. NOTES.md has the open questions and the finer rules.
+An HTTP service that tracks a process plant's alarms through the unacknowledged, acknowledged, shelved and cleared states, and latches the first-out alarm of each flood. It keeps its data in Postgres 14 or later, and several copies can share one database. NOTES.md has the finer rules.
 
 ## Running it
 
@@ -45,6 +45,8 @@ The last reply has this flood. `first_out` and `followed_by` are null until it's
 ```
 
 **When you upgrade** a database that doesn't have the migration `add_acknowledged_to` yet, stop the older copies first. They'd leave new trips acknowledged, the database refuses some of their writes, and they can't start again after it.
+
+**History is kept for ever,** and two things slow down as it grows. A late batch keeps its plant's other writes waiting for about 4 seconds for each million activations that it spans, and has to be split if that would pass 30 seconds. And each new activation ends the cached summaries, which take about a second to rebuild for each million activations in the floods listed, once for each set of areas.
 
 ## Routes
 
