@@ -105,6 +105,23 @@ def check():
     assert floods(enrol("operator", [2])) == []
 
 
+def check_new_plant():
+    """Postgres's statistics don't know of this plant yet, and say that it has no alarms."""
+    old, new = [call(ADMIN, "POST", "/admin/plants", {"name": name})["id"] for name in ("Old", "New")]
+    for plant, then in (old, "analyze alarm"), (new, ""):
+        sql(f"""
+            insert into alarm (plant_id, tag, description, area, priority)
+            select {plant}, rpad('T' || n, 100, 'x'), '', 1, 'low' from generate_series(0, 9999) n;
+            {then}
+            """)
+
+    field = call(ADMIN, "POST", "/admin/members", {"plant_id": new, "name": "F", "role": "field"})
+    batch = [{"tag": tag(f"T{n}"), "kind": "value", "at": at(0), "value": 1} for n in range(10_000)]
+    began = time.monotonic()
+    assert call(field["token"], "POST", f"/plants/{new}/events", {"events": batch})["accepted"] == 10_000
+    print(f"a value for each alarm of a new plant: {time.monotonic() - began:.2f} s", flush=True)
+
+
 server = subprocess.Popen(
     [os.environ["PROGRAM"]],
     env={**os.environ, "ADMIN_TOKEN": ADMIN},
@@ -114,6 +131,7 @@ server = subprocess.Popen(
 try:
     wait_until(is_up)
     check()
+    check_new_plant()
 except BaseException:
     print(*open("server.log").readlines()[-10:], sep="")
     raise
