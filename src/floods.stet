@@ -19,6 +19,8 @@ data NewFlood is Row { id: Int, span: Span, latch_at: Moment }
 pub fn regroup(edit tx: Tx, plant: Tenant, changed: [Moment]) {
   claim if succeeds { summaries.forget called }
 
+  // A plan that was kept from when the history was young may be slow.
+  tx.execute("set local plan_cache_mode = force_custom_plan")
   floods = access.floods_of(plant)
   rule = row.required(tx.one<FloodRule>("select * from {access.row_of(plant)}"))
   threshold = Threshold {

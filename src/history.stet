@@ -51,6 +51,9 @@ pub fn record(edit tx: Tx, plant: Tenant, new: [NewSignal]) -> Changes {
     on_conflict: "(tag, at, is_trip) do update set went_active = excluded.went_active",
   )
 
+  // Alarms are saved next. A plan of its own for each would be slow, and may read the whole plant.
+  tx.execute("set local plan_cache_mode to default")
+
   var newest_by_tag = Map<Text, Moment>()
   for trip in changed {
     if not trip.went_active { continue }
