@@ -93,7 +93,7 @@ Alarms
 - An event or an operator's action moves an alarm only as that table says, and an action is refused just when the table has no row for it.
 - An alarm with a setpoint clears only when its latest value is outside the deadband, on the safe side.
 - Both rules hold of each status that a batch or an action saves, under the limit that was loaded with the alarm. A cleared alarm is saved as active only with a newer trip. That covers every caller of the function that saves a status. A statement that went round it would meet only the database's checks.
-- An acknowledgement covers just up to the newest trip that it's given. A batch never leaves an alarm acknowledged if it's given a later activation, and otherwise ends an acknowledgement only by clearing the alarm. Finding that trip and that activation in the history is only tested.
+- An acknowledgement covers just up to the newest trip that the code knows of. A batch never leaves an alarm acknowledged if it's given a later activation, and otherwise ends an acknowledgement only by clearing the alarm. Finding that trip and that activation in the history, and passing them on, is only tested.
 - A trip leaves an alarm cleared only if a later event has said that it's normal, however long the batch. A return to normal that's later than its other events clears it, unless it's shelved. Giving each alarm its own events, in order, and holding back old ones that a new limit would misread, is only tested.
 
 Floods, of the activations that the code is given
@@ -125,4 +125,4 @@ Summaries
 - That an operator's replies don't depend on other areas. One small scene is run with and without hidden alarms and a hidden flood, and their replies from every route have to match. Larger scenes compare their lists, searches, pages, refusals and shared floods before and after hidden changes. How long a reply takes isn't compared.
 - Searches, the cache, and keeping plants and roles apart.
 - Callers who act at once, crashes and lost replies, and two copies of the server taking the largest batches.
-- Late batches, a latch and summaries on a history of 800,000 activations. That script needs `psql`.
+- Late batches, a latch and summaries on a history of 800,000 activations, and a batch for 10,000 alarms of a new plant. That script needs `psql`.

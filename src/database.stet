@@ -53,7 +53,7 @@ pub Migrations is db.Schema {
           constraint whole_limit check (num_nulls(direction, setpoint, deadband) in (0, 3)))
         """,
     ),
-    // With check_alarm_clears_and_returns, this allows just the transitions in README.md.
+    // With the function check_new_state, this allows just the transitions in README.md.
     db_rules.on_update(
       "alarm_moves_as_allowed",
       "alarm",
