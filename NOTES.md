@@ -7,11 +7,12 @@ None.
 1. An alarm moves only along allowed transitions. A shelved one can't be acknowledged until it's unshelved, and a cleared one returns only by going active again.
 2. An alarm never clears while its value is inside the deadband around its setpoint.
 3. Once a flood's first-out alarm is latched, it never changes.
-4. The same events always latch the same alarm: the earliest, then the highest priority, then the first tag name. For an event that arrives after the latch, rule 3 wins.
-5. A flood's alarm count is the number of distinct alarms that went active within it.
-6. An operator sees and acts on only the areas that they cover, and nobody reaches another plant.
+4. The same events and nuisance periods always latch the same alarm, in whatever order they arrived before the latch: the earliest, then the highest priority, then the first tag name. An activation that's set aside at the latch is never the first-out. For an event or a period that comes after the latch, rule 3 wins.
+5. A flood's alarm count is the number of distinct alarms that went active within it, set aside or not.
+6. An operator sees and acts on only the areas that they cover, and nobody reaches another plant. They learn nothing of another area's nuisance periods or frequent alarms, beyond the spans and counts of the floods that they see.
 7. An alarm is never shown as acknowledged when its events show that it went active after the last trip that was acknowledged. Nothing else undoes an acknowledgement but clearing or shelving.
 8. A rejected event changes nothing: the rest of its batch has the same effect as if it had been left out.
+9. No nuisance period changes an alarm's state.
 
 ## Other rules
 Alarms
@@ -39,17 +40,32 @@ Events
 - History is kept for ever, with a row for each event apart from values inside the deadband.
 
 Floods
-- Any 60 seconds that begin with an alarm going active, and in which at least 10 distinct alarms go active, are part of a flood, and such windows that overlap are one flood. A plant can be created with other numbers. So an unrelated alarm just before an upset can be its first-out.
+- Any 60 seconds that begin with an alarm going active, and in which at least 10 distinct alarms go active, are part of a flood, and such windows that overlap are one flood. Activations that are set aside are left out of that. A plant can be created with other numbers.
 - A flood includes `started_at`, and not `ends_at`, which is in the future while it goes on. A plant's rule for floods can't be changed.
-- A shelved alarm that goes active counts in a flood, and can be its first-out.
-- Until it's latched, late events can move a flood, join it to another or undo it, so its id may disappear. Once it's latched its span only grows, and it's never joined to another latched flood.
-- The latch waits 5 seconds from when the flood is first seen, and then for every batch that has reached the database by that time. Among those, the order of arrival makes no difference. An earlier alarm that's reported after that is counted, and moves the flood's start back, but doesn't become its first-out.
+- Shelving sets nothing aside, so a shelved alarm that goes active counts in a flood, and can be its first-out.
+- Until it's latched, late events and changes to nuisance periods can move a flood, join it to another, split it or undo it, so its id may disappear. Once it's latched its span only grows, and it's never joined to another latched flood.
+- The latch waits 5 seconds from when the flood is first seen, and then for every batch and change to a period that has reached the database by that time. Among those, the order of arrival makes no difference. An earlier alarm that's reported after that is counted, and moves the flood's start back, but doesn't become its first-out.
 - A latched flood's count follows the history, so it can fall. A late trip can show that an alarm was active before the flood, even its first-out, and it's then no longer counted. The count can reach 0, and an operator stops seeing a flood that has none of their alarms left.
-- An operator sees the floods that touch their areas, with the whole plant's counts, but a first-out in another area is withheld. So they do learn when such a flood starts and ends, whether it's latched, and how many alarms elsewhere are in it.
+- An operator sees the floods that touch their areas, with the whole plant's counts, but a first-out in another area is withheld. So they do learn when such a flood starts and ends, whether it's latched, how many alarms elsewhere are in it, and how many of those were set aside.
 - A first-out shows the priority that it had at the latch, and the area that it's in now.
 
+Nuisance periods
+- An activation is set aside if its timestamp is within one of its alarm's periods. It begins no window, doesn't count towards the alarms that make a flood, and isn't latched, even in a tie. To everything else it's an ordinary activation: it's announced, it's in a flood's `alarm_count` and `followed_by`, and it shows that flood to its operators.
+- A period, like the time that frequent alarms are asked for, includes `from` and not `until`. `until` is later than `from`, by 30 days of 24 hours at most. A period may be in the past or the future.
+- Two periods of one alarm may touch, but not overlap.
+- A reason has up to 200 characters, isn't blank, and is kept as it was sent.
+- Any supervisor may change or delete any period. `marked_by` stays the name of the one who made it, even once they've left.
+- Making, changing or deleting a period acts on the stored history as late events do. So a flood that it uncovers is latched after the usual wait, and then stays even if the period is made again.
+- A period outlasts its alarm's being defined again, and is shown to the operators of the area that the alarm is in now.
+- `nuisance_count` is how many of a flood's counted alarms had all their activations within it set aside, in the whole plant. It and a first-out's `is_nuisance` go by the periods as they are now, and not as they were at the latch.
+
+Frequent alarms
+- `activations` includes those that are set aside. `first_outs` goes by the time of the first-out, and not by the flood's start. The area and the priority are the present ones.
+- An alarm is listed only if it went active in that time. So one that a late trip has left with a first-out there, but no activation, isn't.
+- Each page is counted afresh, so an alarm whose count changes between two pages may be on both, or on neither.
+
 Ids
-- New alarms and floods get random ids, below 2⁵³, so that an id tells nothing of other areas. Those from an older build keep their counted ones.
+- New alarms, floods and nuisance periods get random ids, below 2⁵³, so that an id tells nothing of other areas. Those from an older build keep their counted ones.
 - Searches' ids are counted across all plants, so a gap shows that another plant has saved one, and nothing else.
 
 Searches
