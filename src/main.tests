@@ -181,6 +181,8 @@ fn set_up_plant(name: Str) -> Customer {
     _ = site.supervisor.post("{site.path}/searches", search)
   }
 
+  _ = site.supervisor.get("{site.path}/frequent-alarms?from={origin}&until={origin + 1h}")
+
   Customer {
     people: [site.supervisor, site.operator, site.field],
     never_sees: [

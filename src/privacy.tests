@@ -9,7 +9,7 @@ with scenarios
 with Keys, keys.KeyChecks = scene.fake_keys()
 
 // This finds each route by itself. It tries every word of the scene in every input, so the scene
-// has to be small.
+// has to be small. It gets only refusals from the frequent alarms, which the tests below compare.
 test "an operator can't tell that another area has alarms, or has had a flood" {
   set_time_limit(10m)
   two_worlds.run(with_server, worlds => {
@@ -46,13 +46,14 @@ fn told(reply: Reply) -> Text { "{reply.status()} {reply.body}" }
 
 // Has the operator page through every list, and ask for alarms that they don't cover in every way.
 fn operators_view(site: Site, search_ids: [Int]) -> List<Text> {
-  var replies = List<Text>(), lists: List<Text> = ["alarms", "floods"]
-  for id in search_ids { lists.push("searches/{id}/alarms") }
+  var replies = List<Text>(), lists: List<Text> = ["alarms?", "floods?"]
+  lists.push("frequent-alarms?from={scene.origin - 1h}&until={scene.origin + 1h}&")
+  for id in search_ids { lists.push("searches/{id}/alarms?") }
   for list in lists {
     for limit in [1, 2, 100] {
       var after = ""
       for _ in 0..10 {
-        page = site.operator.get("{site.path}/{list}?limit={limit}&after={after}")
+        page = site.operator.get("{site.path}/{list}limit={limit}&after={after}")
         expect page.status() == 200
         replies.push(told(page))
         if not page.body.contains(`"next"`) { break }
