@@ -59,11 +59,14 @@ The last reply has this flood. `first_out` and `followed_by` are null until it's
 | Field systems | `POST /plants/:plant/events` | Up to 10,000 events, of the `kind` `active`, `clear` or `value`. The reply lists any that were `rejected`, by `index` and `reason`. One that's `unreadable` also has an `error`, such as `events[1].value: must be a finite number` |
 | Supervisors | `PUT /plants/:plant/alarms/:tag` | Its `area`, its `priority` (`critical`, `high`, `medium` or `low`), and optionally a `description` and a `high` or `low` `limit` |
 | | `POST /plants/:plant/searches`, `DELETE …/searches/:id` | |
+| | `POST /plants/:plant/alarms/:tag/nuisance-periods` | Its `from`, an `until` that's up to 30 days later, and a `reason`. The reply adds an `id`, the `tag` and `marked_by`. 409 if it overlaps another of that alarm's |
+| | `PUT`, `DELETE /plants/:plant/nuisance-periods/:id` | `PUT` takes just a new `until` |
 | Operators and supervisors | `GET /plants/:plant` | |
 | | `GET /plants/:plant/alarms`, `…/alarms/:tag` | In order of tag |
 | | `POST …/alarms/:tag/acknowledge`, `/shelve`, `/unshelve` | 409 if the alarm's state doesn't allow it |
 | | `GET /plants/:plant/floods`, `…/floods/:id` | Newest first. The list is cached until it changes |
 | | `GET /plants/:plant/frequent-alarms?from=…&until=…` | The alarms that went active in up to 30 days, with their `activations` and `first_outs`. The most activations come first, and ties go by tag |
+| | `GET /plants/:plant/nuisance-periods` | The latest `from` first, and then by tag |
 | | `GET /plants/:plant/searches`, `…/searches/:id/alarms` | Lists the searches, or runs one |
 | Anyone | `GET /healthz` | |
 

@@ -58,14 +58,19 @@ pub fn Coverage.includes(self, area: Area) -> Bool {
 }
 
 data InPlant { plant: Text }
-data Membership is Row { role: Role }
+data Membership is Row { name: Text, role: Role }
 
 // Fails with 404 for another plant's member, and with 403 for one in another role. In a change it
 // also locks the plant, so a plant's writes take turns, and what one has read stays true.
-fn admit_as(roles: [Role], edit tx: Tx, by: SignedIn<Text>, given: InPlant) -> (Tenant, Role) {
+fn admit_as(
+  roles: [Role],
+  edit tx: Tx,
+  by: SignedIn<Text>,
+  given: InPlant,
+) -> (Tenant, Membership) {
   (plant, found) = Members.admit_in(edit tx, by.owner(), given.plant)
   if not roles.has(found.role) { fail error.forbidden() }
-  (plant, found.role)
+  (plant, found)
 }
 
 // An operator, or a supervisor, who covers every area.
@@ -75,8 +80,8 @@ pub ControlRoom is verbs.Caller<Text> {
   checks = ["member", "not field"]
 
   fn admit(take by: SignedIn<Text>, given: InPlant, edit tx: Tx) -> ControlRoom {
-    (plant, role) = admit_as([:operator, :supervisor], edit tx, by, given)
-    if role is :supervisor { return ControlRoom { plant, coverage: :every_area } }
+    (plant, member) = admit_as([:operator, :supervisor], edit tx, by, given)
+    if member.role is :supervisor { return ControlRoom { plant, coverage: :every_area } }
 
     areas = tx.all<Area>("""
       select distinct unnest(areas) from {Members.readable(plant)} where id = {by.id}::int8
@@ -86,13 +91,14 @@ pub ControlRoom is verbs.Caller<Text> {
   }
 }
 
-pub check Supervisor { pub readonly plant: Tenant }
+pub check Supervisor { pub readonly plant: Tenant, pub readonly name: Text }
 
 pub Supervisor is verbs.Caller<Text> {
   checks = ["member", "not field", "not operator"]
 
   fn admit(take by: SignedIn<Text>, given: InPlant, edit tx: Tx) -> Supervisor {
-    Supervisor { plant: admit_as([:supervisor], edit tx, by, given).0 }
+    (plant, member) = admit_as([:supervisor], edit tx, by, given)
+    Supervisor { plant, name: member.name }
   }
 }
 
@@ -148,8 +154,8 @@ pub fn all_members(admin: Staff<Text>) -> sql.Writable<Members, sql.Everyone> {
 
 pub fn row_of(plant: Tenant) -> sql.Rows<Plants> { Plants.readable(plant) }
 
-// Alarms and floods have random ids, since the gaps between counted ones would tell an operator
-// what other areas hold. JavaScript can read a number of this size exactly.
+// Alarms, floods and periods have random ids, since the gaps between counted ones would tell an
+// operator what other areas hold. JavaScript can read a number of this size exactly.
 pub fn random_id() -> Int { 1 + Random.below((1 << 53) - 1) }
 
 // ## Alarms
@@ -176,6 +182,29 @@ pub fn ControlRoom.alarms(self) -> sql.Writable<Alarms> {
     :every_area => Alarms.writable(@plant)
     :only(areas) => Alarms.writable(@plant).where("area = any({areas})")
   }
+}
+
+// ## Nuisance periods
+
+pub type Periods {}
+
+Periods is tables.OfTenant {
+  Tenant = Plant
+  name = "nuisance_period"
+  tenant_column = "plant_id"
+  mentions = ["tag"]
+}
+
+pub Periods is row_ids.Table {
+  Key = Int
+  fn column() -> row_ids.Column { Periods.whole().ids_in("id") }
+}
+
+pub fn Supervisor.periods(self) -> sql.Writable<Periods> { Periods.writable(@plant) }
+
+pub fn ControlRoom.periods(self) -> sql.Rows<Periods> {
+  Periods.readable(@plant)
+    .where("exists (select 1 from {@alarms()} where alarm.tag = nuisance_period.tag)")
 }
 
 // ## History and floods

@@ -258,5 +258,27 @@ pub Migrations is db.Schema {
         end $$
         """,
     ).block_rollback(),
+    // An exclusion constraint can only compare tags as ranges, unless btree_gist is installed.
+    db.step(
+      "create_nuisance_period",
+      """
+        create type tag_range as range (subtype = text, collation = "C");
+        create table nuisance_period (
+          id bigint primary key,
+          plant_id bigint not null,
+          tag text collate "C" not null,
+          starts_at timestamptz not null,
+          ends_at timestamptz not null,
+          reason text not null,
+          marked_by text not null,
+          unique (plant_id, tag, starts_at),
+          foreign key (plant_id, tag) references alarm (plant_id, tag),
+          constraint up_to_30_days check (
+            ends_at > starts_at and ends_at - starts_at <= interval '720 hours'),
+          constraint periods_never_overlap exclude using gist (
+            int8range(plant_id, plant_id, '[]') with &&, tag_range(tag, tag, '[]') with &&,
+            tstzrange(starts_at, ends_at) with &&))
+        """,
+    ),
   ]
 }

@@ -18,6 +18,7 @@ import ./first_out
 import ./floods
 import ./searches
 import ./frequent_alarms
+import ./periods
 
 // A first-out is chosen only under its plant's lock, and so after the batches that were in line.
 claim before first_out.choose(_) inside db.transaction { Tx.lock(_, _) returned _ }
@@ -29,6 +30,7 @@ fn add_routes(edit router: http.Router<Text>) {
   summaries.add_routes(edit router)
   searches.add_routes(edit router)
   frequent_alarms.add_routes(edit router)
+  periods.add_routes(edit router)
   router.background(floods.latch_when_due)
   router.health("/healthz", () => true)
 }

@@ -6,6 +6,7 @@ import time
 import server/access_test { Customer }
 import server/scenarios { Reply }
 import server/test_db
+import ./nuisance_scene
 import ./tags
 import ./scene { Site, add_site, origin, reading, trips, wait_for_latch, with_server }
 
@@ -181,6 +182,17 @@ fn set_up_plant(name: Str) -> Customer {
     _ = site.supervisor.post("{site.path}/searches", search)
   }
 
+  for tag in [names[3], "{name}-hidden-area"] {
+    _ = nuisance_scene.post_period(
+      site,
+      site.supervisor,
+      tag,
+      origin,
+      origin + 1h,
+      "{tag} is loose",
+    )
+  }
+
   _ = site.supervisor.get("{site.path}/frequent-alarms?from={origin}&until={origin + 1h}")
 
   Customer {
@@ -191,6 +203,7 @@ fn set_up_plant(name: Str) -> Customer {
     never_changes: [
       ([site.operator], "select * from alarm where area = 2"),
       ([site.operator, site.field], "select * from search"),
+      ([site.operator, site.field], "select * from nuisance_period"),
       ([site.operator, site.supervisor], "select * from signal"),
     ],
     leavers: [(spare.client, scene.admin().new_request("DELETE", "/admin/members/{spare.id}", ""))],

@@ -65,3 +65,31 @@ pub fn frequent(site: Site, client: TestClient, from: Str, until: Str) -> List<T
   path = "{site.path}/frequent-alarms?from={at(from)}&until={at(until)}"
   listed(client, path, "tag activations first_outs")
 }
+
+pub fn post_period(
+  site: Site,
+  client: TestClient,
+  tag: Str,
+  from: Moment,
+  until: Moment,
+  reason: Str = "Loose wire",
+) -> Reply {
+  body = json.object().put("from", from).put("until", until).put("reason", reason).finish()
+  client.post("{site.path}/alarms/{tag}/nuisance-periods", body)
+}
+
+// Makes a period, and returns its path.
+pub fn make_period(
+  site: Site,
+  tag: Str = "N",
+  from: Str = "09:00:00",
+  until: Str = "11:00:00",
+) -> Text {
+  reply = post_period(site, site.supervisor, tag, at(from), at(until))
+  expect reply.status() == 201
+  "{site.path}/nuisance-periods/{reply.int_at("id")}"
+}
+
+pub fn put_until(client: TestClient, period: Str, until: Moment) -> Reply {
+  client.put(period, json.object().put("until", until).finish())
+}

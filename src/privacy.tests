@@ -3,20 +3,30 @@ import json
 import keys
 import server/scenarios { Reply }
 import server/two_worlds
+import ./nuisance_scene
 import ./scene { Site, add_site, reading, trips, wait_for_latch, with_server }
 
 with scenarios
 with Keys, keys.KeyChecks = scene.fake_keys()
 
+// Gives each alarm a period that begins at this time, and lasts a second.
+fn mark(site: Site, tags: Str, after_origin: Duration) {
+  from = scene.origin + after_origin
+  for tag in tags.words() {
+    expect nuisance_scene.post_period(site, site.supervisor, tag, from, from + 1s).status() == 201
+  }
+}
+
 // This finds each route by itself. It tries every word of the scene in every input, so the scene
 // has to be small. It gets only refusals from the frequent alarms, which the tests below compare.
-test "an operator can't tell that another area has alarms, or has had a flood" {
+test "an operator can't tell that another area has alarms or periods, or has had a flood" {
   set_time_limit(10m)
   two_worlds.run(with_server, worlds => {
     site = add_site(rule: `{"flood_alarms":2,"latch_seconds":3600}`)
     _ = worlds.secretly(owner: site.supervisor, outsiders: [site.operator], () => {
       site.define_all("A C", area: 2)
       site.send(trips("A C", 0s))
+      mark(site, "A", 1m)
       site.floods()
     })
 
@@ -46,7 +56,7 @@ fn told(reply: Reply) -> Text { "{reply.status()} {reply.body}" }
 
 // Has the operator page through every list, and ask for alarms that they don't cover in every way.
 fn operators_view(site: Site, search_ids: [Int]) -> List<Text> {
-  var replies = List<Text>(), lists: List<Text> = ["alarms?", "floods?"]
+  var replies = List<Text>(), lists: List<Text> = ["alarms?", "floods?", "nuisance-periods?"]
   lists.push("frequent-alarms?from={scene.origin - 1h}&until={scene.origin + 1h}&")
   for id in search_ids { lists.push("searches/{id}/alarms?") }
   for list in lists {
@@ -79,6 +89,7 @@ test "an operator's lists, searches, pages and refusals are the same whatever ot
     site.define_all("C E G")
     site.define_all("H J L", area: 3)
     site.send(trips("C E G", 0s) + trips("H J L", 2m))
+    mark(site, "C E J", 5m)
     wait_for_latch()
     before = operators_view(site, searches)
 
@@ -86,12 +97,14 @@ test "an operator's lists, searches, pages and refusals are the same whatever ot
     for tag in "A B D F I K X Y Z".words() { site.define(tag, area: 2, priority: :critical) }
     site.send(trips("A B D", -1m) + trips("F I K", 1m) + trips("X Y Z", 3m))
     site.send([reading("B", 4m, 500)])
+    for after_origin in [4m, 5m, 6m] { mark(site, "B D Z", after_origin) }
     expect site.supervisor.post("{site.path}/alarms/D/shelve", "").status() == 200
 
     // Another plant has a flood with the operator's own tags, areas and times.
     other = add_site("South")
     other.define_all("B C E G")
     other.send(trips("B C E G", 1s))
+    mark(other, "C G", 0s)
     wait_for_latch()
 
     expect site.floods().int_at("items.size") == 5
