@@ -244,6 +244,8 @@ pub fn signals_of(plant: Tenant) -> sql.Writable<Signals> { Signals.writable(pla
 
 pub fn past_limits_of(plant: Tenant) -> sql.Writable<PastLimits> { PastLimits.writable(plant) }
 
+pub fn periods_of(plant: Tenant) -> sql.Rows<Periods> { Periods.readable(plant) }
+
 pub fn floods_of(plant: Tenant) -> sql.Writable<Floods> { Floods.writable(plant) }
 
 pub fn waiting_floods() -> owned.Due<Floods, Plant> {

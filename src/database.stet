@@ -280,5 +280,36 @@ pub Migrations is db.Schema {
             tstzrange(starts_at, ends_at) with &&))
         """,
     ),
+    // A flood that's waiting starts at an activation that isn't set aside, but one that is may tie
+    // with it. An older build would count those towards a flood.
+    db.step(
+      "check_first_out_is_not_set_aside",
+      """
+        create or replace function check_first_out() returns trigger language plpgsql
+        set plan_cache_mode = force_custom_plan as $$
+        begin
+          if (new.first_at, new.first_priority, new.first_tag) = (
+            select tied.at, tied.priority, tied.tag
+            from (
+              select signal.at, signal.tag,
+                (select alarm.priority from alarm
+                  where alarm.plant_id = signal.plant_id and alarm.tag = signal.tag) as priority
+              from signal
+              where signal.plant_id = new.plant_id and signal.went_active and signal.at = new.starts_at
+                and not exists (
+                  select 1 from nuisance_period period
+                  where period.plant_id = signal.plant_id and period.tag = signal.tag
+                    and period.starts_at <= signal.at and signal.at < period.ends_at
+                  offset 0)
+            ) tied
+            order by array_position(array['critical', 'high', 'medium', 'low'], tied.priority), tied.tag
+            limit 1)
+          then
+            return null;
+          end if;
+          raise 'flood % would latch an alarm that did not come first, or is set aside', new.id;
+        end $$
+        """,
+    ).block_rollback(),
   ]
 }

@@ -3,7 +3,7 @@ import sql { Row }
 import ./tags { Priority }
 
 // An activation that may be the first-out.
-pub data Candidate is Row { tag: Text, priority: Priority, at: Moment }
+pub data Candidate is Row { tag: Text, priority: Priority, at: Moment, is_set_aside: Bool }
 
 spec fn urgency(priority: Priority) -> Int {
   match priority {
@@ -22,17 +22,22 @@ spec fn beats(one: Candidate, other: Candidate) -> Bool {
 }
 
 pub fn choose(activations: [Candidate]) -> Candidate? {
-  claim (result is none) == activations.is_empty()
+  claim (result is none) == every one in activations { one.is_set_aside }
   claim if result is some(first) {
-    activations.has(first) and every other in activations { other == first or beats(first, other) }
+    activations.has(first)
+      and every other in activations { other.is_set_aside or other == first or beats(first, other) }
   }
 
-  // No alarm is blamed for a flood if another went active before it.
+  // No alarm is blamed for a flood while it's set aside, or if one that isn't went active before
+  // it.
   claim if result is some(first) {
-    every other in activations { first.at <= other.at }
+    not first.is_set_aside
+      and every other in activations { other.is_set_aside or first.at <= other.at }
   }
 
-  activations.min_by(one => (one.at, Int(one.priority), one.tag[..]))
+  activations
+    .filter(one => not one.is_set_aside)
+    .min_by(one => (one.at, Int(one.priority), one.tag[..]))
 }
 
 // Neither their order nor a repeat makes any difference.
@@ -43,16 +48,17 @@ pub proof fn same_activations_same_choice(ours: [Candidate], theirs: [Candidate]
   claim choose(ours) == choose(theirs)
 }
 
-test "a tie is broken by priority, and then by tag name" {
+test "a tie is broken by priority, and then by tag name, among those that aren't set aside" {
   at = Moment.epoch()
-  winner = Candidate { tag: "T10", priority: :high, at }
+  winner = Candidate { tag: "T10", priority: :high, at, is_set_aside: false }
   var activations = [
-    Candidate { tag: "A", priority: :critical, at: at + 1us },
-    Candidate { tag: "B", priority: :medium, at },
-    Candidate { tag: "T9", priority: :high, at },
+    Candidate { tag: "A", priority: :critical, at: at + 1us, is_set_aside: false },
+    Candidate { tag: "N", priority: :critical, at, is_set_aside: true },
+    Candidate { tag: "B", priority: :medium, at, is_set_aside: false },
+    Candidate { tag: "T9", priority: :high, at, is_set_aside: false },
     copy winner,
   ]
 
-  activations.swap(each(0..4), 3)
+  activations.swap(each(0..5), 4)
   expect choose(activations) == some(winner)
 }

@@ -6,7 +6,8 @@ import server/jobs_sql
 import server/row
 import ./access { Tenant }
 import ./first_out { Candidate }
-import ./grouping { Activation, Flood, Span, Threshold }
+import ./grouping { Activation, Flood, Span, Stretch, Threshold }
+import ./history
 import ./plants { FloodRule }
 import ./summaries
 
@@ -14,9 +15,16 @@ data StoredFlood is Row { id: Int, span: Span }
 data NewFlood is Row { id: Int, span: Span, latch_at: Moment }
 
 // Call this under the plant's lock, with the times at which an activation has appeared or gone.
-// Floods that aren't latched yet are worked out afresh, since a late event can move, join or undo
-// them. Those that are latched only grow.
 pub fn regroup(edit tx: Tx, plant: Tenant, changed: [Moment]) {
+  claim if succeeds { summaries.forget called }
+
+  regroup_around(edit tx, plant, changed.map(at => Stretch { first: at, last: at }))
+}
+
+// Looks for new floods around `changed`. Those that aren't latched yet are worked out afresh,
+// wherever they are, since a late event or a period can move, join, split or undo them. Those that
+// are latched only grow.
+pub fn regroup_around(edit tx: Tx, plant: Tenant, changed: [Stretch]) {
   claim if succeeds { summaries.forget called }
 
   // A plan that was kept from when the history was young may be slow.
@@ -33,7 +41,7 @@ pub fn regroup(edit tx: Tx, plant: Tenant, changed: [Moment]) {
     "select * from {floods} where latch_at is not null order by starts_at for update"
   )
 
-  near_changes = changed.map(at => threshold.reach_of(at))
+  near_changes = changed.map(stretch => threshold.reach_of(stretch))
   crowded = crowded_in(edit tx, plant, threshold, near_changes + waiting.map(flood => flood.span))
 
   latched = latched_among(edit tx, plant, crowded)
@@ -85,7 +93,8 @@ fn crowded_in(edit tx: Tx, plant: Tenant, threshold: Threshold, spans: [Span]) -
   }
 }
 
-// Returns the newest activations before this time and tag. `spans` are apart and newest first.
+// Returns the newest activations before this time and tag, apart from those that are set aside.
+// `spans` are apart and newest first.
 fn page_before(
   edit tx: Tx,
   plant: Tenant,
@@ -104,8 +113,8 @@ fn page_before(
     from unnest({starts}::timestamptz[], {ends}::timestamptz[])
         with ordinality span (starts_at, ends_at, place)
       cross join lateral (
-        select tag, at from {access.signals_of(plant)}
-        where went_active and at >= span.starts_at and at < span.ends_at
+        select tag, at from {history.activations_of(plant)} activation
+        where not is_set_aside and at >= span.starts_at and at < span.ends_at
           and (at < {at} or tag < {tag})
         order by at desc, tag desc limit {page_size}) found
     order by span.place limit {page_size}
@@ -165,17 +174,17 @@ fn take_turn(edit tx: Tx, plant: Tenant, id: Int) {
 
 fn latch(edit tx: Tx, plant: Tenant, flood: StoredFlood) {
   // The rest of the flood can't have come first, and may be too much to read.
-  signals = access.signals_of(plant)
+  activations = history.activations_of(plant)
   earliest = tx.all<Candidate>("""
-    select tag, at, (select priority from {access.alarms_of(plant)} where alarm.tag = signal.tag)
-    from {signals}
-    where went_active and at = (
-      select at from {signals}
-      where went_active and at >= {flood.span.starts_at} and at < {flood.span.ends_at}
+    select tied.*, (select priority from {access.alarms_of(plant)} where alarm.tag = tied.tag)
+    from {activations} tied
+    where at = (
+      select at from {activations} activation
+      where not is_set_aside and at >= {flood.span.starts_at} and at < {flood.span.ends_at}
       order by at limit 1)
     """)
-  first =
-    first_out.choose(earliest) else panic("until it's latched, a flood starts at an activation")
+  first = first_out.choose(earliest)
+    else panic("until it's latched, a flood starts at an activation that counts")
 
   tx.must_change("""
     update {access.floods_of(plant)} set latch_at = null,

@@ -91,13 +91,20 @@ spec fn Threshold.is_met_at(self, at: Moment, activations: [Activation]) -> Bool
   alarms_within(activations, @window_at(at)).size() >= @alarms
 }
 
-// Returns the time to read again when an activation appears or goes at `at`.
-pub fn Threshold.reach_of(self, at: Moment) -> Span {
-  claim every start: Moment {
-    if @window_at(start).includes(at) { result.contains(@window_at(start)) }
+// The times of the first and the last of some activations.
+pub data Stretch is Row { first: Moment, last: Moment }
+
+// Returns the time to read again when activations begin or cease to count.
+pub fn Threshold.reach_of(self, changed: Stretch) -> Span {
+  claim every at: Moment {
+    every start: Moment {
+      if changed.first <= at <= changed.last and @window_at(start).includes(at) {
+        result.contains(@window_at(start))
+      }
+    }
   }
 
-  Span { starts_at: at - @window, ends_at: at + @window }
+  Span { starts_at: changed.first - @window, ends_at: changed.last + @window }
 }
 
 proof fn subset_is_no_larger(keys: [Text], others: [Text]) {
@@ -247,6 +254,20 @@ proof fn wider_span_has_no_fewer(activations: [Activation], part: Span, whole: S
   (some_tags, all_tags) = (alarms_within(activations, part), alarms_within(activations, whole))
 
   subset_is_no_larger(some_tags.keys(), all_tags.keys())
+}
+
+// Setting activations aside never makes a window crowded, so it can't make a flood.
+pub proof fn fewer_crowd_no_more(
+  threshold: Threshold,
+  kept: [Activation],
+  all: [Activation],
+  at: Moment,
+) {
+  require every one in kept { all.has(one) }
+  claim if threshold.is_met_at(at, kept) { threshold.is_met_at(at, all) }
+
+  window = threshold.window_at(at)
+  subset_is_no_larger(alarms_within(kept, window).keys(), alarms_within(all, window).keys())
 }
 
 // Returns each alarm's first activation.

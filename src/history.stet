@@ -3,6 +3,7 @@
 import sql { Row }
 import server/db { Tx }
 import ./access { Tenant }
+import ./grouping { Span, Stretch }
 import ./tags { Tag }
 
 pub data NewSignal is Row { tag: Tag, at: Moment, is_trip: Bool }
@@ -67,5 +68,31 @@ pub fn newest_trip(edit tx: Tx, plant: Tenant, tag: Tag, since: Moment?) -> Mome
   tx.one<Moment>("""
     select at from {access.signals_of(plant)}
     where tag = {tag} and is_trip and at >= {since else Moment.epoch()} order by at desc limit 1
+    """)
+}
+
+pub data StoredActivation is Row { tag: Text, at: Moment, is_set_aside: Bool }
+
+// An alarm's periods don't overlap, so only the last to have begun can cover an activation. Most
+// alarms have none, and the test before that spares theirs the search.
+pub fn activations_of(plant: Tenant) -> sql.Rows<StoredActivation> {
+  periods = access.periods_of(plant)
+  """
+    select tag, at, signal.tag in (select distinct tag from {periods}) and coalesce(
+      (select signal.at < ends_at from {periods}
+        where nuisance_period.tag = signal.tag and starts_at <= signal.at
+        order by starts_at desc limit 1),
+      false) as is_set_aside
+    from {access.signals_of(plant)} where went_active
+    """
+}
+
+// Returns when an alarm went active within `span`, by the hour, since that may be millions of
+// times.
+pub fn stretches(edit tx: Tx, plant: Tenant, tag: Tag, span: Span) -> List<Stretch> {
+  tx.all<Stretch>("""
+    select min(at) as first, max(at) as last from {access.signals_of(plant)}
+    where tag = {tag} and went_active and at >= {span.starts_at} and at < {span.ends_at}
+    group by date_trunc('hour', at)
     """)
 }

@@ -193,6 +193,12 @@ fn set_up_plant(name: Str) -> Customer {
     )
   }
 
+  _ = nuisance_scene.put_until(
+    site.supervisor,
+    nuisance_scene.make_period(site, names[2]),
+    nuisance_scene.at("10:00:00"),
+  )
+  _ = site.supervisor.delete(nuisance_scene.make_period(site, names[1]))
   _ = site.supervisor.get("{site.path}/frequent-alarms?from={origin}&until={origin + 1h}")
 
   Customer {

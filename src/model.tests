@@ -84,12 +84,13 @@ fn Alarm.hear(edit self, event: Event, meaning: Meaning) {
   }
 }
 
-// An alarm goes active at a trip, if it has returned to normal at or since each earlier one.
+// An alarm goes active at a trip, if it has returned to normal at or since each earlier one. Trips
+// at one instant are one trip.
 fn Alarm.activations(self) -> List<Moment> {
   (trips, normals) = (times_of(@history, :trip), times_of(@history, :normal))
-  trips.filter(
-    at => trips.all(other => other >= at or normals.any(normal => other <= normal <= at))
-  )
+  Set.of(trips)
+    .keys()
+    .filter(at => trips.all(other => other >= at or normals.any(normal => other <= normal <= at)))
 }
 
 fn Alarm.has_unseen_activation(self) -> Bool {
@@ -100,7 +101,12 @@ fn Alarm.has_unseen_activation(self) -> Bool {
 
 pub data Rule is Json { flood_alarms: Int, flood_seconds: Int, latch_seconds: Int }
 
-pub data Plant { rule: Rule, alarms: List<Alarm> = [], floods: List<Flood> = [] }
+pub data Plant {
+  rule: Rule,
+  alarms: List<Alarm> = [],
+  floods: List<Flood> = [],
+  periods: List<Period> = [],
+}
 
 pub fn Plant.define(edit self, tag: Str, definition: Definition) {
   if edit @alarms.first_where(alarm => alarm.tag == tag) is some(alarm) {
@@ -167,13 +173,73 @@ pub fn Plant.alarms_shown(self, areas: [Int]) -> List<AlarmShown> {
     })
 }
 
+// ## Nuisance periods
+
+pub data Period is Json { id: Int, tag: Text, from: Moment, until: Moment }
+
+// Returns the HTTP status of a refusal, if this period can't be made, or changed to this.
+pub fn Plant.refusal_of(self, period: Period) -> Int? {
+  if period.until <= period.from { return 400 }
+  overlaps = @periods.any(other => {
+    other.id != period.id
+      and other.tag == period.tag
+      and max(other.from, period.from) < min(other.until, period.until)
+  })
+
+  if overlaps { 409 } else { none }
+}
+
+pub fn Plant.set_period(edit self, id: Int, period: Period?) {
+  @periods.retain(other => other.id != id)
+  if period is some(new) { @periods.push(new) }
+  @regroup()
+}
+
+fn Plant.is_set_aside(self, tag: Str, at: Moment) -> Bool {
+  @periods.any(period => period.tag == tag and period.from <= at < period.until)
+}
+
+pub fn Plant.periods_shown(self, areas: [Int]) -> List<Period> {
+  @periods
+    .filter(period => areas.has(@area_of(period.tag)))
+    .sorted_by(period => (-period.from.micros(), period.tag[..]))
+}
+
+pub data FrequentShown is Json {
+  tag: Text,
+  area: Int,
+  priority: Priority,
+  activations: Int,
+  first_outs: Int,
+}
+
+pub fn Plant.frequent_shown(
+  self,
+  areas: [Int],
+  from: Moment,
+  until: Moment,
+) -> List<FrequentShown> {
+  @alarms
+    .map(alarm => FrequentShown {
+      tag: alarm.tag,
+      area: alarm.definition.area,
+      priority: alarm.definition.priority,
+      activations: alarm.activations().count(at => from <= at < until),
+      first_outs: @floods.count(flood => {
+        flood.first_out is some(first) and first.tag == alarm.tag and from <= first.at < until
+      }),
+    })
+    .filter(one => areas.has(one.area) and one.activations > 0)
+    .sorted_by(one => (-one.activations, one.tag[..]))
+}
+
 // ## Floods
 
 pub data Activation { tag: Text, priority: Priority, at: Moment, area: Int }
 
 data Flood { from: Moment, until: Moment, first_out: Activation? = none }
 
-// Returns those within the flood, with its first-out first.
+// Returns those within the flood, in the order that chooses its first-out.
 fn Plant.activations_in(self, flood: Flood) -> List<Activation> {
   var found = List<Activation>()
   for alarm in @alarms {
@@ -192,14 +258,23 @@ fn Plant.tags_in(self, flood: Flood) -> Set<Text> {
   Set.of(@activations_in(flood).map(one => copy one.tag))
 }
 
+// Leaves out those that are set aside.
+fn Plant.counting_in(self, flood: Flood) -> List<Activation> {
+  @activations_in(flood).filter(one => not @is_set_aside(one.tag, one.at))
+}
+
+fn Plant.counting_tags_in(self, flood: Flood) -> Set<Text> {
+  Set.of(@counting_in(flood).map(one => copy one.tag))
+}
+
 // Looks at each instant where a crowded window or a latched flood begins or ends. A flood goes on
 // through it if one of those does, unless a second latched flood begins there.
 fn Plant.regroup(edit self) {
   latched = @floods.filter(flood => flood.first_out is not none)
   crowded = @alarms
-    .flat_map(alarm => alarm.activations())
+    .flat_map(alarm => alarm.activations().filter(at => not @is_set_aside(alarm.tag, at)))
     .map(at => Flood { from: at, until: at + 1s * @rule.flood_seconds })
-    .filter(window => @tags_in(window).size >= @rule.flood_alarms)
+    .filter(window => @counting_tags_in(window).size >= @rule.flood_alarms)
   pieces = latched + crowded
 
   var floods = List<Flood>(), open: Flood? = none
@@ -227,7 +302,7 @@ fn Plant.regroup(edit self) {
 
 pub fn Plant.latch(edit self) {
   @floods = @floods.map(flood => {
-    Flood { ..flood, first_out: flood.first_out else @activations_in(flood)[0] }
+    Flood { ..flood, first_out: flood.first_out else @counting_in(flood)[0] }
   })
 }
 

@@ -11,12 +11,19 @@ import ./access { ControlRoom, Periods, Supervisor }
 import ./grouping { Span }
 import ./plants { Paging }
 import ./tags { Tag }
+import ./floods
+import ./history
+import ./summaries
 import ./time_range
 
 pub fn add_routes(edit router: http.Router<Text>) {
-  router.change("POST /plants/:plant/alarms/:tag/nuisance-periods", make)
-  router.change("PUT /plants/:plant/nuisance-periods/:id", change)
-  router.change("DELETE /plants/:plant/nuisance-periods/:id", remove)
+  // These regroup floods, as a batch of events does.
+  router.with(http.Options { cpu: 2s }, group => {
+    group.change("POST /plants/:plant/alarms/:tag/nuisance-periods", make)
+    group.change("PUT /plants/:plant/nuisance-periods/:id", change)
+    group.change("DELETE /plants/:plant/nuisance-periods/:id", remove)
+  })
+
   router.query("GET /plants/:plant/nuisance-periods", list)
 }
 
@@ -40,18 +47,24 @@ data NewPeriod is Json { from: Moment, until: Moment, reason: Reason }
 data NewEnd is Json { until: Moment }
 
 fn make(caller: Supervisor, edit tx: Tx, tag: Tag, new: NewPeriod) -> Created<Period> {
+  claim if succeeds { floods.regroup_around called and summaries.forget called }
+
   span = time_range.checked(new.from, new.until)
   _ = error.found(tx.one<Int>("select id from {caller.alarms()} where tag = {tag}"))
   check_is_free(caller, edit tx, tag, span)
 
-  Created(row.required(tx.execute_one<Period>("""
+  made = row.required(tx.execute_one<Period>("""
     insert into {caller.periods()} (id, tag, starts_at, ends_at, reason, marked_by)
     values ({access.random_id()}, {tag}, {new.from}, {new.until}, {new.reason}, {caller.name})
     returning *
-    """)))
+    """))
+  regroup(caller, edit tx, tag, uncovered: none)
+  Created(made)
 }
 
 fn change(caller: Supervisor, edit tx: Tx, id: Int, new: NewEnd) -> Period {
+  claim if succeeds { floods.regroup_around called and summaries.forget called }
+
   before = error.found(tx.find<Period>(caller.periods(), id))
   span = time_range.checked(before.starts_at, new.until)
   if span.ends_at > before.ends_at {
@@ -60,11 +73,35 @@ fn change(caller: Supervisor, edit tx: Tx, id: Int, new: NewEnd) -> Period {
 
   after = Period { ..before, ends_at: span.ends_at }
   tx.save(caller.periods(), before, after)
+  regroup(caller, edit tx, before.tag, before.part_from(span.ends_at))
   after
 }
 
 fn remove(caller: Supervisor, edit tx: Tx, id: Int) {
-  tx.must_change("delete from {caller.periods()} where id = {id}")
+  claim if succeeds { floods.regroup_around called and summaries.forget called }
+
+  period = error.found(tx.find<Period>(caller.periods(), id))
+  tx.delete(caller.periods(), period)
+  regroup(caller, edit tx, period.tag, period.part_from(period.starts_at))
+}
+
+// Returns what this period would no longer cover if it ended at `until`.
+fn Period.part_from(self, until: Moment) -> Span? {
+  if until < @ends_at { Span { starts_at: until, ends_at: @ends_at } } else { none }
+}
+
+// Only activations that are no longer set aside can make a new flood, or a longer one. So no other
+// history is read, apart from that of the floods that are waiting for their latch.
+fn regroup(caller: Supervisor, edit tx: Tx, tag: Tag, uncovered: Span?) {
+  claim if succeeds { floods.regroup_around called and summaries.forget called }
+
+  changed = if uncovered is some(span) {
+    history.stretches(edit tx, caller.plant, tag, span)
+  } else {
+    []
+  }
+
+  floods.regroup_around(edit tx, caller.plant, changed)
 }
 
 // Fails with a 409 if one of the alarm's periods overlaps `span`.

@@ -4,7 +4,8 @@ import keys
 import random { Rng }
 import server/scenarios { TestClient }
 import server/test_db
-import ./model { AlarmShown, Definition, Event, FloodShown, Limit, Number }
+import ./model { AlarmShown, Definition, Event, FloodShown, Limit, Number, Period }
+import ./nuisance_scene
 import ./scene { Site, add_site, origin, with_server }
 
 with scenarios
@@ -63,6 +64,39 @@ fn Shift.post(edit self, batch: Batch) {
   @batches.push(batch)
 }
 
+// Periods begin and end where events fall, or a microsecond from there.
+fn random_time(edit rng: Rng, now: Moment, from: Int, until: Int) -> Moment {
+  now + 1s * (from + rng.below(until - from)) + one_of(edit rng, [0us, 0us, 1us, -1us])
+}
+
+// Makes, changes or deletes one.
+fn Shift.change_periods(edit self, edit rng: Rng, now: Moment) {
+  until = random_time(edit rng, now, -4, 12)
+  if @plant.periods.is_empty() or rng.below(2) == 0 {
+    from = random_time(edit rng, now, -12, 2)
+    new = Period { id: 0, tag: one_of(edit rng, tags), from, until }
+    reply = nuisance_scene.post_period(@site, @site.supervisor, new.tag, from, until)
+    expect reply.status() == (@plant.refusal_of(new) else 201)
+    if reply.status() == 201 {
+      @plant.set_period(reply.int_at("id"), Period { ..new, id: reply.int_at("id") })
+    }
+
+    return
+  }
+
+  var period = one_of(edit rng, @plant.periods)
+  path = "{@site.path}/nuisance-periods/{period.id}"
+  if rng.below(3) == 0 {
+    expect @site.supervisor.delete(path).status() == 204
+    return @plant.set_period(period.id, none)
+  }
+
+  period.until = random_time(edit rng, period.until, -10, 6)
+  reply = nuisance_scene.put_until(@site.supervisor, path, period.until)
+  expect reply.status() == (@plant.refusal_of(period) else 200)
+  if reply.status() == 200 { @plant.set_period(period.id, period) }
+}
+
 fn Shift.take_step(edit self, edit rng: Rng, now: Moment) {
   tag = one_of(edit rng, tags)
   match rng.below(11) {
@@ -94,9 +128,20 @@ fn Shift.compare(self, client: TestClient, areas: [Int]) {
     == @plant.floods_shown(areas, is_supervisor: areas == every_area)
 }
 
+fn Shift.compare_nuisances(self, client: TestClient, areas: [Int], from: Moment, until: Moment) {
+  periods = client.get("{@site.path}/nuisance-periods").json_at("items")
+  expect json.decode<List<Period>>(periods) == @plant.periods_shown(areas)
+
+  frequent = client.get("{@site.path}/frequent-alarms?from={from}&until={until}").json_at("items")
+  expect json.decode_strict<List<model.FrequentShown>>(frequent)
+    == @plant.frequent_shown(areas, from, until)
+}
+
 test "the control room sees what the model does, after every step of a random shift" {
   set_time_limit(10m)
-  var rng = random.new(each(0..20))
+  seed = each(0..32)
+  has_periods = seed >= 20
+  var rng = random.new(seed)
   with_server(() => {
     // The latch is slow enough that it only happens in the step that waits for it.
     rule = model.Rule {
@@ -109,9 +154,21 @@ test "the control room sees what the model does, after every step of a random sh
     for tag in tags { shift.define(tag, random_definition(edit rng)) }
 
     for step in 0..50 {
-      shift.take_step(edit rng, origin + 1s * step)
+      now = origin + 1s * step
+      shift.take_step(edit rng, now)
       shift.compare(shift.site.supervisor, every_area)
       shift.compare(shift.site.operator, operator_areas)
+      if not has_periods or rng.below(2) == 0 { continue }
+
+      shift.change_periods(edit rng, now)
+      (from, until) = (random_time(edit rng, now, -30, -6), random_time(edit rng, now, -5, 2))
+      for (client, areas) in [
+        (shift.site.supervisor, every_area),
+        (shift.site.operator, operator_areas),
+      ] {
+        shift.compare(client, areas)
+        shift.compare_nuisances(client, areas, from, until)
+      }
     }
   })
 }
