@@ -40,8 +40,9 @@ The last reply has this flood. `first_out` and `followed_by` are null until it's
 
 ```json
 {"id": 4821907735120416, "started_at": "2027-01-04T10:00:00.000Z", "ends_at": "2027-01-04T10:01:00.000Z",
- "alarm_count": 3, "is_latched": true, "followed_by": 2,
- "first_out": {"tag": "PT-101", "priority": "high", "at": "2027-01-04T10:00:00.000Z", "area": 3}}
+ "alarm_count": 3, "nuisance_count": 0, "is_latched": true, "followed_by": 2,
+ "first_out": {"tag": "PT-101", "priority": "high", "at": "2027-01-04T10:00:00.000Z", "area": 3,
+   "is_nuisance": false}}
 ```
 
 **When you upgrade** a database that doesn't have the migration `add_acknowledged_to` yet, stop the older copies first. They'd leave new trips acknowledged, the database refuses some of their writes, and they can't start again after it.

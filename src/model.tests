@@ -306,13 +306,16 @@ pub fn Plant.latch(edit self) {
   })
 }
 
+pub data FirstOut { tag: Text, priority: Priority, at: Moment, area: Int, is_nuisance: Bool }
+
 pub data FloodShown is Json {
   id: Int = 0,
   started_at: Moment,
   ends_at: Moment,
   alarm_count: Int,
+  nuisance_count: Int,
   is_latched: Bool,
-  first_out: Activation?,
+  first_out: FirstOut?,
   followed_by: Int?,
 }
 
@@ -323,11 +326,19 @@ pub fn Plant.floods_shown(self, areas: [Int], is_supervisor: Bool) -> List<Flood
     .filter(flood => is_supervisor or @activations_in(flood).any(one => areas.has(one.area)))
     .map(flood => {
       tags = @tags_in(flood)
-      first_out = flood.first_out.map(first => Activation { ..first, area: @area_of(first.tag) })
+      first_out = flood.first_out.map(first => FirstOut {
+        tag: first.tag,
+        priority: first.priority,
+        at: first.at,
+        area: @area_of(first.tag),
+        is_nuisance: @is_set_aside(first.tag, first.at),
+      })
+
       FloodShown {
         started_at: flood.from,
         ends_at: flood.until,
         alarm_count: tags.size,
+        nuisance_count: tags.size - @counting_tags_in(flood).size,
         is_latched: first_out is not none,
         first_out: if first_out is some(first) and areas.has(first.area) { first } else { none },
         followed_by: first_out.map(first => tags.count(tag => tag != first.tag)),

@@ -126,6 +126,8 @@ test "a shared flood tells an operator only its span and its counts" {
     summary = site.operator.get(site.flood_path(0))
     expect summary.int_at("alarm_count") == 4 and summary.json_at("first_out") == "null"
 
+    // This covers the first-out, and one of its two activations, so no count changes.
+    mark(site, "B", 0s)
     site.define("B", area: 4, priority: :critical)
     site.send([reading("B", 2s, 50), reading("B", 3s, 500), reading("D", 3s, 50)])
     expect site.supervisor.post("{site.path}/alarms/B/acknowledge", "").status() == 200

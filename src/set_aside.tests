@@ -15,6 +15,11 @@ fn floods(site: Site, fields: Str = "started_at ends_at alarm_count") -> List<Te
 
 fn first_outs(site: Site) -> List<Text> { floods(site, "first_out.tag") }
 
+// Each is a flood's first-out, whether that's a nuisance, and its count of nuisances.
+fn nuisances(site: Site) -> List<Text> {
+  floods(site, "first_out.tag first_out.is_nuisance nuisance_count")
+}
+
 test "an alarm that's set aside before the latch is counted, but isn't the first-out" {
   is_marked_first = each(true, false)
   with_server(() => {
@@ -28,16 +33,16 @@ test "an alarm that's set aside before the latch is counted, but isn't the first
     if is_marked_first { site.send(upset()) }
     expect floods(site) == ["10:00:00 10:01:00 4"]
     wait_for_latch()
+    fields = "first_out.tag first_out.is_nuisance alarm_count followed_by nuisance_count"
     for client in [site.supervisor, site.operator] {
-      expect listed(client, "{site.path}/floods?", "first_out.tag alarm_count followed_by")
-        == ["A 4 3"]
+      expect listed(client, "{site.path}/floods?", fields) == ["A false 4 3 1"]
     }
 
     expect site.state_of("N") == "unacknowledged"
 
     // Without its period, the alarm can only make the flood longer.
     expect site.supervisor.delete(period).status() == 204
-    expect floods(site) == ["09:59:30 10:01:01 4"] and first_outs(site) == ["A"]
+    expect floods(site) == ["09:59:30 10:01:01 4"] and nuisances(site) == ["A false 0"]
   })
 }
 
@@ -46,11 +51,11 @@ test "a period that's made after the latch leaves the span and the first-out" {
     site = nuisance_site()
     site.send(upset())
     wait_for_latch()
-    expect floods(site) == ["09:59:30 10:01:01 4"] and first_outs(site) == ["N"]
+    expect floods(site) == ["09:59:30 10:01:01 4"] and nuisances(site) == ["N false 0"]
 
     _ = make_period(site)
-    expect floods(site) == ["09:59:30 10:01:01 4"] and first_outs(site) == ["N"]
-    expect site.operator.get("{site.path}/floods").json_at("items.0.first_out") == "null"
+    expect floods(site) == ["09:59:30 10:01:01 4"] and nuisances(site) == ["N true 1"]
+    expect listed(site.operator, "{site.path}/floods?", "first_out nuisance_count") == ["null 1"]
     expect site.operator.get("{site.path}/nuisance-periods").json_at("items") == "[]"
     expect nuisance_scene.frequent(site, site.supervisor, "09:00:00", "11:00:00")
       == ["N 2 1", "A 1 0", "B 1 0", "C 1 0"]
@@ -83,12 +88,59 @@ test "shortening a period uncovers a flood, which another can't undo once it's l
     expect floods(site).is_empty()
 
     expect put_until(site.supervisor, period, at("10:00:00")).status() == 200
-    expect floods(site) == ["10:00:00 10:01:00 3"]
+    expect floods(site) == ["10:00:00 10:01:00 3"] and floods(site, "nuisance_count") == ["0"]
     wait_for_latch()
-    expect first_outs(site) == ["N"]
+    expect nuisances(site) == ["N false 0"]
 
     _ = make_period(site, "N", "10:00:00", "10:30:00")
-    expect floods(site) == ["10:00:00 10:01:00 3"] and first_outs(site) == ["N"]
+    expect floods(site) == ["10:00:00 10:01:00 3"] and nuisances(site) == ["N true 1"]
+  })
+}
+
+test "an alarm is a flood's nuisance only if all its activations there are set aside" {
+  with_server(() => {
+    site = nuisance_site()
+    site.send(upset())
+    wait_for_latch()
+    period = make_period(site, "N", "09:59:30", "10:00:10")
+    expect nuisances(site) == ["N true 0"]
+    _ = make_period(site, "N", "10:00:10", "10:00:11")
+    expect nuisances(site) == ["N true 1"]
+    expect site.supervisor.delete(period).status() == 204
+    expect nuisances(site) == ["N false 0"]
+
+    // It was active already, so this period covers the first-out's time and no activation.
+    site.send(active("N", "08:00:00"))
+    expect nuisances(site) == ["N false 1"]
+    _ = make_period(site, "N", "09:59:30", "09:59:31")
+    expect nuisances(site) == ["N true 1"]
+  })
+}
+
+test "a chattering alarm takes the first-out of sixty upsets, and of none once it's set aside" {
+  is_marked = each(false, true)
+  with_server(() => {
+    site = nuisance_site()
+    if is_marked { _ = make_period(site, "N", "00:00:00", "23:00:00") }
+
+    var events = List<scene.Reading>()
+    for step in 0..600 {
+      now = at("10:00:00") + 30s * step
+      var pulses: List<(Str, Moment)> = [("N", now)]
+      if step % 10 == 5 {
+        pulses.extend([("A", now + 9s), ("B", now + 10s), ("C", now + 11s)])
+      }
+
+      for (tag, tripped) in pulses {
+        events.push(scene.Reading { tag, kind: "active", at: tripped, value: none })
+        events.push(scene.Reading { tag, kind: "clear", at: tripped + 5s, value: none })
+      }
+    }
+
+    site.send(events)
+    wait_for_latch()
+    expect nuisances(site)
+      == List.filled<Text>(60, if is_marked { "A false 1" } else { "N false 0" })
   })
 }
 

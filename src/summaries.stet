@@ -7,6 +7,7 @@ import server/db { Page, Tx }
 import server/http
 import server/verbs { Verbs }
 import ./access { Area, ControlRoom, Coverage, Floods, Tenant }
+import ./history
 import ./plants { Paging }
 import ./tags { Priority }
 
@@ -15,14 +16,17 @@ pub fn add_routes(edit router: http.Router<Text>) {
   router.query("GET /plants/:plant/floods/:id", show)
 }
 
-data FirstOut { tag: Text, priority: Priority, at: Moment, area: Area }
+// `is_nuisance` says whether one of the alarm's periods now covers `at`.
+data FirstOut { tag: Text, priority: Priority, at: Moment, area: Area, is_nuisance: Bool }
 
 // Counts are the whole plant's, whoever is asking. `followed_by` leaves out the first-out alarm.
+// `nuisance_count` is how many of the alarms had all their activations in the flood set aside.
 data Summary {
   id: Int,
   started_at: Moment,
   ends_at: Moment,
   alarm_count: Int,
+  nuisance_count: Int,
   is_latched: Bool,
   first_out: FirstOut?,
   followed_by: Int?,
@@ -52,23 +56,34 @@ data Tally is Row {
   ends_at: Moment,
   alarm_count: Int,
   others: Int,
+  nuisance_count: Int,
   first_tag: Text?,
   first_priority: Priority?,
   first_at: Moment?,
   first_area: Area?,
+  first_is_nuisance: Bool,
 }
 
 // Returns them newest first.
 fn summarize(edit tx: Tx, plant: Tenant, coverage: Coverage, ids: [Int]) -> List<Summary> {
   tallies = tx.all<Tally>("""
-    select flood.*, alarm.area as first_area, counted.alarm_count, counted.others
+    select flood.*, alarm.area as first_area, counted.*,
+      exists (
+        select 1 from {access.periods_of(plant)} period
+        where period.tag = flood.first_tag
+          and period.starts_at <= flood.first_at and flood.first_at < period.ends_at
+      ) as first_is_nuisance
     from {access.floods_of(plant)}
       left join {access.alarms_of(plant)} on alarm.tag = flood.first_tag
       cross join lateral (
-        select count(distinct signal.tag) as alarm_count,
-          count(distinct signal.tag) filter (where signal.tag <> flood.first_tag) as others
-        from {access.signals_of(plant)}
-        where signal.went_active and signal.at >= flood.starts_at and signal.at < flood.ends_at
+        select count(*) as alarm_count,
+          count(*) filter (where within.tag <> flood.first_tag) as others,
+          count(*) filter (where within.is_set_aside) as nuisance_count
+        from (
+          select tag, bool_and(is_set_aside) as is_set_aside
+          from {history.activations_of(plant)} activation
+          where activation.at >= flood.starts_at and activation.at < flood.ends_at
+          group by tag) within
       ) counted
     where flood.id = any({ids})
     order by flood.starts_at desc
@@ -76,13 +91,14 @@ fn summarize(edit tx: Tx, plant: Tenant, coverage: Coverage, ids: [Int]) -> List
   tallies.map(tally => tally.summary(coverage))
 }
 
-// Which alarm came first, its priority and its area make no difference to what an operator who
-// doesn't cover it is shown.
+// Which alarm came first, its priority, its area and whether it's a nuisance make no difference to
+// what an operator who doesn't cover it is shown.
 pub proof fn withheld_first_out_leaves_no_trace(ours: Tally, theirs: Tally, areas: List<Area>) {
   require ours.first_out() is some(first) and not areas.has(first.area)
   require theirs.first_out() is some(first) and not areas.has(first.area)
   require (ours.id, ours.starts_at, ours.ends_at, ours.alarm_count, ours.others)
     == (theirs.id, theirs.starts_at, theirs.ends_at, theirs.alarm_count, theirs.others)
+  require ours.nuisance_count == theirs.nuisance_count
 
   claim ours.summary(:only(areas)) == theirs.summary(:only(areas))
 }
@@ -95,6 +111,7 @@ fn Tally.first_out(self) -> FirstOut? {
       and @first_priority == first.priority
       and @first_at == first.at
       and @first_area == first.area
+      and @first_is_nuisance == first.is_nuisance
   }
 
   FirstOut {
@@ -102,6 +119,7 @@ fn Tally.first_out(self) -> FirstOut? {
     priority: try @first_priority,
     at: try @first_at,
     area: try @first_area,
+    is_nuisance: @first_is_nuisance,
   }
 }
 
@@ -116,7 +134,7 @@ fn Tally.summary(self, coverage: Coverage) -> Summary {
 
   // The span and the counts are passed on as they were found, whoever is asking.
   claim (result.id, result.started_at, result.ends_at) == (@id, @starts_at, @ends_at)
-  claim result.alarm_count == @alarm_count
+  claim (result.alarm_count, result.nuisance_count) == (@alarm_count, @nuisance_count)
   claim result.is_latched == (@first_out() is not none)
   claim result.followed_by == if result.is_latched { some(@others) } else { none }
 
@@ -126,6 +144,7 @@ fn Tally.summary(self, coverage: Coverage) -> Summary {
     started_at: @starts_at,
     ends_at: @ends_at,
     alarm_count: @alarm_count,
+    nuisance_count: @nuisance_count,
     is_latched: first is not none,
     followed_by: if first is none { none } else { @others },
     first_out: if first is some(alarm) and coverage.includes(alarm.area) { first } else { none },
@@ -151,7 +170,7 @@ FloodPage is cached.Question<Tenant> {
 }
 
 // Ends the plant's cached summaries, on every copy of the server, when `tx` commits. Call it after
-// changing a flood, an activation or an alarm's area.
+// changing a flood, an activation, a nuisance period or an alarm's area.
 pub fn forget(edit tx: Tx, plant: Tenant) { cached.forget<FloodPage, Tenant>(edit tx, plant) }
 
 fn list(caller: ControlRoom, edit tx: Tx, paging: Paging) -> Page<Summary> {
