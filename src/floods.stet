@@ -16,15 +16,18 @@ data NewFlood is Row { id: Int, span: Span, latch_at: Moment }
 
 // Call this under the plant's lock, with the times at which an activation has appeared or gone.
 pub fn regroup(edit tx: Tx, plant: Tenant, changed: [Moment]) {
+  require not changed.is_empty()
   claim if succeeds { summaries.forget called }
 
-  regroup_around(edit tx, plant, changed.map(at => Stretch { first: at, last: at }))
+  times = changed.sorted()
+  whole = Stretch { first: times[0], last: times[times.size - 1] }
+  regroup_around(edit tx, plant, whole, changed.map(at => Stretch { first: at, last: at }))
 }
 
-// Looks for new floods around `changed`. Those that aren't latched yet are worked out afresh,
-// wherever they are, since a late event or a period can move, join, split or undo them. Those that
-// are latched only grow.
-pub fn regroup_around(edit tx: Tx, plant: Tenant, changed: [Stretch]) {
+// Every activation that has begun or ceased to count is within `changed`, and those that have begun
+// to are within `gained` too. Floods near `changed` that aren't latched yet are worked out afresh,
+// since they can move, join, split or go. Those that are latched only grow.
+pub fn regroup_around(edit tx: Tx, plant: Tenant, changed: Stretch, gained: [Stretch]) {
   claim if succeeds { summaries.forget called }
 
   // A plan that was kept from when the history was young may be slow.
@@ -36,30 +39,40 @@ pub fn regroup_around(edit tx: Tx, plant: Tenant, changed: [Stretch]) {
     window: Duration.from_seconds(rule.flood_seconds),
   }
 
+  // A period can uncover a month of floods, and new events mustn't have to read them all again.
   // These locks hold off an older copy of the server, which latches without the plant's lock.
-  var waiting = tx.all<StoredFlood>(
-    "select * from {floods} where latch_at is not null order by starts_at for update"
-  )
+  reach = threshold.reach_of(changed)
+  waiting = tx.all<StoredFlood>("""
+    select * from {floods}
+    where latch_at is not null and ends_at > {reach.starts_at} and starts_at < {reach.ends_at}
+    order by starts_at for update
+    """)
 
-  near_changes = changed.map(stretch => threshold.reach_of(stretch))
-  crowded = crowded_in(edit tx, plant, threshold, near_changes + waiting.map(flood => flood.span))
+  near_gains = gained.map(stretch => threshold.reach_of(stretch))
+  crowded = crowded_in(edit tx, plant, threshold, near_gains + waiting.map(flood => flood.span))
 
   latched = latched_among(edit tx, plant, crowded)
   pieces = latched.map(flood => Flood { span: flood.span, latched_id: flood.id })
   old_spans = Map.of(latched, flood => (flood.id, flood.span))
+  var next = 0  // The waiting floods before this one have been kept or deleted.
   for flood in grouping.arranged(pieces, crowded) {
+    while waiting.get(next) is some(undone) and undone.span.ends_at <= flood.span.starts_at {
+      tx.delete(floods, undone)
+      next += 1
+    }
+
     if flood.latched_id is some(id) {
       tx.save(floods, StoredFlood { id, span: old_spans[id] }, StoredFlood { id, span: flood.span })
-    } else if waiting.find_where(stored => stored.span.overlaps(flood.span)) is some(at) {
-      before = waiting.remove(at)
+    } else if waiting.get(next) is some(before) and before.span.overlaps(flood.span) {
       tx.save(floods, before, StoredFlood { ..before, span: flood.span })
+      next += 1
     } else {
       latch_at = Clock.now() + Duration.from_seconds(rule.latch_seconds)
       tx.insert(floods, NewFlood { id: access.random_id(), span: flood.span, latch_at })
     }
   }
 
-  for undone in waiting { tx.delete(floods, undone) }
+  for undone in waiting[next..] { tx.delete(floods, undone) }
   summaries.forget(edit tx, plant)
 }
 

@@ -8,7 +8,7 @@ import server/row
 import server/row_ids { Id }
 import server/verbs { Verbs }
 import ./access { ControlRoom, Periods, Supervisor }
-import ./grouping { Span }
+import ./grouping { Span, Stretch }
 import ./plants { Paging }
 import ./tags { Tag }
 import ./floods
@@ -58,7 +58,7 @@ fn make(caller: Supervisor, edit tx: Tx, tag: Tag, new: NewPeriod) -> Created<Pe
     values ({access.random_id()}, {tag}, {new.from}, {new.until}, {new.reason}, {caller.name})
     returning *
     """))
-  regroup(caller, edit tx, tag, uncovered: none)
+  regroup(caller, edit tx, tag, old_end: made.starts_at, new_end: made.ends_at)
   Created(made)
 }
 
@@ -73,7 +73,7 @@ fn change(caller: Supervisor, edit tx: Tx, id: Int, new: NewEnd) -> Period {
 
   after = Period { ..before, ends_at: span.ends_at }
   tx.save(caller.periods(), before, after)
-  regroup(caller, edit tx, before.tag, before.part_from(span.ends_at))
+  regroup(caller, edit tx, after.tag, old_end: before.ends_at, new_end: after.ends_at)
   after
 }
 
@@ -82,26 +82,24 @@ fn remove(caller: Supervisor, edit tx: Tx, id: Int) {
 
   period = error.found(tx.find<Period>(caller.periods(), id))
   tx.delete(caller.periods(), period)
-  regroup(caller, edit tx, period.tag, period.part_from(period.starts_at))
+  regroup(caller, edit tx, period.tag, old_end: period.ends_at, new_end: period.starts_at)
 }
 
-// Returns what this period would no longer cover if it ended at `until`.
-fn Period.part_from(self, until: Moment) -> Span? {
-  if until < @ends_at { Span { starts_at: until, ends_at: @ends_at } } else { none }
-}
-
+// A period that's new or deleted is one that ended, or ends, where it starts.
+//
 // Only activations that are no longer set aside can make a new flood, or a longer one. So no other
 // history is read, apart from that of the floods that are waiting for their latch.
-fn regroup(caller: Supervisor, edit tx: Tx, tag: Tag, uncovered: Span?) {
+fn regroup(caller: Supervisor, edit tx: Tx, tag: Tag, old_end: Moment, new_end: Moment) {
   claim if succeeds { floods.regroup_around called and summaries.forget called }
 
-  changed = if uncovered is some(span) {
-    history.stretches(edit tx, caller.plant, tag, span)
+  changed = Stretch { first: min(old_end, new_end), last: max(old_end, new_end) }
+  uncovered = if new_end < old_end {
+    history.stretches(edit tx, caller.plant, tag, Span { starts_at: new_end, ends_at: old_end })
   } else {
     []
   }
 
-  floods.regroup_around(edit tx, caller.plant, changed)
+  floods.regroup_around(edit tx, caller.plant, changed, gained: uncovered)
 }
 
 // Fails with a 409 if one of the alarm's periods overlaps `span`.

@@ -133,6 +133,7 @@ def check():
     timed("uncovering a flood every two minutes", lambda: call(supervisor, "DELETE", period))
     assert sql("select count(*) from flood") == str(len(pairs))
     timed("one trip while they wait", lambda: post(pulses("C", [MONTH + 600])))
+    assert sql("select count(*) from flood") == str(len(pairs))
     timed("undoing them", mark)
     assert sql("select count(*) from flood") == "60"
 
