@@ -142,7 +142,8 @@ fn page_before(
 
 // ## Latching
 
-// A backlog is latched this many at a time, so that it doesn't keep the operators waiting.
+// A backlog is latched this many at a time, so that it doesn't keep the operators waiting. The
+// newest go first, so that a flood that's going on isn't held up by those that a period uncovers.
 const latches_per_turn = 200
 
 // A latch stands in line for the plant's lock, so it counts every batch that got there in time. A
@@ -174,7 +175,7 @@ fn take_turn(edit tx: Tx, plant: Tenant, id: Int) {
   tx.execute("set local plan_cache_mode = force_custom_plan")
   due = tx.all<StoredFlood>("""
     select * from {access.floods_of(plant)} where latch_at <= {joined_at}
-    order by id = {id} desc, latch_at limit {latches_per_turn}
+    order by id = {id} desc, starts_at desc limit {latches_per_turn}
     """)
   for flood in due {
     tx.savepoint(same => latch(edit same, plant, flood)) catch e {

@@ -134,8 +134,15 @@ def check():
     assert sql("select count(*) from flood") == str(len(pairs))
     timed("one trip while they wait", lambda: post(pulses("C", [MONTH + 600])))
     assert sql("select count(*) from flood") == str(len(pairs))
-    timed("undoing them", mark)
+    period = timed("undoing them", mark)
     assert sql("select count(*) from flood") == "60"
+
+    # A new flood is latched ahead of that backlog, though it's the last to fall due.
+    call(supervisor, "DELETE", period)
+    post([event for name in "ABC" for event in pulses(name, [MONTH + 900])])
+    sql("update flood set latch_at = latch_at - interval '1h' where latch_at is not null")
+    wait_until(lambda: floods(lambda flood: flood["is_latched"])[-1])
+    assert int(sql("select count(latch_at) from flood")) > len(pairs) // 2
 
 
 servers = [
