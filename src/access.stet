@@ -202,9 +202,10 @@ pub Periods is row_ids.Table {
 
 pub fn Supervisor.periods(self) -> sql.Writable<Periods> { Periods.writable(@plant) }
 
+// `offset 0` has Postgres look each alarm up in the index, whatever its statistics say.
 pub fn ControlRoom.periods(self) -> sql.Rows<Periods> {
   Periods.readable(@plant)
-    .where("exists (select 1 from {@alarms()} where alarm.tag = nuisance_period.tag)")
+    .where("exists (select 1 from {@alarms()} where alarm.tag = nuisance_period.tag offset 0)")
 }
 
 // ## History and floods

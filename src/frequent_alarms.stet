@@ -36,6 +36,8 @@ Frequent is Json { skip rank }
 
 fn list(caller: ControlRoom, edit tx: Tx, during: During, paging: Paging) -> Page<Frequent> {
   span = time_range.checked(time_in("from", during.from), time_in("until", during.until))
+
+  // `offset 0` has Postgres look each alarm up in the index, whatever its statistics say.
   rows: sql.Rows<Frequent> = """
     select alarm.tag, alarm.area, alarm.priority, counted.activations, counted.first_outs,
       -counted.activations as rank
@@ -49,7 +51,8 @@ fn list(caller: ControlRoom, edit tx: Tx, during: During, paging: Paging) -> Pag
         select first_tag, true from {access.floods_of(caller.plant)}
         where first_at >= {span.starts_at} and first_at < {span.ends_at}) found
       group by tag) counted
-      join {caller.alarms()} on alarm.tag = counted.tag
+      cross join lateral (
+        select * from {caller.alarms()} where alarm.tag = counted.tag offset 0) alarm
     where counted.activations > 0
     """
   tx.page<Frequent>(rows, "rank, tag", paging.page())

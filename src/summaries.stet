@@ -64,7 +64,8 @@ data Tally is Row {
   first_is_nuisance: Bool,
 }
 
-// Returns them newest first.
+// Returns them newest first. Without `offset 0`, Postgres may read a new plant's whole history for
+// each flood, to have it in order of tag.
 fn summarize(edit tx: Tx, plant: Tenant, coverage: Coverage, ids: [Int]) -> List<Summary> {
   tallies = tx.all<Tally>("""
     select flood.*, alarm.area as first_area, counted.*,
@@ -81,8 +82,9 @@ fn summarize(edit tx: Tx, plant: Tenant, coverage: Coverage, ids: [Int]) -> List
           count(*) filter (where within.is_set_aside) as nuisance_count
         from (
           select tag, bool_and(is_set_aside) as is_set_aside
-          from {history.activations_of(plant)} activation
-          where activation.at >= flood.starts_at and activation.at < flood.ends_at
+          from (
+            select * from {history.activations_of(plant)} activation
+            where activation.at >= flood.starts_at and activation.at < flood.ends_at offset 0) found
           group by tag) within
       ) counted
     where flood.id = any({ids})

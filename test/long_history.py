@@ -5,6 +5,7 @@ import os
 import subprocess
 import time
 import urllib.error
+import urllib.parse
 import urllib.request
 from datetime import datetime, timedelta, timezone
 
@@ -91,6 +92,7 @@ def check():
     # A tenth alarm makes all of that one flood. Everything that reads a flood has to cope with it.
     post("days of another", pulses("Late2", range(3, OUTAGE, 100)))
     post("one trip while it waits", pulses("Late2", [2 * OUTAGE]))
+    post("one trip within it", pulses("Late2", [OUTAGE // 2 + 50]))
     [flood] = floods()
     span = [datetime.fromisoformat(flood[name].replace("Z", "+00:00")) for name in ("started_at", "ends_at")]
     assert [moment.isoformat() for moment in span] == [at(0), at(OUTAGE - 97 + 60)], flood
@@ -108,7 +110,7 @@ def check():
 def check_new_plant():
     """Postgres's statistics don't know of this plant yet, and say that it has no alarms."""
     old, new = [call(ADMIN, "POST", "/admin/plants", {"name": name})["id"] for name in ("Old", "New")]
-    for plant, then in (old, "analyze alarm"), (new, ""):
+    for plant, then in (old, "analyze alarm, signal"), (new, ""):
         sql(f"""
             insert into alarm (plant_id, tag, description, area, priority)
             select {plant}, rpad('T' || n, 100, 'x'), '', 1, 'low' from generate_series(0, 9999) n;
@@ -120,6 +122,21 @@ def check_new_plant():
     began = time.monotonic()
     assert call(field["token"], "POST", f"/plants/{new}/events", {"events": batch})["accepted"] == 10_000
     print(f"a value for each alarm of a new plant: {time.monotonic() - began:.2f} s", flush=True)
+
+    # Every alarm has gone active and has a period. Lists that join those by scanning take over 10 s.
+    sql(f"""
+        insert into signal (plant_id, tag, at, is_trip, went_active)
+        select plant_id, tag, '{at(0)}', true, true from alarm where plant_id = {new};
+        insert into nuisance_period
+        select id, plant_id, tag, '{at(0)}', '{at(1)}', 'Loose wire', 'Sue' from alarm where plant_id = {new}
+        """)
+    member = {"plant_id": new, "name": "O", "role": "operator", "areas": [1]}
+    operator = call(ADMIN, "POST", "/admin/members", member)["token"]
+    during = urllib.parse.urlencode({"from": at(0), "until": at(1)})
+    for route in f"frequent-alarms?{during}", "nuisance-periods":
+        began = time.monotonic()
+        assert len(call(operator, "GET", f"/plants/{new}/{route}")["items"]) == 100
+        assert time.monotonic() - began < 5, route
 
 
 server = subprocess.Popen(
