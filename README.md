@@ -45,7 +45,7 @@ The last reply has this flood. `first_out` and `followed_by` are null until it's
    "is_nuisance": false}}
 ```
 
-**When you upgrade** a database that doesn't have the migration `add_acknowledged_to` yet, stop the older copies first. They'd leave new trips acknowledged, the database refuses some of their writes, and they can't start again after it.
+**When you upgrade** a database that doesn't have the migration `check_first_out_is_not_set_aside` yet, stop the older copies first. They'd ignore nuisance periods, and those from before `add_acknowledged_to` would leave new trips acknowledged. The database refuses some of their writes, and they can't start again after it.
 
 **History is kept for ever,** and two things slow down as it grows. A late batch keeps its plant's other writes waiting for about 4 seconds for each million activations that it spans, and has to be split if that would pass 30 seconds. And each new activation ends the cached summaries, which take about a second to rebuild for each million activations in the floods listed, once for each set of areas.
 
@@ -88,6 +88,16 @@ A search is a list of terms, as above, or a filter such as `state != "cleared" a
 
 **A pulse shows as active until a later return to normal.** If a trip and a return to normal have the same timestamp, the events can't tell which came first. So the alarm goes active and stays so, and its next trip counts as going active again.
 
+## Nuisance alarms
+
+One chattering instrument can be the first-out of every flood. A supervisor can find it among the frequent alarms, and give it a nuisance period until it's repaired. Its activations in that period are set aside: they don't make a flood or become its first-out, but they're still announced and counted. A summary's `nuisance_count` is how many of its alarms had all their activations in it set aside, and a first-out `is_nuisance` while one of that alarm's periods covers its time. No period changes a first-out that's latched already.
+
+There are two limits:
+- **An alarm that's set aside is passed over even if it really was the cause.**
+- **A stray alarm that nobody has marked can still be the first-out.**
+
+Changing a period over 30 days of an alarm that chatters every 30 seconds takes under a second. It takes longer where a late batch would, and a second more for each 5,000 floods that it uncovers or undoes. If that would pass 30 seconds, move `until` in several steps. Uncovered floods are latched at about 400 a second, the newest first. Undoing tens of thousands that were already due can hold up the plant's next latch for a minute or so. The frequent alarms aren't cached, and a page takes about a second for each million activations in its time.
+
 ## What's proved, and what's tested
 
 A proof can't see what a SQL statement reads or writes, so each one here is about the code between the statements.
@@ -101,33 +111,38 @@ Alarms
 - An acknowledgement covers just up to the newest trip that the code knows of. A batch never leaves an alarm acknowledged if it's given a later activation, and otherwise ends an acknowledgement only by clearing the alarm. Finding that trip and that activation in the history, and passing them on, is only tested.
 - A trip leaves an alarm cleared only if a later event has said that it's normal, however long the batch. A return to normal that's later than its other events clears it, unless it's shelved. Giving each alarm its own events, in order, and holding back old ones that a new limit would misread, is only tested.
 
-Floods, of the activations that the code is given
+Floods, of the activations that the code is given. Leaving out those that are set aside is only tested.
 - Every window in which enough distinct alarms go active is within one span, and spans have no other time in them. Each starts with such a window and ends with one, so too few alarms never make a flood, however they chatter.
 - Fitting those spans among the latched floods loses no time, adds none, and puts none in two floods. A latched flood is never dropped or shrunk, and a span that overlaps none is a flood of its own. Those two rely on the stored floods keeping the database's constraints.
-- The time that's read again around a new or late activation takes in every window that it's in. Reading it in pages, joining their spans, and saving the floods, are only tested.
-- The latch chooses the earliest activation, then the highest priority, then the first tag name, whatever their order. It does so only once it has the plant's lock. That this puts it behind the batches that arrived in time is only tested.
+- The time that's read again around a new, late or uncovered activation takes in every window that it's in. Leaving activations out never brings a window up to the number. Finding the uncovered ones, reading that time in pages, joining their spans, choosing the waiting floods to work out again, and saving the floods, are only tested.
+- The latch never chooses an activation that it's told is set aside. Of the rest it chooses the earliest, then the highest priority, then the first tag name, whatever their order. It does so only once it has the plant's lock. That this puts it behind the batches that arrived in time is only tested.
+
+Nuisance periods and frequent alarms
+- The check of a `from` and an `until` passes just when `until` is later, by 30 days at most. That each route uses it is only tested.
 
 Summaries
-- A batch that changes any activations has the floods regrouped. That, a latch and defining an alarm each ask for the cached summaries to be ended. Finding the changes, and the cache itself, are only tested.
+- A batch that changes any activations has the floods regrouped, as does making, changing or deleting a period. Those, a latch and defining an alarm each ask for the cached summaries to be ended. Finding the changes, and the cache itself, are only tested.
 - A summary has the span and the counts that its query found. **The counting itself is only tested.** It's left in SQL, since fetching the activations to count them took about twice as long for a page of floods, and ran out of memory on a flood of 1.5 million.
-- A summary withholds its first-out from just those who don't cover its area. Which alarm it is, its priority and its area then make no difference to that summary. Looking up their areas, and which floods they see, is only tested.
+- A summary withholds its first-out from just those who don't cover its area. Which alarm it is, its priority, its area and its `is_nuisance` then make no difference to that summary. Looking up their areas, and which floods they see, is only tested.
 
 ### Checked by the database, whichever program writes
 
 - An alarm moves only as the table says, and a cleared one returns only with a newer trip.
 - An acknowledged alarm becomes unacknowledged only if its row says that it went active after the trips that were acknowledged, and can't stay acknowledged then. The row isn't compared with the history.
 - An alarm clears only with a value past its deadband, if it has a setpoint, and a return to normal that's later than its last trip.
-- A waiting flood is latched only with the right one of all the stored activations at its start. So a latch that was given the wrong ones is refused.
+- A waiting flood is latched only with the right one of all the stored activations at its start, and never with one that's set aside then. So a latch that was given the wrong ones is refused.
 - A latched first-out is never changed or deleted, a latched flood never shrinks, and a plant's floods never overlap.
+- An alarm's nuisance periods never overlap, and none is empty or over 30 days long.
 
 ### Only tested
 
-- Which events are activations, the floods' counts, and loading and saving. After every step of random shifts, the alarms' states and values and the floods' spans, counts and first-outs have to equal a plain model's, for a supervisor and for an operator. A shift has high and low alarms and some with no setpoint, operators' actions, alarms that are defined again, and events that are late, tied, repeated or a microsecond apart.
+- Which events are activations, which are set aside, the floods' counts, and loading and saving. After every step of random shifts, the alarms' states and values and the floods' spans, counts and first-outs have to equal a plain model's, for a supervisor and for an operator. A shift has high and low alarms and some with no setpoint, operators' actions, alarms that are defined again, and events that are late, tied, repeated or a microsecond apart. In some, periods are made, changed and deleted too, and the lists of periods and frequent alarms are compared. That's also what shows that no period changes an alarm's state.
 - That the trip after a pulse counts, in every history of three instants, with its events in random orders.
 - That an acknowledgement lasts just until its alarm clears, or the history shows a later activation, over random events and limits. And that one from before the upgrade covers its alarm's newest trip.
 - That a rejected event changes nothing, over batches with events that are spoiled at random.
 - That sending a batch again never changes when alarms went active, even after their limits have changed.
-- That an operator's replies don't depend on other areas. One small scene is run with and without hidden alarms and a hidden flood, and their replies from every route have to match. Larger scenes compare their lists, searches, pages, refusals and shared floods before and after hidden changes. How long a reply takes isn't compared.
+- That an operator's replies don't depend on other areas. One small scene is run with and without hidden alarms, a hidden period and a hidden flood, and their replies from every route have to match, though it only gets refusals from the frequent alarms. Larger scenes compare their lists, including that one, and their searches, pages, refusals and shared floods before and after hidden changes. How long a reply takes isn't compared.
 - Searches, the cache, and keeping plants and roles apart.
 - Callers who act at once, crashes and lost replies, and two copies of the server taking the largest batches.
-- Late batches, a latch and summaries on a history of 800,000 activations, and a batch for 10,000 alarms of a new plant. That script needs `psql`.
+- Late batches, a latch and summaries on a history of 800,000 activations, and a batch for 10,000 alarms of a new plant.
+- Periods over 30 days of an alarm that chatters every 30 seconds, on two copies of the server, including one that uncovers 21,600 floods. That script and the one above need `psql`.
