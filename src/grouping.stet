@@ -139,6 +139,8 @@ fn crowded_windows(threshold: Threshold, activations: [Activation]) -> List<Span
     invariant every _, count in in_window { count > 0 }
     invariant done == sorted.size
       or every i in done..next { sorted[i].at < sorted[done].at + threshold.window }
+
+    // The windows that have been kept are crowded, and none that's crowded has been passed over.
     invariant every window in crowded {
       any one in activations { window == threshold.window_at(one.at) }
         and threshold.is_met_at(window.starts_at, activations)
