@@ -13,6 +13,8 @@ None.
 7. An alarm is never shown as acknowledged when its events show that it went active after the last trip that was acknowledged. Nothing else undoes an acknowledgement but clearing or shelving.
 8. A rejected event changes nothing: the rest of its batch has the same effect as if it had been left out.
 9. No nuisance period changes an alarm's state.
+10. The reply to acknowledging a flood lists exactly the alarms whose state it changed, and a request that's refused changes none.
+11. Acknowledging a flood changes no flood's summary, and no alarm that didn't go active within that flood.
 
 ## Other rules
 Alarms
@@ -20,7 +22,7 @@ Alarms
 - A high alarm goes active at or above its setpoint, and a low one at or below it. The deadband's edge is inside it.
 - An alarm with a setpoint is cleared by its value alone, whatever the event's kind, unless that's `active`. One without a setpoint follows its `active` and `clear` events.
 - An alarm clears whether or not it was acknowledged.
-- An acknowledgement covers the alarm's trips up to the timestamp of the newest that had arrived by then. An alarm that was acknowledged under an older build is covered up to its newest trip at the upgrade.
+- An acknowledgement by tag covers the alarm's trips up to the timestamp of the newest that had arrived by then. An alarm that was acknowledged under an older build is covered up to its newest trip at the upgrade.
 - A shelved alarm stays shelved until someone unshelves it, and has to be acknowledged again then. If its value is inside the deadband, it comes back unacknowledged.
 - An alarm that's defined again keeps its state. Its new limit applies to unshelving, and to events that are newer than any it had by then. Any other event goes into the history under the limit of its own time, and reaches the alarm's state and value only if it means the same under the present one. Either way, an acknowledgement goes by the history.
 - Alarms can't be deleted.
@@ -48,6 +50,13 @@ Floods
 - A latched flood's count follows the history, so it can fall. A late trip can show that an alarm was active before the flood, even its first-out, and it's then no longer counted. The count can reach 0, and an operator stops seeing a flood that has none of their alarms left.
 - An operator sees the floods that touch their areas, with the whole plant's counts, but a first-out in another area is withheld. So they do learn when such a flood starts and ends, whether it's latched, how many alarms elsewhere are in it, and how many of those were set aside.
 - A first-out shows the priority that it had at the latch, and the area that it's in now.
+
+Acknowledging a flood
+- It acknowledges the activations within the flood's span at that moment, set aside or not, whether or not the flood is latched or over. Nothing is undone if the flood later moves or disappears.
+- An operator acknowledges only the alarms in their own areas, and gets a 404 for a flood that they don't see.
+- It passes over an alarm that's cleared, acknowledged or shelved, and one that has gone active again since the flood's end.
+- It covers an alarm's trips up to the newest within the span that had arrived. So if a late return to normal shows that a trip after the flood was an activation, the alarm is announced again, even if that trip had arrived already.
+- An alarm that joins the flood afterwards is announced as usual, and takes another request.
 
 Nuisance periods
 - An activation is set aside if its timestamp is within one of its alarm's periods. It begins no window, doesn't count towards the alarms that make a flood, and isn't latched, even in a tie. To everything else it's an ordinary activation: it's announced, it's in a flood's `alarm_count` and `followed_by`, and it shows that flood to its operators.
