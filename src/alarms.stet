@@ -22,6 +22,11 @@ pub fn add_routes(edit router: http.Router<Text>) {
   router.change("POST /plants/:plant/alarms/:tag/acknowledge", acknowledge)
   router.change("POST /plants/:plant/alarms/:tag/shelve", shelve)
   router.change("POST /plants/:plant/alarms/:tag/unshelve", unshelve)
+
+  // This saves as many alarms as a batch of events does.
+  router.with(http.Options { cpu: 2s }, group => {
+    group.change("POST /plants/:plant/floods/:id/acknowledge", acknowledge_flood)
+  })
 }
 
 pub data Alarm is Row {
@@ -157,6 +162,40 @@ fn act(caller: ControlRoom, edit tx: Tx, tag: Tag, action: Action) -> AlarmView 
 
   alarm.save_status(edit tx, caller.alarms(), status)
   alarm.view()
+}
+
+data FloodAlarm is Row { alarm: Alarm, newest_activation: Moment, newest_trip: Moment }
+
+data Acknowledged is Json { acknowledged: List<Tag> }
+Acknowledged is row_ids.Searchable { skip acknowledged }  // Alarms can't be deleted.
+
+fn acknowledge_flood(caller: ControlRoom, edit tx: Tx, id: Int) -> Acknowledged {
+  // A plan that was kept from when the history was young may be slow.
+  tx.execute("set local plan_cache_mode = force_custom_plan")
+  span = summaries.span_of(caller, edit tx, id)
+
+  // `offset 0` has Postgres look each alarm up in the index, whatever its statistics say.
+  in_flood = tx.all<FloodAlarm>("""
+    select alarm.*, active.newest_activation, active.newest_trip
+    from {history.active_within(caller.plant, span)} active
+      cross join lateral (
+        select * from {caller.alarms()} where alarm.tag = active.tag offset 0) alarm
+    order by alarm.tag
+    """)
+
+  // A plan of its own for each alarm that's saved would be slow, and may read the whole plant.
+  tx.execute("set local plan_cache_mode to default")
+
+  var acknowledged = List<Tag>()
+  for found in in_flood {
+    var alarm = copy found.alarm, status = copy found.alarm.status
+    if status.acknowledge_within(span, found.newest_activation, found.newest_trip) {
+      alarm.save_status(edit tx, caller.alarms(), status)
+      acknowledged.push(alarm.tag)
+    }
+  }
+
+  Acknowledged { acknowledged }
 }
 
 pub fn apply_events(

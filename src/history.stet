@@ -71,6 +71,27 @@ pub fn newest_trip(edit tx: Tx, plant: Tenant, tag: Tag, since: Moment?) -> Mome
     """)
 }
 
+// `newest_activation` may be after the span, and `newest_trip` is within it.
+pub data ActiveWithin is Row { tag: Text, newest_activation: Moment, newest_trip: Moment }
+
+// Returns a row for each alarm that went active within `span`.
+//
+// This reads all the activations since then, which are far fewer than the values that alarms send
+// while they stay active. Without `offset 0`, Postgres may read the whole history in order of tag.
+pub fn active_within(plant: Tenant, span: Span) -> sql.Rows<ActiveWithin> {
+  signals = access.signals_of(plant)
+  """
+    select tag, max(at) as newest_activation,
+      (select signal.at from {signals}
+        where signal.tag = activation.tag and is_trip
+          and signal.at >= {span.starts_at} and signal.at < {span.ends_at}
+        order by signal.at desc limit 1) as newest_trip
+    from (
+      select tag, at from {signals} where went_active and at >= {span.starts_at} offset 0) activation
+    group by tag having min(at) < {span.ends_at}
+    """
+}
+
 pub data StoredActivation is Row { tag: Text, at: Moment, is_set_aside: Bool }
 
 // An alarm's periods don't overlap, so only the last to have begun can cover an activation. Most

@@ -1,6 +1,7 @@
 // How one alarm moves between its states. Nothing here reads a clock or the database.
 import json { Json }
 import sql { Row }
+import ./grouping { Span }
 
 // ## Setpoints and deadbands
 
@@ -85,7 +86,7 @@ pub type Status {
   pub readonly tripped_at: Moment? = none,
   pub readonly normal_at: Moment? = none,
   pub readonly went_active_at: Moment? = none,   // as the history has shown it
-  pub readonly acknowledged_to: Moment? = none,  // the newest trip at the last acknowledgement
+  pub readonly acknowledged_to: Moment? = none,  // the newest trip that was last acknowledged
 }
   // An alarm is never shown as cleared while the latest word from the field is that it's active.
   claim if @state is :cleared and @tripped_at is some(tripped) {
@@ -234,6 +235,35 @@ pub fn Status.act(edit self, limit: Limit?, action: Action, newest_trip: Moment?
     @acknowledged_to = newest(newest_trip, newest(@tripped_at, @went_active_at))
   }
 
+  true
+}
+
+// Acknowledges the alarm as part of a flood, or else returns false and changes nothing.
+// `activation` is the newest in all of its history, and `trip` is its newest within `flood`.
+pub fn Status.acknowledge_within(edit self, flood: Span, activation: Moment, trip: Moment) -> Bool {
+  require flood.starts_at <= trip < flood.ends_at
+
+  claim result == (old @state is :unacknowledged and flood.starts_at <= activation < flood.ends_at)
+  claim if not result { self == old self }
+  claim if result {
+    @state is :acknowledged and @acknowledged_to == max(activation, trip)
+  }
+
+  claim self == Status {
+    ..old self,
+    state: @state,
+    went_active_at: @went_active_at,
+    acknowledged_to: @acknowledged_to,
+  }
+
+  if @state is not :unacknowledged { return false }
+  if activation < flood.starts_at or activation >= flood.ends_at { return false }
+
+  @state = :acknowledged
+  @acknowledged_to = max(activation, trip)
+
+  // A late trip may have shown that the one noted here, after the flood, wasn't an activation.
+  @went_active_at = activation
   true
 }
 

@@ -177,6 +177,10 @@ fn set_up_plant(name: Str) -> Customer {
 
   for action in ["shelve", "unshelve", "acknowledge"] { _ = site.act(names[0], action) }
   _ = site.act(names[1], "shelve")
+
+  // This one goes active again, so that acknowledging the flood leaves it for the route by tag.
+  site.send([reading(names[0], 30s, 50), reading(names[0], 1m, 105)])
+
   for query in ["true", "area 1"] {
     search = json.object().put("name", "{name} {query}").put("query", query).finish()
     _ = site.supervisor.post("{site.path}/searches", search)

@@ -7,6 +7,7 @@ import server/db { Page, Tx }
 import server/http
 import server/verbs { Verbs }
 import ./access { Area, ControlRoom, Coverage, Floods, Tenant }
+import ./grouping { Span }
 import ./history
 import ./plants { Paging }
 import ./tags { Priority }
@@ -46,6 +47,12 @@ fn visible_floods(plant: Tenant, coverage: Coverage) -> sql.Rows<Floods> {
         and (select area from {access.alarms_of(plant)} where alarm.tag = signal.tag) = any({areas})
       offset 0)
     """)
+}
+
+// A flood that the caller doesn't see gets 404, as if it didn't exist.
+pub fn span_of(caller: ControlRoom, edit tx: Tx, id: Int) -> Span {
+  floods = visible_floods(caller.plant, caller.coverage)
+  error.found(tx.one<Span>("select * from {floods} where id = {id}"))
 }
 
 data FloodKey is Row { id: Int, starts_at: Moment }

@@ -1,0 +1,194 @@
+// One request acknowledges the activations within a flood, and no others.
+import json
+import keys
+import server/scenarios { Reply, TestClient }
+import ./nuisance_scene { active, at, event }
+import ./scene { Reading, Site, wait_for_latch, with_server }
+
+with scenarios
+with Keys, keys.KeyChecks = scene.fake_keys()
+
+// Three alarms in 60 seconds are a flood, and C, A and B went active at 10:00:00. D has no setpoint
+// either, and P goes active at 100. They're all in area 1. N is in area 2, which the operator
+// doesn't cover.
+fn upset_site() -> Site {
+  site = nuisance_scene.nuisance_site()
+  site.define_plain("D")
+  site.define("P")
+  site.send(active("C A B", "10:00:00"))
+  site
+}
+
+fn value_of_p(value: F64, clock: Str) -> Reading {
+  Reading { tag: "P", kind: "value", at: at(clock), value }
+}
+
+fn post_acknowledge(client: TestClient, flood: Str) -> Reply {
+  client.post("{flood}/acknowledge", "")
+}
+
+fn tags_in(reply: Reply) -> Text {
+  expect reply.status() == 200
+  json.decode<List<Text>>(reply.json_at("acknowledged")).join(" ")
+}
+
+// The operator acknowledges the newest flood.
+fn acknowledge(site: Site) -> Text { tags_in(post_acknowledge(site.operator, site.flood_path(0))) }
+
+fn are_all(site: Site, tags: Str, state: Str) -> Bool {
+  tags.words().all(tag => site.state_of(tag) == state)
+}
+
+// ## The ticket's cases
+
+test "a flood is acknowledged before its latch, and an alarm that joins it takes another request" {
+  with_server(() => {
+    site = upset_site()
+    flood = site.flood_path(0)
+    expect site.floods().json_at("items.0.is_latched") == "false"
+    expect post_acknowledge(site.operator, flood).body == `{"acknowledged":["A","B","C"]}`
+    expect are_all(site, "A B C", "acknowledged")
+
+    wait_for_latch()
+    summary = site.operator.get(flood)
+    expect summary.text_at("first_out.tag") == "A" and summary.int_at("alarm_count") == 3
+    expect acknowledge(site) == ""
+
+    site.send(active("D", "10:00:30"))
+    expect site.state_of("D") == "unacknowledged"
+    expect site.operator.get(flood).int_at("alarm_count") == 4
+    expect tags_in(post_acknowledge(site.supervisor, flood)) == "D"
+  })
+}
+
+test "a flood's alarms that are cleared or acknowledged already are passed over" {
+  with_server(() => {
+    site = upset_site()
+    site.send([event("A", "clear", "10:00:20")])
+    expect site.act("B", "acknowledge").status() == 200
+    expect acknowledge(site) == "C"
+    expect site.state_of("A") == "cleared" and are_all(site, "B C", "acknowledged")
+  })
+}
+
+test "alarms that went active before a flood, or at its end, aren't acknowledged with it" {
+  with_server(() => {
+    site = upset_site()
+    site.send(active("D", "09:58:00") + [value_of_p(104, "10:01:00")])
+    expect nuisance_scene.listed(site.operator, "{site.path}/floods?", "started_at ends_at")
+      == ["10:00:00 10:01:00"]
+    expect acknowledge(site) == "A B C"
+    expect are_all(site, "D P", "unacknowledged")
+  })
+}
+
+test "an alarm that stays past its setpoint after a flood is acknowledged with it, and stays so" {
+  with_server(() => {
+    site = upset_site()
+    site.send([value_of_p(104, "10:00:10"), value_of_p(105, "10:05:00")])
+    expect acknowledge(site) == "A B C P"
+    site.send([value_of_p(106, "10:06:00")])
+    expect site.state_of("P") == "acknowledged"
+  })
+}
+
+test "an activation that's set aside is acknowledged with its flood, whose summary is unchanged" {
+  with_server(() => {
+    site = upset_site()
+    _ = nuisance_scene.make_period(site, "D", from: "09:00:00", until: "11:00:00")
+    site.send(active("D", "10:00:05"))
+    wait_for_latch()
+    before = site.operator.get(site.flood_path(0))
+    expect before.int_at("alarm_count") == 4 and before.int_at("nuisance_count") == 1
+
+    expect acknowledge(site) == "A B C D"
+    expect site.operator.get(site.flood_path(0)).body == before.body
+  })
+}
+
+test "a field system can't acknowledge a flood, and nobody can one that doesn't exist" {
+  with_server(() => {
+    site = upset_site()
+    expect post_acknowledge(site.field, site.flood_path(0)).status() == 403
+    expect post_acknowledge(site.operator, "{site.path}/floods/0").status() == 404
+    expect are_all(site, "A B C", "unacknowledged")
+  })
+}
+
+// ## Where the other rules apply
+
+test "a shelved alarm isn't acknowledged with its flood until it's unshelved" {
+  with_server(() => {
+    site = upset_site()
+    expect site.act("B", "shelve").status() == 200
+    expect acknowledge(site) == "A C" and site.state_of("B") == "shelved"
+    expect site.act("B", "unshelve").text_at("state") == "unacknowledged"
+    expect acknowledge(site) == "B"
+  })
+}
+
+test "an operator acknowledges only their own areas of a flood, and only a flood that they see" {
+  with_server(() => {
+    site = upset_site()
+    site.send(active("N", "10:00:01"))
+    flood = site.flood_path(0)
+    outsider = scene.enrol(site.id, "Ann", :operator, [3]).client
+    refusal = post_acknowledge(outsider, flood)
+    expect refusal.status() == 404
+    expect refusal.body == post_acknowledge(outsider, "{site.path}/floods/0").body
+
+    expect acknowledge(site) == "A B C" and site.state_of("N") == "unacknowledged"
+    expect tags_in(post_acknowledge(site.supervisor, flood)) == "N"
+  })
+}
+
+test "an alarm that has gone active again is acknowledged with its flood only if that was in it" {
+  (again, listed) = each(("10:00:59.999999", "A B C"), ("10:01:00", "B C"))
+  with_server(() => {
+    site = upset_site()
+    site.send([event("A", "clear", "10:00:20"), event("A", "active", again)])
+    expect acknowledge(site) == listed
+  })
+}
+
+test "a late clearing announces a trip that had arrived only if that was after the flood" {
+  (again, state) = each(("10:00:59.999999", "acknowledged"), ("10:01:00", "unacknowledged"))
+  with_server(() => {
+    site = upset_site()
+    site.send(active("A", again))
+    expect acknowledge(site) == "A B C"
+    site.send([event("A", "clear", "10:00:20")])
+    expect site.state_of("A") == state
+    expect acknowledge(site) == ""
+  })
+}
+
+test "an alarm that a late trip moves into a flood is acknowledged with it, but no further" {
+  with_server(() => {
+    site = upset_site()
+    site.send([value_of_p(105, "10:05:00")])
+    expect acknowledge(site) == "A B C"
+
+    site.send([value_of_p(104, "10:00:10")])
+    expect site.state_of("P") == "unacknowledged" and acknowledge(site) == "P"
+    site.send([value_of_p(50, "10:03:00")])
+    expect site.state_of("P") == "unacknowledged"
+  })
+}
+
+test "a flood's alarms stay acknowledged when a late trip or a period undoes it" {
+  is_by_period = each(false, true)
+  with_server(() => {
+    site = upset_site()
+    flood = site.flood_path(0)
+    expect acknowledge(site) == "A B C"
+    if is_by_period {
+      _ = nuisance_scene.make_period(site, "A")
+    } else {
+      site.send(active("A", "09:00:00"))
+    }
+
+    expect post_acknowledge(site.operator, flood).status() == 404
+    expect are_all(site, "A B C", "acknowledged")
+  })
+}
