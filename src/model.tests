@@ -306,6 +306,31 @@ pub fn Plant.latch(edit self) {
   })
 }
 
+// `place` counts from the newest flood. Returns the tags of the alarms that it changed, or none if
+// the caller doesn't see that flood.
+pub fn Plant.acknowledge_flood(
+  edit self,
+  areas: [Int],
+  is_supervisor: Bool,
+  place: Int,
+) -> List<Text>? {
+  flood = copy @floods[@floods.size - 1 - place]
+  theirs = @activations_in(flood).filter(one => areas.has(one.area))
+  if theirs.is_empty() and not is_supervisor { return none }
+
+  var changed = List<Text>()
+  for edit alarm in @alarms {
+    if alarm.state is not :unacknowledged or not theirs.any(one => one.tag == alarm.tag) { continue }
+    alarm.acknowledged_trips =
+      times_of(alarm.history, :trip).filter(at => flood.from <= at < flood.until)
+    if alarm.has_unseen_activation() { continue }
+    alarm.state = :acknowledged
+    changed.push(alarm.tag)
+  }
+
+  changed.sorted()
+}
+
 pub data FirstOut { tag: Text, priority: Priority, at: Moment, area: Int, is_nuisance: Bool }
 
 pub data FloodShown is Json {

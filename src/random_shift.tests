@@ -2,6 +2,7 @@
 import json { Json }
 import keys
 import random { Rng }
+import time
 import server/scenarios { TestClient }
 import server/test_db
 import ./model { AlarmShown, Definition, Event, FloodShown, Limit, Number, Period }
@@ -97,6 +98,24 @@ fn Shift.change_periods(edit self, edit rng: Rng, now: Moment) {
   if reply.status() == 200 { @plant.set_period(period.id, period) }
 }
 
+// The operator or the supervisor acknowledges one of the newest floods.
+fn Shift.acknowledge_flood(edit self, edit rng: Rng) {
+  if @plant.floods.is_empty() { return }
+  place = rng.below(min(3, @plant.floods.size))
+  is_supervisor = rng.below(2) == 0
+  (client, areas) = if is_supervisor {
+    (@site.supervisor, every_area)
+  } else {
+    (@site.operator, operator_areas)
+  }
+
+  reply = client.post("{@site.flood_path(place)}/acknowledge", "")
+  match @plant.acknowledge_flood(areas, is_supervisor, place) {
+    some(changed) => expect reply.json_at("acknowledged") == json.encode(changed)
+    none => expect reply.status() == 404
+  }
+}
+
 fn Shift.take_step(edit self, edit rng: Rng, now: Moment) {
   tag = one_of(edit rng, tags)
   match rng.below(11) {
@@ -139,15 +158,16 @@ fn Shift.compare_nuisances(self, client: TestClient, areas: [Int], from: Moment,
 
 test "the control room sees what the model does, after every step of a random shift" {
   set_time_limit(10m)
-  seed = each(0..32)
-  has_periods = seed >= 20
+  seed = each(0..48)
+  has_periods = 20 <= seed < 36
+  acknowledges_floods = seed >= 32
   var rng = random.new(seed)
   with_server(() => {
-    // The latch is slow enough that it only happens in the step that waits for it.
+    // Each step takes under a second, so the latch only happens in the step that waits for it.
     rule = model.Rule {
       flood_alarms: 2 + rng.below(2),
       flood_seconds: 1 + rng.below(3),
-      latch_seconds: 10,
+      latch_seconds: 60,
     }
 
     var shift = Shift { site: add_site(rule: json.encode(rule)), plant: model.Plant { rule } }
@@ -156,6 +176,7 @@ test "the control room sees what the model does, after every step of a random sh
     for step in 0..50 {
       now = origin + 1s * step
       shift.take_step(edit rng, now)
+      if acknowledges_floods and rng.below(2) == 0 { shift.acknowledge_flood(edit rng) }
       shift.compare(shift.site.supervisor, every_area)
       shift.compare(shift.site.operator, operator_areas)
       if not has_periods or rng.below(2) == 0 { continue }
@@ -257,6 +278,78 @@ test "an acknowledgement lasts just until its alarm clears, or goes active after
         covered = tripped
       }
     }
+  })
+}
+
+data StoredAlarm { tag: Text, state: Text, whole_row: Text }
+
+fn stored_alarms() -> List<StoredAlarm> {
+  test_db.rows("select tag, state, alarm::text from alarm order by tag").map(row => {
+    [some(tag), some(state), some(whole_row)] = row else panic("none is null")
+    StoredAlarm { tag, state, whole_row }
+  })
+}
+
+fn moment_in(text: Str) -> Moment { time.parse(text) else panic("it's a time") }
+
+fn stored_activations() -> List<(Text, Moment)> {
+  test_db.rows("select tag, to_json(at) #>> array[]::text[] from signal where went_active")
+    .map(row => {
+      [some(tag), some(at)] = row else panic("neither is null")
+      (tag, moment_in(at))
+    })
+}
+
+// This goes by what's stored before and after each request, and not by the model.
+test "acknowledging a flood changes just the alarms that it lists, and hides no later activation" {
+  set_time_limit(5m)
+  var rng = random.new(each(0..8))
+  with_server(() => {
+    site = add_site(rule: `{"flood_alarms":2,"flood_seconds":2,"latch_seconds":3600}`)
+    for tag in tags {
+      definition = json.encode(random_definition(edit rng))
+      expect site.supervisor.put("{site.path}/alarms/{tag}", definition).status() == 200
+    }
+
+    // The end of the flood that each alarm was last acknowledged with.
+    var covered_until = Map<Text, Moment>()
+    for step in 0..40 {
+      var batch = Batch { events: [] }
+      for _ in 0..6 {
+        batch.events.push(random_event(edit rng, origin + 1s * step))
+      }
+
+      expect site.field.post("{site.path}/events", json.encode(batch)).status() == 200
+
+      floods = site.floods()
+      if floods.int_at("items.size") == 0 { continue }
+      flood = "items.{rng.below(min(3, floods.int_at("items.size")))}"
+      from = moment_in(floods.text_at("{flood}.started_at"))
+      until = moment_in(floods.text_at("{flood}.ends_at"))
+
+      before = stored_alarms()
+      client = one_of(edit rng, [site.field, site.operator, site.supervisor, site.supervisor])
+      reply = client.post("{site.path}/floods/{floods.int_at("{flood}.id")}/acknowledge", "")
+      listed = json.decode<List<Text>>(
+        if reply.status() == 200 { reply.json_at("acknowledged") } else { "[]" }
+      )
+
+      (after, went_active) = (stored_alarms(), stored_activations())
+      expect after.filter(alarm => not before.has(alarm)).map(alarm => copy alarm.tag) == listed
+      expect site.floods().body == floods.body
+      for place, alarm in after {
+        times = went_active.filter(one => one.0 == alarm.tag).map(one => one.1)
+        if listed.has(alarm.tag) {
+          expect before[place].state == "unacknowledged" and alarm.state == "acknowledged"
+          expect times.any(at => from <= at < until)
+          covered_until[alarm.tag] = until
+        }
+
+        if alarm.state == "acknowledged" { expect times.all(at => at < covered_until[alarm.tag]) }
+      }
+    }
+
+    expect not covered_until.is_empty()
   })
 }
 
