@@ -1,6 +1,7 @@
 // One request acknowledges the activations within a flood, and no others.
 import json
 import keys
+import tasks
 import server/scenarios { Reply, TestClient }
 import ./nuisance_scene { active, at, event }
 import ./scene { Reading, Site, wait_for_latch, with_server }
@@ -190,5 +191,52 @@ test "a flood's alarms stay acknowledged when a late trip or a period undoes it"
 
     expect post_acknowledge(site.operator, flood).status() == 404
     expect are_all(site, "A B C", "acknowledged")
+  })
+}
+
+// ## Races and failures
+
+test "when several acknowledge at once, each alarm is in just one of their replies" {
+  with_server(() => {
+    site = upset_site()
+    flood = site.flood_path(0)
+    replies = tasks.map_index(4, i => match i {
+      0 => post_acknowledge(site.operator, flood)
+      1 => site.post_events(active("D", "10:00:30"))
+      2 => post_acknowledge(site.supervisor, flood)
+      else => site.act("B", "acknowledge")
+    })
+
+    expect replies[1].status() == 200 and replies[3].status() is 200 | 409
+    by_tag = if replies[3].status() == 200 { "B" } else { "" }
+    left_over = if site.state_of("D") == "unacknowledged" { "D" } else { "" }
+    listed = "{tags_in(replies[0])} {tags_in(replies[2])} {by_tag} {left_over}"
+    expect listed.words().list().sorted().join(" ") == "A B C D"
+    expect are_all(site, "A B C", "acknowledged")
+  })
+}
+
+test "a retry under the same key gets the first reply, and doesn't acknowledge a newcomer" {
+  with_server(() => {
+    site = upset_site()
+    client = site.operator.with_header("idempotency-key", "seen-it")
+    expect tags_in(post_acknowledge(client, site.flood_path(0))) == "A B C"
+    site.send(active("D", "10:00:30"))
+    expect tags_in(post_acknowledge(client, site.flood_path(0))) == "A B C"
+    expect site.state_of("D") == "unacknowledged"
+  })
+}
+
+test "whatever fails, all of a flood's alarms are acknowledged or none is" {
+  set_time_limit(5m)
+  with_server(() => {
+    site = upset_site()
+    flood = site.flood_path(0)
+    var was_accepted = false
+    simulate(() => was_accepted = post_acknowledge(site.operator, flood).end is :status(200))
+
+    expect scenarios.becomes_true(5m, () => site.floods().end is :status(200))
+    is_done = are_all(site, "A B C", "acknowledged")
+    expect is_done or (not was_accepted and are_all(site, "A B C", "unacknowledged"))
   })
 }
