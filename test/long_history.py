@@ -106,6 +106,13 @@ def check():
     assert (latched["first_out"]["tag"], latched["followed_by"]) == (tag("Chatter0"), 9), latched
     assert floods(enrol("operator", [2])) == []
 
+    # One alarm last went active within the flood, and the other after it.
+    post("two alarms that stay active", [("Late1", "active", OUTAGE - 50), ("Late2", "active", 3 * OUTAGE)])
+    began = time.monotonic()
+    reply = call(supervisor, "POST", f"{path}/floods/{flood['id']}/acknowledge")
+    print(f"acknowledging it: {time.monotonic() - began:.2f} s", flush=True)
+    assert reply == {"acknowledged": [tag("Late1")]}, reply
+
 
 def check_new_plant():
     """Postgres's statistics don't know of this plant yet, and say that it has no alarms."""
