@@ -170,6 +170,16 @@ data Acknowledged is Json { acknowledged: List<Tag> }
 Acknowledged is row_ids.Searchable { skip acknowledged }  // Alarms can't be deleted.
 
 fn acknowledge_flood(caller: ControlRoom, edit tx: Tx, id: Int) -> Acknowledged {
+  // It saves nothing but acknowledgements, and the reply lists just the alarms that it saved.
+  claim before Alarm.save_status(alarm, _, _, status) {
+    alarm.status.state is :unacknowledged and status.state is :acknowledged
+  }
+
+  claim if succeeds {
+    result.acknowledged.size == Alarm.save_status.calls.size
+      and every Alarm.save_status(alarm, _, _, _) returned _ { result.acknowledged.has(alarm.tag) }
+  }
+
   // A plan that was kept from when the history was young may be slow.
   tx.execute("set local plan_cache_mode = force_custom_plan")
   span = summaries.span_of(caller, edit tx, id)

@@ -267,6 +267,35 @@ pub fn Status.acknowledge_within(edit self, flood: Span, activation: Moment, tri
   true
 }
 
+// Having seen a flood never hides that an alarm went active after it, whenever that comes to light.
+pub proof fn flood_hides_no_later_activation(
+  before: Status,
+  flood: Span,
+  activation: Moment,
+  trip: Moment,
+  limit: Limit?,
+  events: [Event],
+  later: Moment,
+) {
+  require flood.starts_at <= trip < flood.ends_at <= later
+  require before.state is not :acknowledged
+
+  claim if activation >= flood.ends_at {
+    after_flood(before, flood, activation, trip).state is not :acknowledged
+  }
+
+  claim after_flood(before, flood, activation, trip).after_events(limit, events, later).at_end.state
+    is not :acknowledged
+}
+
+spec fn after_flood(before: Status, flood: Span, activation: Moment, trip: Moment) -> Status {
+  require flood.starts_at <= trip < flood.ends_at
+
+  var status = before
+  _ = status.acknowledge_within(flood, activation, trip)
+  status
+}
+
 // ## Saving
 
 spec fn has_newer_trip(before: Status, after: Status) -> Bool {

@@ -320,7 +320,10 @@ pub fn Plant.acknowledge_flood(
 
   var changed = List<Text>()
   for edit alarm in @alarms {
-    if alarm.state is not :unacknowledged or not theirs.any(one => one.tag == alarm.tag) { continue }
+    if alarm.state is not :unacknowledged or not theirs.any(one => one.tag == alarm.tag) {
+      continue
+    }
+
     alarm.acknowledged_trips =
       times_of(alarm.history, :trip).filter(at => flood.from <= at < flood.until)
     if alarm.has_unseen_activation() { continue }
