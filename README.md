@@ -66,6 +66,7 @@ The last reply has this flood. `first_out` and `followed_by` are null until it's
 | | `GET /plants/:plant/alarms`, `…/alarms/:tag` | In order of tag |
 | | `POST …/alarms/:tag/acknowledge`, `/shelve`, `/unshelve` | 409 if the alarm's state doesn't allow it |
 | | `GET /plants/:plant/floods`, `…/floods/:id` | Newest first. The list is cached until it changes |
+| | `POST /plants/:plant/floods/:id/acknowledge` | Takes no body. The reply lists the tags that it `acknowledged`, in order, and all at once |
 | | `GET /plants/:plant/frequent-alarms?from=…&until=…` | The alarms that went active in up to 30 days, with their `activations` and `first_outs`. The most activations come first, and ties go by tag |
 | | `GET /plants/:plant/nuisance-periods` | The latest `from` first, and then by tag |
 | | `GET /plants/:plant/searches`, `…/searches/:id/alarms` | Lists the searches, or runs one |
@@ -80,13 +81,19 @@ A search is a list of terms, as above, or a filter such as `state != "cleared" a
 | From | To | When |
 |-|-|-|
 | cleared | unacknowledged | It goes active |
-| unacknowledged | acknowledged | It's acknowledged |
-| acknowledged | unacknowledged | Its events show that it went active later than the newest trip that had arrived when it was acknowledged, and don't clear it |
+| unacknowledged | acknowledged | It's acknowledged, by its tag or with the flood in which it last went active |
+| acknowledged | unacknowledged | Its events show that it went active later than the newest trip that was acknowledged, and don't clear it |
 | unacknowledged, acknowledged | shelved | It's shelved |
 | unacknowledged, acknowledged | cleared | It returns to normal |
 | shelved | cleared, or else unacknowledged | It's unshelved, and is back to normal, or isn't |
 
 **A pulse shows as active until a later return to normal.** If a trip and a return to normal have the same timestamp, the events can't tell which came first. So the alarm goes active and stays so, and its next trip counts as going active again.
+
+## Acknowledging a flood
+
+An acknowledgement by tag covers all of an alarm's trips that have arrived. Acknowledging a flood covers just those within its span at that moment, in the areas that the caller covers. It passes over an alarm that's cleared, acknowledged or shelved, or that has gone active again since the flood's end. An alarm that joins the flood later is announced as usual, and takes another request.
+
+A flood of 10,000 alarms takes about 2 seconds. It takes about half a second more for each million activations in the plant since the flood began, so an old flood is slower. The plant's other writes wait meanwhile.
 
 ## Nuisance alarms
 
@@ -105,10 +112,12 @@ A proof can't see what a SQL statement reads or writes, so each one here is abou
 ### Proved
 
 Alarms
-- An event or an operator's action moves an alarm only as that table says, and an action is refused just when the table has no row for it.
+- An event or an operator's action moves an alarm only as that table says, and an action by tag is refused just when the table has no row for it.
 - An alarm with a setpoint clears only when its latest value is outside the deadband, on the safe side.
 - Both rules hold of each status that a batch or an action saves, under the limit that was loaded with the alarm. A cleared alarm is saved as active only with a newer trip. That covers every caller of the function that saves a status. A statement that went round it would meet only the database's checks.
-- An acknowledgement covers just up to the newest trip that the code knows of. A batch never leaves an alarm acknowledged if it's given a later activation, and otherwise ends an acknowledgement only by clearing the alarm. Finding that trip and that activation in the history, and passing them on, is only tested.
+- An acknowledgement by tag covers just up to the newest trip that the code knows of. A batch never leaves an alarm acknowledged if it's given a later activation, and otherwise ends an acknowledgement only by clearing the alarm. Finding that trip and that activation in the history, and passing them on, is only tested.
+- Of the alarms that it's given, acknowledging a flood changes just those that are unacknowledged, and whose newest activation is within its span. It covers no time after that span, so a batch that's given an activation there never leaves such an alarm acknowledged. Finding the span, the caller's alarms in it, and their newest trips and activations, is only tested.
+- That request saves no status but an acknowledgement. Its reply lists each alarm that it saved, and has just as many tags as there were saves. Their order, and that no alarm is found twice, are only tested.
 - A trip leaves an alarm cleared only if a later event has said that it's normal, however long the batch. A return to normal that's later than its other events clears it, unless it's shelved. Giving each alarm its own events, in order, and holding back old ones that a new limit would misread, is only tested.
 
 Floods, of the activations that the code is given. Leaving out those that are set aside is only tested.
@@ -136,7 +145,8 @@ Summaries
 
 ### Only tested
 
-- Which events are activations, which are set aside, the floods' counts, and loading and saving. After every step of random shifts, the alarms' states and values and the floods' spans, counts and first-outs have to equal a plain model's, for a supervisor and for an operator. A shift has high and low alarms and some with no setpoint, operators' actions, alarms that are defined again, and events that are late, tied, repeated or a microsecond apart. In some, periods are made, changed and deleted too, and the lists of periods and frequent alarms are compared. That's also what shows that no period changes an alarm's state.
+- Which events are activations, which are set aside, the floods' counts, and loading and saving. After every step of random shifts, the alarms' states and values and the floods' spans, counts and first-outs have to equal a plain model's, for a supervisor and for an operator. A shift has high and low alarms and some with no setpoint, operators' actions, alarms that are defined again, and events that are late, tied, repeated or a microsecond apart. In some, periods are made, changed and deleted too, and the lists of periods and frequent alarms are compared. That's also what shows that no period changes an alarm's state. In some, floods are acknowledged, and the replies are compared.
+- That acknowledging a flood changes just the alarms that it lists, and no summary, by what's stored before and after it, over random events. That a refusal changes nothing, and that a crash leaves all of its alarms acknowledged or none.
 - That the trip after a pulse counts, in every history of three instants, with its events in random orders.
 - That an acknowledgement lasts just until its alarm clears, or the history shows a later activation, over random events and limits. And that one from before the upgrade covers its alarm's newest trip.
 - That a rejected event changes nothing, over batches with events that are spoiled at random.
@@ -144,5 +154,6 @@ Summaries
 - That an operator's replies don't depend on other areas. One small scene is run with and without hidden alarms, a hidden period and a hidden flood, and their replies from every route have to match, though it only gets refusals from the frequent alarms. Larger scenes compare their lists, including that one, and their searches, pages, refusals and shared floods before and after hidden changes. How long a reply takes isn't compared.
 - Searches, the cache, and keeping plants and roles apart.
 - Callers who act at once, crashes and lost replies, and two copies of the server taking the largest batches.
-- Late batches, a latch and summaries on a history of 800,000 activations, and a batch for 10,000 alarms of a new plant.
-- Periods over 30 days of an alarm that chatters every 30 seconds, on two copies of the server, including one that uncovers 21,600 floods. That script and the one above need `psql`.
+- Acknowledging a flood of 10,000 alarms within 10 seconds.
+- Late batches, a latch, summaries and a flood's acknowledgement on a history of 800,000 activations, and a batch for 10,000 alarms of a new plant.
+- Periods over 30 days of an alarm that chatters every 30 seconds, on two copies of the server, including one that uncovers 21,600 floods. That script and the two above need `psql`.
