@@ -107,32 +107,41 @@ Changing a period over 30 days of an alarm that chatters every 30 seconds takes 
 
 ## What's proved, and what's tested
 
-A proof can't see what a SQL statement reads or writes, so each one here is about the code between the statements.
+A proof can't see what a SQL statement reads or writes. So each rule under "Proved" holds of the alarms, events and activations that the code is given. **Finding the right ones, handing each to the proved code, and storing its answer are only tested,** except where a rule says more.
+
+A *trip* is an `active` event, or a value that reaches the setpoint. An *activation* is a trip at which the history shows that the alarm went active, as it wasn't active already.
 
 ### Proved
 
 Alarms
-- An event or an operator's action moves an alarm only as that table says, and an action by tag is refused just when the table has no row for it.
+- An event or an operator's action moves an alarm only as the table of transitions says. An action by tag is refused just when the table has no row for it.
 - An alarm with a setpoint clears only when its latest value is outside the deadband, on the safe side.
-- Both rules hold of each status that a batch or an action saves, under the limit that was loaded with the alarm. A cleared alarm is saved as active only with a newer trip. That covers every caller of the function that saves a status. A statement that went round it would meet only the database's checks.
-- An acknowledgement by tag covers just up to the newest trip that the code knows of. A batch never leaves an alarm acknowledged if it's given a later activation, and otherwise ends an acknowledgement only by clearing the alarm. Finding that trip and that activation in the history, and passing them on, is only tested.
-- Of the alarms that it's given, acknowledging a flood changes just those that are unacknowledged, and whose newest activation is within its span. It covers no time after that span, so a batch that's given an activation there never leaves such an alarm acknowledged. Finding the span, the caller's alarms in it, and their newest trips and activations, is only tested.
-- That request saves no status but an acknowledgement. Its reply lists each alarm that it saved, and has just as many tags as there were saves. Their order, and that no alarm is found twice, are only tested.
-- A trip leaves an alarm cleared only if a later event has said that it's normal, however long the batch. A return to normal that's later than its other events clears it, unless it's shelved. Giving each alarm its own events, in order, and holding back old ones that a new limit would misread, is only tested.
+- Each change of state that's saved is one that the table has. It clears an alarm only with such a value, and brings a cleared one back only with a newer trip. That's proved of the function that saves states, so a statement that went round it would meet only the database's checks.
+- A trip leaves an alarm cleared only if a later event has said that it's normal. A return to normal that's later than the alarm's other events clears it, unless it's shelved.
+- It isn't proved that an alarm's state agrees with its history, which the floods are made from. After a change of limit, a late event can make them differ.
 
-Floods, of the activations that the code is given. Leaving out those that are set aside is only tested.
-- Every window in which enough distinct alarms go active is within one span, and spans have no other time in them. Each starts with such a window and ends with one, so too few alarms never make a flood, however they chatter.
-- Fitting those spans among the latched floods loses no time, adds none, and puts none in two floods. A latched flood is never dropped or shrunk, and a span that overlaps none is a flood of its own. Those two rely on the stored floods keeping the database's constraints.
-- The time that's read again around a new, late or uncovered activation takes in every window that it's in. Leaving activations out never brings a window up to the number. Finding the uncovered ones, reading that time in pages, joining their spans, choosing the waiting floods to work out again, and saving the floods, are only tested.
-- The latch never chooses an activation that it's told is set aside. Of the rest it chooses the earliest, then the highest priority, then the first tag name, whatever their order. It does so only once it has the plant's lock. That this puts it behind the batches that arrived in time is only tested.
+Acknowledgements
+- An acknowledgement by tag covers the alarm's trips up to the newest, and no time after that.
+- A batch ends an acknowledgement if it brings a later activation, and otherwise only by clearing the alarm.
+- An alarm qualifies to be acknowledged with a flood just when it's unacknowledged, and its newest activation is within that flood. That the request acknowledges all of the caller's alarms that qualify, and no others, is only tested.
+- Acknowledging an alarm that qualifies never hides an activation after the flood's end. That relies on the newest trip that it covers being within the flood, which is checked on every call.
+- That request saves nothing to an alarm but an acknowledgement. Its reply lists each alarm that it saved, with one tag for each save. Their order, and that none is listed twice, are only tested.
+
+Floods
+- A window is *crowded* if it begins at an activation, and enough distinct alarms go active in it. New floods are made of all the crowded windows, with those that overlap joined, and of no other time. So too few alarms never make a flood, however they chatter.
+- Fitting new floods among the latched ones loses no time, adds none, and puts none in two floods. A latched flood is never dropped or shrunk, and a new one that overlaps none stays separate. Those last two rely on the database's checks, below.
+- The time that's worked out again around a changed activation takes in every window that it's in. Reading that time in pages, joining the results, and choosing which unlatched floods to replace, are only tested.
+- The first-out is never an activation that's set aside. Of the rest it's the earliest, then the highest priority, then the first tag name, whatever their order.
+- The first-out is chosen only after taking the plant's lock. That the latch waits its time, and counts every batch that arrived within it, is only tested.
 
 Nuisance periods and frequent alarms
+- Leaving activations out never makes a window crowded. Which ones are set aside, and that floods leave them out, is only tested.
 - The check of a `from` and an `until` passes just when `until` is later, by 30 days at most. That each route uses it is only tested.
 
 Summaries
-- A batch that changes any activations has the floods regrouped, as does making, changing or deleting a period. Those, a latch and defining an alarm each ask for the cached summaries to be ended. Finding the changes, and the cache itself, are only tested.
-- A summary has the span and the counts that its query found. **The counting itself is only tested.** It's left in SQL, since fetching the activations to count them took about twice as long for a page of floods, and ran out of memory on a flood of 1.5 million.
-- A summary withholds its first-out from just those who don't cover its area. Which alarm it is, its priority, its area and its `is_nuisance` then make no difference to that summary. Looking up their areas, and which floods they see, is only tested.
+- The floods are worked out again after a batch that changes any activations, and after a period is made, changed or deleted. Those, a latch and defining an alarm each ask for the cached summaries to be ended. The cache itself is only tested.
+- A summary has the span and the counts that its query found. **The counting itself is only tested.** It's left in SQL, since counting in the program took about twice as long, and ran out of memory on a flood of 1.5 million activations.
+- A summary withholds its first-out from just those who don't cover that alarm's area. It then shows them nothing of that alarm beyond the flood's span and counts, which do include it. Looking up their areas, and which floods they see, is only tested.
 
 ### Checked by the database, whichever program writes
 
