@@ -42,3 +42,57 @@ Each of these is as README.md or NOTES.md says, and could hurt a user.
 - A stranger, the admin, another plant, another area, and another member's idempotency key. `/plants/01` shares the cache and the lock of plant 1.
 - Six shuffled histories of 17,000 activations with ties, repeats and nuisance periods, sent four requests at a time to two copies of the server, one of which was killed and restarted. Spans, counts and states matched a separate model. Six callers then acknowledged one flood at once, and each alarm was in just one reply.
 - A kill while a latch was waiting, a batch that makes 2,500 floods (1 s), and acknowledging a flood of 10,000 alarms (1 s).
+
+## 2027-01-07, a second review, of 300f7a2
+
+Three more bugs, all seen in the built program, with one copy of the server and its default settings. The code hasn't changed since the review above, and I didn't try its two again. The same defaults apply. The large histories in bugs 1 and 3 were loaded by SQL, and all else went through the API.
+
+### Bugs
+
+**1. When a plant's writes queue up, the wrong first-out is latched, though its event was sent in time. Other plants stall too, and can latch the wrong one.** The latch waits the usual 5 seconds. A is `critical`. A to D have no setpoint, and V and T0 to T9999 have one.
+
+1. Send B, C and D `active` at 10:00:00.
+2. Straight away, send six batches at once, each with a normal value for T0 to T9999.
+3. Half a second later, send 40 requests at once, each with one normal value for V.
+4. One second after step 1, send A `active` at 10:00:00.
+
+*The right answer:* A, which wins the tie by priority. It reached the server four seconds before the latch was due. SPEC.md says that the same events always latch the same alarm, and README.md that the latch counts every batch that arrived within its time. NOTES.md narrows that to batches that have "reached the database", but a field system can neither see nor control that.
+
+*What it did:* it latched B in 8 runs of 8, with an `alarm_count` of 4. Every request got a 200. Without step 3 it latched A in 4 runs of 4, though A's request took about as long, 7 to 9 s.
+
+One slow write is enough. Give a plant with the default rule eight alarms that have gone active every 4 seconds for 30 days, which is 5 million activations. Delete a period over those days, while a field system posts ten values a second without waiting for the replies. The deletion took 12 to 16 s, and in ten runs:
+
+- An earlier alarm, sent 3 s into a latch's wait, was passed over nine times in that plant, and once in **another plant**, which was otherwise idle.
+- Both plants' alarm lists, and the other plant's events, waited 9 to 13 s, until the deletion ended. README.md warns only that the same plant's other writes wait.
+
+**2. Events that are posted one at a time fall ever further behind in a long flood, if the plant has a long window.** Ten alarms in 600 seconds make a flood. 100 alarms each go `active` every 2 seconds, and `clear` a second later. Post each event in its own request, one after another. I sent the first and the last 10 seconds that way, and those between in batches.
+
+*The right answer:* it keeps up, as it does at the flood's start, where 10 seconds' events took 5 s. README.md gives a cost for late batches, and none for events that are on time.
+
+*What it did:* ten minutes into the flood, 10 seconds' events took 25 s. At that rate each minute of flood delays new trips by another minute and a half. With a window of 3,600 seconds, an hour in, they took 84 s. As many events in one batch took 0.2 s. With the default window, 50 such alarms kept up.
+
+**3. One reading with an old timestamp can fail its whole batch, once limits have been changed very often.** This is remote. Each of 1,000 alarms has had 2,000 earlier limits, as if a recipe had set them three times a day for 22 months. Send one batch with a new value for each, of which T0's reaches its setpoint. Add a value for another alarm at `1970-01-01T00:00:05Z`, as from an instrument whose clock was reset.
+
+*The right answer:* a 200, with T0 unacknowledged. NOTES.md allows that time, and refuses a batch whole only for its form or its size.
+
+*What it did:* a 500, "this needs more than a request's memory limit", and the same on a retry. T0 stayed cleared. Without the old reading, the batch took 0.2 s and tripped T0. With half as many earlier limits it worked, in 2.7 s.
+
+### For the owner to decide
+
+Each of these follows from README.md or NOTES.md, and could hurt a user.
+
+- **Changing just an alarm's priority switches off its setpoint.** A `PUT` with only `area` and `priority` removes the limit. The value 150 was then accepted for an alarm whose setpoint had been 100, and it stayed cleared.
+- **A fast clock can hide a trip.** After a `clear` stamped 55 seconds ahead, an `active` with the true time was accepted, and the alarm stayed cleared.
+- **Shelving never ends by itself.** A shelved alarm cleared, tripped 90 days later, and was still shelved.
+- **The cause can fall just before its flood.** With A at 10:00:00, B at 10:00:58, C at 10:01:01 and D at 10:01:02, the flood latches B and leaves A out.
+- **One upset can stay as two floods.** Three alarms at 10:00:00, one at 10:00:40 and three at 10:01:10 make one flood of 7. If the middle one arrives after the latches, they make floods of 4 and 3, each with a first-out.
+
+### Tried, and found right
+
+- 3,000 random histories of one alarm, with late, tied and repeated batches and operators' actions, and in half of them changes of limit. No request failed, no repeat changed a state, and no action or single event cleared an alarm without a safe latest value.
+- 600 events, each followed by a read of the cached floods, while three screens reloaded, an operator acknowledged and the admin changed their areas. Then the same while the database's connections were cut 21 times. No count was stale, and all 30 floods latched rightly each time.
+- Upgrading from aa9ac75, with acknowledged and shelved alarms, a saved search, a latched flood and a waiting one.
+- Taking away an operator's areas, replacing their token, and repeating or reusing an idempotency key. NUL, emoji and quotes in names and descriptions, the largest setpoints, and periods under a microsecond.
+- Acknowledging a flood of 50,000 alarms (7 s), and one of 10,000 with the longest tags and 500 emoji in each description (1.4 s), each repeated under its key.
+
+I didn't try a database whose collation isn't C, since the development role may not create one.
