@@ -1,0 +1,51 @@
+// What happens to an alarm that's defined again.
+import keys
+import server/scenarios { Reply }
+import ./nuisance_scene { at, event }
+import ./scene { Reading, Site, with_server }
+
+with scenarios
+with Keys, keys.KeyChecks = scene.fake_keys()
+
+// Three alarms in 60 seconds are a flood. A to E have no setpoint, and P goes active at 100.
+fn drum_site() -> Site {
+  site = scene.add_site(rule: `{"flood_alarms":3,"flood_seconds":60}`)
+  site.define_plain("A B C D E")
+  _ = put_p(site, [`"area":1,"priority":"medium","description":"Drum pressure"`, high_limit(100)])
+  site
+}
+
+fn high_limit(setpoint: Int) -> Text {
+  "\"limit\":\{\"direction\":\"high\",\"setpoint\":{setpoint},\"deadband\":2}"
+}
+
+fn put_p(site: Site, members: [Text]) -> Reply {
+  site.supervisor.put("{site.path}/alarms/P", "\{{members.join(",")}}")
+}
+
+fn get_p(site: Site) -> Reply { site.supervisor.get("{site.path}/alarms/P") }
+
+fn value_of_p(value: F64, clock: Str) -> Reading {
+  Reading { tag: "P", kind: "value", at: at(clock), value }
+}
+
+// ## Fields that are left out
+
+test "changing an alarm's priority keeps its limit, until a null removes that" {
+  with_server(() => {
+    site = drum_site()
+    before = get_p(site)
+    expect put_p(site, [`"area":1,"priority":"critical"`]).body
+      == before.body.replace("medium", "critical")
+
+    site.send([value_of_p(150, "10:00:00")])
+    expect site.state_of("P") == "unacknowledged"
+    site.send([Reading { ..value_of_p(150, "10:00:10"), kind: "clear" }])
+    expect site.state_of("P") == "unacknowledged"
+
+    removed = put_p(site, [`"area":1,"priority":"critical","limit":null`])
+    expect removed.json_at("limit") == "null" and removed.text_at("description") == "Drum pressure"
+    site.send([event("P", "clear", "10:00:20")])
+    expect site.state_of("P") == "cleared"
+  })
+}
