@@ -49,3 +49,43 @@ test "changing an alarm's priority keeps its limit, until a null removes that" {
     expect site.state_of("P") == "cleared"
   })
 }
+
+// Adds the member unless it's left out, and returns what the field should then be.
+fn send_or_keep(edit members: List<Text>, name: Str, sent: Str?, before: Str) -> Text {
+  value = sent else return before
+  members.push("\"{name}\":{value}")
+  value
+}
+
+const low_limit: Str = `{"direction":"low","setpoint":5.000000,"deadband":0.000000}`
+
+test "a definition changes just the fields that it has, and a refused one changes none" {
+  is_new = each(false, true)
+  limit: Str? = each(none, some("null"), some(low_limit))
+  description: Str? = each(none, some(`""`), some(`"Level"`))
+  with_server(() => {
+    site = if is_new { scene.add_site() } else { drum_site() }
+    before = get_p(site)
+    (old_limit, old_description): (Text, Text) = if is_new {
+      ("null", `""`)
+    } else {
+      (before.json_at("limit"), before.json_at("description"))
+    }
+
+    var members = List<Text>()
+    new_limit = send_or_keep(edit members, "limit", limit, old_limit)
+    new_description = send_or_keep(edit members, "description", description, old_description)
+    for half in [`"area":2`, `"priority":"low"`] {
+      expect put_p(site, members + [Text(half)]).status() == 400
+    }
+
+    expect put_p(site, [`"area":2,"priority":"low","description":null`]).status() == 400
+    expect get_p(site).body == before.body
+
+    members.push(`"area":2,"priority":"low"`)
+    after = put_p(site, members)
+    expect after.int_at("area") == 2 and after.text_at("priority") == "low"
+    expect after.json_at("limit") == new_limit and after.json_at("description") == new_description
+    expect get_p(site).body == after.body
+  })
+}
