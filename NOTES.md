@@ -15,6 +15,7 @@ None.
 9. No nuisance period changes an alarm's state.
 10. The reply to acknowledging a flood lists exactly the alarms whose state it changed, and a request that's refused changes none.
 11. Acknowledging a flood changes no flood's summary, and no alarm that didn't go active within that flood.
+12. An alarm loses its limit only when a supervisor asks for that.
 
 ## Other rules
 Alarms

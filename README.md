@@ -58,7 +58,7 @@ The last reply has this flood. `first_out` and `followed_by` are null until it's
 | | `PUT /admin/members/:id/duty` | Sets their `role` and `areas` |
 | | `POST /admin/members/:id/token`, `DELETE /admin/members/:id` | Each ends their token |
 | Field systems | `POST /plants/:plant/events` | Up to 10,000 events, of the `kind` `active`, `clear` or `value`. The reply lists any that were `rejected`, by `index` and `reason`. One that's `unreadable` also has an `error`, such as `events[1].value: must be a finite number` |
-| Supervisors | `PUT /plants/:plant/alarms/:tag` | Its `area`, its `priority` (`critical`, `high`, `medium` or `low`), and optionally a `description` and a `high` or `low` `limit` |
+| Supervisors | `PUT /plants/:plant/alarms/:tag` | Its `area`, its `priority` (`critical`, `high`, `medium` or `low`), and optionally a `description` and a `high` or `low` `limit`. Either stays as it was if it's left out. `"limit": null` and `"description": ""` remove them |
 | | `POST /plants/:plant/searches`, `DELETE …/searches/:id` | |
 | | `POST /plants/:plant/alarms/:tag/nuisance-periods` | Its `from`, an `until` that's up to 30 days later, and a `reason`. The reply adds an `id`, the `tag` and `marked_by`. 409 if it overlaps another of that alarm's |
 | | `PUT`, `DELETE /plants/:plant/nuisance-periods/:id` | `PUT` takes just a new `until` |

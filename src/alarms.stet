@@ -84,12 +84,9 @@ pub fn view_page(page: Page<Alarm>) -> Page<AlarmView> {
 
 type Description = Text where it.char_count() <= 500
 
-data Definition is Json {
-  description: Description = "",
-  area: Area,
-  priority: Priority,
-  limit: Limit? = none,
-}
+// A field that's left out is none, and stays as it was. A null limit is `some(none)`.
+data Definition { description: Description?, area: Area, priority: Priority, limit: Limit?? }
+Definition is Json { null_is_none = false }
 
 // An alarm that's defined again keeps its state. Its new limit applies to newer events than it has.
 fn define(caller: Supervisor, edit tx: Tx, tag: Str, new: Definition) -> AlarmView {
@@ -97,8 +94,11 @@ fn define(caller: Supervisor, edit tx: Tx, tag: Str, new: Definition) -> AlarmVi
   claim if succeeds { summaries.forget called }
 
   name = error.check_field("tag", Tag.of(copy tag), "must be 1 to 100 letters, digits and _-.:")
-  if tx.one<Alarm>("select * from {caller.alarms()} where tag = {name}") is some(before)
-      and before.limit() != new.limit
+  stored = tx.one<Alarm>("select * from {caller.alarms()} where tag = {name}")
+  description = new.description else stored?.description else ""
+  limit: Limit? = if new.limit is some(sent) { sent } else { stored?.limit() }
+  if stored is some(before)
+      and before.limit() != limit
       and before.status.latest_at() is some(until) {
     past_limits.keep(edit tx, caller.plant, name, before.limit(), until)
   }
@@ -107,8 +107,8 @@ fn define(caller: Supervisor, edit tx: Tx, tag: Str, new: Definition) -> AlarmVi
   row.required(tx.execute_one<Alarm>("""
     insert into {caller.alarms()}
       (id, tag, description, area, priority, direction, setpoint, deadband)
-    values ({access.random_id()}, {name}, {new.description}, {new.area}, {new.priority},
-      {new.limit?.direction}, {new.limit?.setpoint}, {new.limit?.deadband})
+    values ({access.random_id()}, {name}, {description}, {new.area}, {new.priority},
+      {limit?.direction}, {limit?.setpoint}, {limit?.deadband})
     on conflict (tag) do update set
       description = excluded.description, area = excluded.area, priority = excluded.priority,
       direction = excluded.direction, setpoint = excluded.setpoint, deadband = excluded.deadband

@@ -16,7 +16,8 @@ test "a supervisor defines an alarm, which starts out cleared" {
 
     expect site.supervisor.put(path, body.replace("0.25", "-1")).status() == 400
     expect site.supervisor.put("{site.path}/alarms/a%20b", body).status() == 400
-    expect site.supervisor.put(path, `{"area":3,"priority":"low"}`).json_at("limit") == "null"
+    no_limit = `{"area":3,"priority":"low","limit":null}`
+    expect site.supervisor.put(path, no_limit).json_at("limit") == "null"
     expect site.supervisor.get("{site.path}/alarms").int_at("items.size") == 1
   })
 }

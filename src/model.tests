@@ -11,7 +11,8 @@ pub type State = unacknowledged | acknowledged | shelved | cleared
 pub type Action = acknowledge | shelve | unshelve
 
 pub data Limit { direction: Direction, setpoint: Number, deadband: Number }
-pub data Definition is Json { area: Int, priority: Priority, limit: Limit? }
+pub data Definition { area: Int, priority: Priority, limit: Limit? }
+pub Definition is Json { writes_null = true }
 pub data Event is Json { tag: Text, kind: Kind, at: Moment, value: Number? }
 
 // ## Alarms
@@ -114,6 +115,14 @@ pub fn Plant.define(edit self, tag: Str, definition: Definition) {
   } else {
     @alarms.push(Alarm { tag, definition })
   }
+}
+
+// A definition that leaves out the limit.
+pub data Placing is Json { area: Int, priority: Priority }
+
+pub fn Plant.place(edit self, tag: Str, placing: Placing) {
+  limit = @alarms.first_where(alarm => alarm.tag == tag)?.definition.limit
+  @define(tag, Definition { area: placing.area, priority: placing.priority, limit })
 }
 
 // Returns how many were accepted.

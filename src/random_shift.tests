@@ -59,6 +59,12 @@ fn Shift.define(edit self, tag: Str, definition: Definition) {
   @plant.define(tag, definition)
 }
 
+fn Shift.place(edit self, tag: Str, definition: Definition) {
+  placing = model.Placing { area: definition.area, priority: definition.priority }
+  expect @site.supervisor.put("{@site.path}/alarms/{tag}", json.encode(placing)).status() == 200
+  @plant.place(tag, placing)
+}
+
 fn Shift.post(edit self, batch: Batch) {
   reply = @site.field.post("{@site.path}/events", json.encode(batch))
   expect reply.int_at("accepted") == @plant.post(batch.events)
@@ -119,6 +125,7 @@ fn Shift.acknowledge_flood(edit self, edit rng: Rng) {
 fn Shift.take_step(edit self, edit rng: Rng, now: Moment) {
   tag = one_of(edit rng, tags)
   match rng.below(11) {
+    0 if rng.below(4) == 0 => @place(tag, random_definition(edit rng))
     0 => @define(tag, random_definition(edit rng))
     1 if not @batches.is_empty() => @post(one_of(edit rng, @batches))
     2..=4 => for _ in 0..3 {
