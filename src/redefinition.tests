@@ -1,7 +1,7 @@
 // What happens to an alarm that's defined again.
 import keys
 import server/scenarios { Reply }
-import ./nuisance_scene { at, event }
+import ./nuisance_scene { active, at, event }
 import ./scene { Reading, Site, with_server }
 
 with scenarios
@@ -87,5 +87,52 @@ test "a definition changes just the fields that it has, and a refused one change
     expect after.int_at("area") == 2 and after.text_at("priority") == "low"
     expect after.json_at("limit") == new_limit and after.json_at("description") == new_description
     expect get_p(site).body == after.body
+  })
+}
+
+// ## Late events
+
+fn state_and_value(site: Site) -> Text {
+  alarm = get_p(site)
+  "{alarm.text_at("state")} {alarm.json_at("value")}"
+}
+
+// P has tripped and cleared, and then had its setpoint raised. Its second trip came after that.
+fn site_with_late_trip() -> Site {
+  site = drum_site()
+  site.send(active("A B", "10:00:00"))
+  site.send([value_of_p(104, "10:00:00"), value_of_p(90, "10:00:10"), value_of_p(99, "10:00:30")])
+  expect put_p(site, [`"area":1,"priority":"medium"`, high_limit(110)]).status() == 200
+  site.send([value_of_p(104, "10:00:20")])
+  site
+}
+
+// Returns that flood's start, count and first-out.
+fn send_second_upset(site: Site) -> Text {
+  site.send(active("C D E", "11:00:01") + [value_of_p(115, "11:00:00")])
+  scene.wait_for_latch()
+  fields = "started_at alarm_count first_out.tag"
+  nuisance_scene.listed(site.supervisor, "{site.path}/floods?", fields)[0]
+}
+
+test "a late trip under an old limit is announced, and the alarm is then active already" {
+  with_server(() => {
+    site = site_with_late_trip()
+    expect state_and_value(site) == "unacknowledged 99.000000"
+    expect send_second_upset(site) == "11:00:01 3 C"
+  })
+}
+
+test "a late trip under an old limit doesn't undo a later return to normal" {
+  with_server(() => {
+    site = site_with_late_trip()
+    for sent in [value_of_p(99, "10:30:00"), value_of_p(104, "10:00:20")] {
+      site.send([sent])
+      expect state_and_value(site) == "cleared 99.000000"
+    }
+
+    expect send_second_upset(site) == "11:00:00 4 P"
+    reply = site.operator.post("{site.flood_path(1)}/acknowledge", "")
+    expect reply.json_at("acknowledged") == `["A","B"]` and site.state_of("P") == "unacknowledged"
   })
 }
