@@ -288,6 +288,35 @@ test "an acknowledgement lasts just until its alarm clears, or goes active after
   })
 }
 
+// This goes by the stored history, and not by the model. Of two signals that tie, the trip counts.
+test "no alarm is cleared while its history has it active, whatever limits it has had" {
+  set_time_limit(5m)
+  var rng = random.new(each(0..10))
+  with_server(() => {
+    site = add_site()
+    for step in 0..50 {
+      for tag in tags {
+        if step > 0 and rng.below(4) > 0 { continue }
+        definition = json.encode(random_definition(edit rng))
+        expect site.supervisor.put("{site.path}/alarms/{tag}", definition).status() == 200
+      }
+
+      var batch = Batch { events: [] }
+      for _ in 0..6 {
+        batch.events.push(random_event(edit rng, origin + 1s * step))
+      }
+
+      expect site.field.post("{site.path}/events", json.encode(batch)).status() == 200
+      wrongly_cleared = test_db.rows("""
+        select tag from alarm where state = 'cleared' and (
+          select is_trip from signal where signal.tag = alarm.tag
+          order by at desc, is_trip desc limit 1)
+        """)
+      expect wrongly_cleared == []
+    }
+  })
+}
+
 data StoredAlarm { tag: Text, state: Text, whole_row: Text }
 
 fn stored_alarms() -> List<StoredAlarm> {
