@@ -16,6 +16,7 @@ None.
 10. The reply to acknowledging a flood lists exactly the alarms whose state it changed, and a request that's refused changes none.
 11. Acknowledging a flood changes no flood's summary, and no alarm that didn't go active within that flood.
 12. An alarm loses its limit only when a supervisor asks for that.
+13. An alarm is never shown as cleared while its history has it active, whatever limits it has had and however late its events come. States that an older build stored aren't repaired.
 
 ## Other rules
 Alarms
@@ -25,7 +26,7 @@ Alarms
 - An alarm clears whether or not it was acknowledged.
 - An acknowledgement by tag covers the alarm's trips up to the timestamp of the newest that had arrived by then. An alarm that was acknowledged under an older build is covered up to its newest trip at the upgrade.
 - A shelved alarm stays shelved until someone unshelves it, and has to be acknowledged again then. If its value is inside the deadband, it comes back unacknowledged.
-- An alarm that's defined again keeps its state. Its new limit applies to unshelving, and to events that are newer than any it had by then. Any other event goes into the history under the limit of its own time, and reaches the alarm's state and value only if it means the same under the present one. Either way, an acknowledgement goes by the history.
+- An alarm that's defined again keeps its state. Its new limit applies to unshelving, and to events that are newer than any it had by then. Any other event goes into the history under the limit of its own time. It reaches the alarm's state and value if it's a trip under that limit, or means the same under the present one. Either way, an acknowledgement goes by the history.
 - Alarms can't be deleted.
 - A cleared alarm stays cleared if its value comes back inside the deadband.
 - Supervisors cover every area, and may do all that an operator may.

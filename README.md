@@ -118,7 +118,7 @@ Alarms
 - An alarm with a setpoint clears only when its latest value is outside the deadband, on the safe side.
 - Each change of state that's saved is one that the table has. It clears an alarm only with such a value, and brings a cleared one back only with a newer trip. That's proved of the function that saves states, so a statement that went round it would meet only the database's checks.
 - A trip leaves an alarm cleared only if a later event has said that it's normal. A return to normal that's later than the alarm's other events clears it, unless it's shelved.
-- It isn't proved that an alarm's state agrees with its history, which the floods are made from. After a change of limit, a late event can make them differ.
+- Whatever limits an alarm has had, its state hears each event that's a trip in its history, and no return to normal that isn't one there. That the stored state and history then agree is only tested. After a change of limit, a late return to normal may reach just the history, and leave the alarm active.
 
 Acknowledgements
 - An acknowledgement by tag covers the alarm's trips up to the newest, and no time after that.
@@ -158,6 +158,7 @@ Summaries
 - That acknowledging a flood changes just the alarms that it lists, and no summary, by what's stored before and after it, over random events. That a refusal changes nothing, and that a crash leaves all of its alarms acknowledged or none.
 - That the trip after a pulse counts, in every history of three instants, with its events in random orders.
 - That an acknowledgement lasts just until its alarm clears, or the history shows a later activation, over random events and limits. And that one from before the upgrade covers its alarm's newest trip.
+- That no alarm is cleared while its history has it active, over random limits and late events. That a definition changes just the fields that it has.
 - That a rejected event changes nothing, over batches with events that are spoiled at random.
 - That sending a batch again never changes when alarms went active, even after their limits have changed.
 - That an operator's replies don't depend on other areas. One small scene is run with and without hidden alarms, a hidden period and a hidden flood, and their replies from every route have to match, though it only gets refusals from the frequent alarms. Larger scenes compare their lists, including that one, and their searches, pages, refusals and shared floods before and after hidden changes. How long a reply takes isn't compared.

@@ -91,7 +91,7 @@ test "a late trip under an old limit is announced, unless it arrived before the 
     site.send([reading("H", 5s, 50)])
     raise_setpoint(site)
 
-    // The present limit would read this as normal, so only the history has it.
+    // The present limit would read this as normal.
     late_trip = [reading("H", 10s, 105)]
     if is_covered { site.send(late_trip) }
     acknowledge(site)

@@ -117,15 +117,14 @@ fn post(caller: FieldSystem, edit tx: Tx, body: http.Body) -> Receipt {
   for tagged in accepted {
     TaggedEvent { tag, event } = tagged
     limit = known[tag].limit()
-    signal = event.signal(past.limit_at(tag, event.at, limit))
-    if signal is some(said) {
+    own_limit = past.limit_at(tag, event.at, limit)
+    if event.signal(own_limit) is some(said) {
       signals.push(NewSignal { tag, at: event.at, is_trip: said is :trip })
     }
 
-    // The state follows the present limit, so it's left alone by an event that this would misread.
-    // The alarm is listed either way, since that event may still show that it went active.
+    // An event that the state doesn't hear may still show that its alarm went active.
     edit followed = events_by_tag.get_or_insert(tag, [])
-    if signal == event.signal(limit) { followed.push(event) }
+    if event.for_state(own_limit, limit) is some(heard) { followed.push(heard) }
   }
 
   changes = history.record(edit tx, caller.plant, signals)

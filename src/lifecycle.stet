@@ -71,6 +71,21 @@ pub fn Event.signal(self, limit: Limit?) -> Signal? {
   if bounds.is_reached_by(value) { :trip } else if bounds.is_safe(value) { :normal } else { none }
 }
 
+// The history judges an event by the limit of its own time, and the state by the present one. This
+// returns the event as the state is to hear it, or none if the present limit would misread it.
+pub fn Event.for_state(self, own_limit: Limit?, present_limit: Limit?) -> Event? {
+  // The state hears every trip that the history does, and nothing that the history doesn't.
+  claim if result is some(heard) {
+    heard.signal(present_limit) == @signal(own_limit) and heard.at == @at and heard.value == @value
+  } else {
+    @signal(own_limit) != some(:trip) and @signal(own_limit) != @signal(present_limit)
+  }
+
+  signal = @signal(own_limit)
+  if signal is some(:trip) { return Event { ..self, kind: :active } }
+  if signal == @signal(present_limit) { self } else { none }
+}
+
 // ## States
 
 pub type State = unacknowledged | acknowledged | shelved | cleared
@@ -194,7 +209,7 @@ fn Status.note_activation(edit self, at: Moment?) {
 pub type Action = acknowledge | shelve | unshelve
 
 // Returns false, and changes nothing, if the alarm's state doesn't allow the action. `newest_trip`
-// is the history's, which also has the trips that a new limit has kept from the status.
+// is the history's, which also has the late trips that older builds kept from the status.
 pub fn Status.act(edit self, limit: Limit?, action: Action, newest_trip: Moment? = none) -> Bool {
   claim result == match old @state {
     :unacknowledged => action is :acknowledge | :shelve

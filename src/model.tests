@@ -74,10 +74,10 @@ fn Alarm.hear(edit self, event: Event, meaning: Meaning) {
   limit = @limit_at(event.at)
   at_its_time = event.meaning_under(limit) else :neither
   @history.push(Heard { at: event.at, value: event.value, meaning: at_its_time, limit })
-  if at_its_time != meaning { return }
+  if at_its_time is not :trip and at_its_time != meaning { return }
 
-  @heard.push(Heard { at: event.at, value: event.value, meaning, limit })
-  match (meaning, @state) {
+  @heard.push(Heard { at: event.at, value: event.value, meaning: at_its_time, limit })
+  match (at_its_time, @state) {
     (:trip, :cleared) if times_of(@heard, :normal).all(at => at <= event.at) =>
       @state = :unacknowledged
     (:normal, :unacknowledged | :acknowledged) if @is_normal() => @state = :cleared
