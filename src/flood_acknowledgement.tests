@@ -116,6 +116,19 @@ test "a field system can't acknowledge a flood, and nobody can one that doesn't 
   })
 }
 
+// ## The request's body
+
+test "a body that names some of a flood's alarms is refused, and acknowledges none" {
+  with_server(() => {
+    site = upset_site()
+    path = "{site.flood_path(0)}/acknowledge"
+    expect site.operator.post(path, `{"tags": ["A"]}`).status() == 400
+    expect are_all(site, "A B C", "unacknowledged")
+    expect tags_in(site.operator.post(path, `{}`)) == "A B C"
+    expect acknowledge(site) == ""
+  })
+}
+
 // ## Where the other rules apply
 
 test "a shelved alarm isn't acknowledged with its flood until it's unshelved" {
