@@ -129,6 +129,42 @@ test "a body that names some of a flood's alarms is refused, and acknowledges no
   })
 }
 
+// Each kind of JSON value, and some text that isn't JSON.
+const odd_values: List<Text> = [
+  "null",
+  "true",
+  "0",
+  `""`,
+  `"A"`,
+  "[]",
+  `[{}]`,
+  `{"":{}}`,
+  `{`,
+  `{,}`,
+  `{}{}`,
+  `{} x`,
+  "tags=A",
+  " ",
+]
+
+test "only an empty body or an empty object acknowledges a flood, whatever its type is said to be" {
+  accepted: Str = each("", `{}`, " \{\n\t}\r\n")
+  with_server(() => {
+    site = upset_site()
+    path = "{site.flood_path(0)}/acknowledge"
+    for value in odd_values {
+      for body in [value, "\{\"tags\":{value}}"] {
+        expect site.operator.post(path, body).status() == 400
+        expect site.operator.post(path, body, :form).status() == 400
+        expect site.operator.post(path, body, :text).status() == 400
+      }
+    }
+
+    expect are_all(site, "A B C", "unacknowledged")
+    expect tags_in(site.operator.post(path, accepted)) == "A B C"
+  })
+}
+
 // ## Where the other rules apply
 
 test "a shelved alarm isn't acknowledged with its flood until it's unshelved" {
