@@ -1,7 +1,8 @@
 # Notes
 
 ## Open questions
-None.
+- Should acknowledging, shelving and unshelving by tag refuse a body, as acknowledging a flood does? They ignore one, and act only on the alarm in the path.
+- Should a member's duty keep their areas if `areas` is left out, as a definition keeps its limit? It leaves them with none.
 
 ## Rules that must always hold
 1. An alarm moves only along allowed transitions. A shelved one can't be acknowledged until it's unshelved, and a cleared one returns only by going active again.

@@ -66,7 +66,7 @@ The last reply has this flood. `first_out` and `followed_by` are null until it's
 | | `GET /plants/:plant/alarms`, `…/alarms/:tag` | In order of tag |
 | | `POST …/alarms/:tag/acknowledge`, `/shelve`, `/unshelve` | 409 if the alarm's state doesn't allow it |
 | | `GET /plants/:plant/floods`, `…/floods/:id` | Newest first. The list is cached until it changes |
-| | `POST /plants/:plant/floods/:id/acknowledge` | Takes no body. The reply lists the tags that it `acknowledged`, in order, and all at once |
+| | `POST /plants/:plant/floods/:id/acknowledge` | Takes no body, or `{}`, and any other gets a 400. The reply lists the tags that it `acknowledged`, in order, and all at once |
 | | `GET /plants/:plant/frequent-alarms?from=…&until=…` | The alarms that went active in up to 30 days, with their `activations` and `first_outs`. The most activations come first, and ties go by tag |
 | | `GET /plants/:plant/nuisance-periods` | The latest `from` first, and then by tag |
 | | `GET /plants/:plant/searches`, `…/searches/:id/alarms` | Lists the searches, or runs one |

@@ -169,7 +169,16 @@ data FloodAlarm is Row { alarm: Alarm, newest_activation: Moment, newest_trip: M
 data Acknowledged is Json { acknowledged: List<Tag> }
 Acknowledged is row_ids.Searchable { skip acknowledged }  // Alarms can't be deleted.
 
-fn acknowledge_flood(caller: ControlRoom, edit tx: Tx, id: Int) -> Acknowledged {
+data NoFields is Json {}
+
+fn check_is_empty(body: http.Body) {
+  if body.bytes.is_empty() { return }
+  _ = json.decode_strict<NoFields>(body.bytes) catch _ {
+    fail error.bad_request("The body has to be empty, or an empty JSON object.")
+  }
+}
+
+fn acknowledge_flood(caller: ControlRoom, edit tx: Tx, id: Int, body: http.Body) -> Acknowledged {
   // It saves nothing but acknowledgements, and the reply lists just the alarms that it saved.
   claim before Alarm.save_status(alarm, _, _, status) {
     alarm.status.state is :unacknowledged and status.state is :acknowledged
@@ -179,6 +188,9 @@ fn acknowledge_flood(caller: ControlRoom, edit tx: Tx, id: Int) -> Acknowledged 
     result.acknowledged.size == Alarm.save_status.calls.size
       and every Alarm.save_status(alarm, _, _, _) returned _ { result.acknowledged.has(alarm.tag) }
   }
+
+  // Someone who sends a body may think that it picks out some of the alarms.
+  check_is_empty(body)
 
   // A plan that was kept from when the history was young may be slow.
   tx.execute("set local plan_cache_mode = force_custom_plan")

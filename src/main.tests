@@ -175,7 +175,13 @@ fn set_up_plant(name: Str) -> Customer {
   site.send(trips("{name}-hidden-area", 0s) + trips(names.join(" "), 1s))
   wait_for_latch()
 
-  for action in ["shelve", "unshelve", "acknowledge"] { _ = site.act(names[0], action) }
+  // This shows the test a body that's accepted. Unshelving leaves the alarms unacknowledged again.
+  _ = site.operator.post("{site.flood_path(0)}/acknowledge", `{}`)
+  for tag in names {
+    for action in ["shelve", "unshelve"] { _ = site.act(tag, action) }
+  }
+
+  _ = site.act(names[0], "acknowledge")
   _ = site.act(names[1], "shelve")
 
   // This one goes active again, so that acknowledging the flood leaves it for the route by tag.

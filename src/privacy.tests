@@ -32,6 +32,8 @@ test "an operator can't tell that another area has alarms or periods, or has had
 
     site.define_all("B D")
     site.send(trips("B D", 1m))
+    flood = site.operator.get("{site.path}/floods").int_at("items.0.id")
+    _ = site.operator.post("{site.path}/floods/{flood}/acknowledge", `{}`)
   })
 }
 
