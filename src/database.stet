@@ -311,5 +311,15 @@ pub Migrations is db.Schema {
         end $$
         """,
     ).block_rollback(),
+    // Every activation is a trip. Saying so keeps this index from the queries that don't, which
+    // look for a stretch of time, and might read all of it if Postgres's statistics are out of
+    // date.
+    db.step(
+      "index_activation_by_tag",
+      """
+        create index concurrently if not exists activation_by_tag on signal (plant_id, tag, at)
+        where went_active and is_trip
+        """,
+    ),
   ]
 }

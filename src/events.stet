@@ -89,7 +89,7 @@ fn rounded(sent: F64) -> Value? { Value.of(try Number.from_float(sent, :half_eve
 fn post(caller: FieldSystem, edit tx: Tx, body: http.Body) -> Receipt {
   // No flood or cached count is left behind by an activation that has appeared or gone.
   claim after history.record(_, _, _) returned changes {
-    changes.times.is_empty() or floods.regroup(changed: changes.times) called
+    changes.is_empty() or floods.regroup(changes: changes) called
   }
 
   items = read_batch(body.bytes)
@@ -128,11 +128,12 @@ fn post(caller: FieldSystem, edit tx: Tx, body: http.Body) -> Receipt {
   }
 
   changes = history.record(edit tx, caller.plant, signals)
+  newest_by_tag = changes.newest_by_tag()
   for tag, events in events_by_tag {
-    alarms.apply_events(caller, edit tx, known[tag], events, changes.newest_by_tag.get(tag))
+    alarms.apply_events(caller, edit tx, known[tag], events, newest_by_tag.get(tag))
   }
 
-  if not changes.times.is_empty() { floods.regroup(edit tx, caller.plant, changes.times) }
+  if not changes.is_empty() { floods.regroup(edit tx, caller.plant, changes) }
 
   Receipt { accepted: accepted.size, rejected }
 }

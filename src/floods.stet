@@ -6,7 +6,7 @@ import server/jobs_sql
 import server/row
 import ./access { Tenant }
 import ./first_out { Candidate }
-import ./grouping { Activation, Flood, Span, Stretch, Threshold }
+import ./grouping { Activation, Flood, Gain, Span, Stretch, Threshold }
 import ./history
 import ./plants { FloodRule }
 import ./summaries
@@ -14,20 +14,29 @@ import ./summaries
 data StoredFlood is Row { id: Int, span: Span }
 data NewFlood is Row { id: Int, span: Span, latch_at: Moment }
 
-// Call this under the plant's lock, with the times at which an activation has appeared or gone.
-pub fn regroup(edit tx: Tx, plant: Tenant, changed: [Moment]) {
-  require not changed.is_empty()
+// Call this under the plant's lock.
+pub fn regroup(edit tx: Tx, plant: Tenant, changes: history.Changes) {
+  require not changes.is_empty()
   claim if succeeds { summaries.forget called }
 
-  times = changed.sorted()
+  // A plan that was kept from when the history was young may be slow.
+  tx.execute("set local plan_cache_mode = force_custom_plan")
+  gains = history.gains(edit tx, plant, changes.appeared)
+  times = (changes.appeared + changes.gone).map(one => one.at).sorted()
   whole = Stretch { first: times[0], last: times[times.size - 1] }
-  regroup_around(edit tx, plant, whole, changed.map(at => Stretch { first: at, last: at }))
+  regroup_around(edit tx, plant, whole, gains, has_losses: not changes.gone.is_empty())
 }
 
 // Every activation that has begun or ceased to count is within `changed`, and those that have begun
-// to are within `gained` too. Floods near `changed` that aren't latched yet are worked out afresh,
-// since they can move, join, split or go. Those that are latched only grow.
-pub fn regroup_around(edit tx: Tx, plant: Tenant, changed: Stretch, gained: [Stretch]) {
+// to are among `gains` too. Floods only grow and join, unless some have ceased to. Those near
+// `changed` that aren't latched yet are then worked out afresh, since they can move, split or go.
+pub fn regroup_around(
+  edit tx: Tx,
+  plant: Tenant,
+  changed: Stretch,
+  gains: [Gain],
+  has_losses: Bool,
+) {
   claim if succeeds { summaries.forget called }
 
   // A plan that was kept from when the history was young may be slow.
@@ -48,8 +57,13 @@ pub fn regroup_around(edit tx: Tx, plant: Tenant, changed: Stretch, gained: [Str
     order by starts_at for update
     """)
 
-  near_gains = gained.map(stretch => threshold.reach_of(stretch))
-  crowded = crowded_in(edit tx, plant, threshold, near_gains + waiting.map(flood => flood.span))
+  near_gains = spans_to_read(edit tx, plant, threshold, gains)
+  waiting_spans = waiting.map(flood => flood.span)
+  crowded = if has_losses {
+    crowded_in(edit tx, plant, threshold, near_gains + waiting_spans)
+  } else {
+    grouping.merged(crowded_in(edit tx, plant, threshold, near_gains) + waiting_spans)
+  }
 
   latched = latched_among(edit tx, plant, crowded)
   pieces = latched.map(flood => Flood { span: flood.span, latched_id: flood.id })
@@ -74,6 +88,32 @@ pub fn regroup_around(edit tx: Tx, plant: Tenant, changed: Stretch, gained: [Str
 
   for undone in waiting[next..] { tx.delete(floods, undone) }
   summaries.forget(edit tx, plant)
+}
+
+// Every window that begins in `starts`, and ends by `covered_to`, is within one flood already.
+data Covered is Row { starts: Span, covered_to: Moment? }
+
+// Returns the time that has every window by which `gains` may make a flood, or extend one. For an
+// event that's on time, that goes back only to its alarm's last activation, or to its flood's last
+// crowded window. So it has fewer alarms in it than make a flood, however long the window is.
+fn spans_to_read(edit tx: Tx, plant: Tenant, threshold: Threshold, gains: [Gain]) -> List<Span> {
+  starts = grouping.merged(gains.map(gain => threshold.starts_for(gain)))
+  (firsts, ends) = (starts.map(span => span.starts_at), starts.map(span => span.ends_at))
+  found = tx.all<Covered>("""
+    select span.starts_at, span.ends_at, (
+      select newest.ends_at
+      from (
+        select flood.starts_at, flood.ends_at from {access.floods_of(plant)}
+        where flood.starts_at < span.ends_at order by flood.starts_at desc limit 1) newest
+      where (
+        select earlier.at from {history.activations_of(plant)} earlier
+        where not earlier.is_set_aside
+          and earlier.at >= span.starts_at and earlier.at < newest.starts_at
+        order by earlier.at limit 1) is null
+      ) as covered_to
+    from unnest({firsts}::timestamptz[], {ends}::timestamptz[]) span (starts_at, ends_at)
+    """)
+  found.filter_map(one => threshold.time_to_read(one.starts, one.covered_to))
 }
 
 // Returns the latched floods from the start of `spans`, which are in order, to their end.

@@ -94,7 +94,7 @@ spec fn Threshold.is_met_at(self, at: Moment, activations: [Activation]) -> Bool
 // The times of the first and the last of some activations.
 pub data Stretch is Row { first: Moment, last: Moment }
 
-// Returns the time to read again when activations begin or cease to count.
+// Returns the time in which floods can be affected when activations begin or cease to count.
 pub fn Threshold.reach_of(self, changed: Stretch) -> Span {
   claim every at: Moment {
     every start: Moment {
@@ -105,6 +105,45 @@ pub fn Threshold.reach_of(self, changed: Stretch) -> Span {
   }
 
   Span { starts_at: changed.first - @window, ends_at: changed.last + @window }
+}
+
+// Activations of one alarm that have begun to count. `previous` is an earlier one that counts.
+pub data Gain is Row { stretch: Stretch, previous: Moment? = none }
+
+// Returns when the windows start that may have gained that alarm. The others that it's in had it
+// already.
+pub fn Threshold.starts_for(self, gain: Gain) -> Span {
+  require if gain.previous is some(earlier) { earlier < gain.stretch.first }
+
+  claim every at: Moment {
+    every start: Moment {
+      if gain.stretch.first <= at <= gain.stretch.last and @window_at(start).includes(at) {
+        result.includes(start)
+          or (gain.previous is some(earlier) and @window_at(start).includes(earlier))
+      }
+    }
+  }
+
+  too_early = gain.stretch.first - @window
+  Span {
+    starts_at: max(too_early, gain.previous else too_early) + 1us,
+    ends_at: gain.stretch.last + 1us,
+  }
+}
+
+// Returns the time to read for the windows that begin in `starts` and end after `covered_to`, or
+// none if there are no such windows.
+pub fn Threshold.time_to_read(self, starts: Span, covered_to: Moment?) -> Span? {
+  claim every start: Moment {
+    if starts.includes(start) and not (covered_to is some(end) and start + @window <= end) {
+      result is some(span) and span.contains(@window_at(start))
+    }
+  }
+
+  var first = starts.starts_at
+  if covered_to is some(end) { first = max(first, end - @window + 1us) }
+  if first >= starts.ends_at { return none }
+  Span { starts_at: first, ends_at: starts.ends_at + @window }
 }
 
 proof fn subset_is_no_larger(keys: [Text], others: [Text]) {

@@ -2,17 +2,28 @@
 // alone, so the same events give the same history whatever order they arrive in.
 import sql { Row }
 import server/db { Tx }
-import ./access { Tenant }
-import ./grouping { Span, Stretch }
+import ./access { Signals, Tenant }
+import ./grouping { Activation, Gain, Span, Stretch }
 import ./tags { Tag }
 
 pub data NewSignal is Row { tag: Tag, at: Moment, is_trip: Bool }
 
 data MarkedTrip is Row { tag: Text, at: Moment, is_trip: Bool, went_active: Bool }
 
-// `times` are those at which an activation has appeared or gone. One goes when a late trip shows
-// that its alarm was active already. `newest_by_tag` has each alarm's newest that has appeared.
-pub data Changes { times: List<Moment>, newest_by_tag: Map<Text, Moment> }
+// An activation goes when a late trip shows that its alarm was active already.
+pub data Changes { appeared: List<Activation> = [], gone: List<Activation> = [] }
+
+pub fn Changes.is_empty(self) -> Bool { @appeared.is_empty() and @gone.is_empty() }
+
+// Returns each alarm's newest activation that has appeared.
+pub fn Changes.newest_by_tag(self) -> Map<Text, Moment> {
+  var newest = Map<Text, Moment>()
+  for one in @appeared {
+    newest[one.tag] = max(one.at, newest.get(one.tag) else one.at)
+  }
+
+  newest
+}
 
 pub fn record(edit tx: Tx, plant: Tenant, new: [NewSignal]) -> Changes {
   signals = access.signals_of(plant)
@@ -55,13 +66,13 @@ pub fn record(edit tx: Tx, plant: Tenant, new: [NewSignal]) -> Changes {
   // Alarms are saved next. A plan of its own for each would be slow, and may read the whole plant.
   tx.execute("set local plan_cache_mode to default")
 
-  var newest_by_tag = Map<Text, Moment>()
+  var changes = Changes {}
   for trip in changed {
-    if not trip.went_active { continue }
-    newest_by_tag[trip.tag] = max(trip.at, newest_by_tag.get(trip.tag) else trip.at)
+    edit list = if trip.went_active { changes.appeared } else { changes.gone }
+    list.push(Activation { tag: trip.tag, at: trip.at })
   }
 
-  Changes { times: changed.map(trip => trip.at), newest_by_tag }
+  changes
 }
 
 pub fn newest_trip(edit tx: Tx, plant: Tenant, tag: Tag, since: Moment?) -> Moment? {
@@ -94,9 +105,19 @@ pub fn active_within(plant: Tenant, span: Span) -> sql.Rows<ActiveWithin> {
 
 pub data StoredActivation is Row { tag: Text, at: Moment, is_set_aside: Bool }
 
+pub fn activations_of(plant: Tenant) -> sql.Rows<StoredActivation> {
+  with_periods(plant, access.signals_of(plant).read_only().where("went_active"))
+}
+
+// Only these rows can be found by the index activation_by_tag. To be sure that they are, whatever
+// Postgres's statistics say, compare and sort them by tag and time together.
+fn indexed_by_tag(plant: Tenant) -> sql.Rows<Signals> {
+  access.signals_of(plant).read_only().where("went_active and is_trip")
+}
+
 // An alarm's periods don't overlap, so only the last to have begun can cover an activation. Most
 // alarms have none, and the test before that spares theirs the search.
-pub fn activations_of(plant: Tenant) -> sql.Rows<StoredActivation> {
+fn with_periods(plant: Tenant, activations: sql.Rows<Signals>) -> sql.Rows<StoredActivation> {
   periods = access.periods_of(plant)
   """
     select tag, at, signal.tag in (select distinct tag from {periods}) and coalesce(
@@ -104,8 +125,25 @@ pub fn activations_of(plant: Tenant) -> sql.Rows<StoredActivation> {
         where nuisance_period.tag = signal.tag and starts_at <= signal.at
         order by starts_at desc limit 1),
       false) as is_set_aside
-    from {access.signals_of(plant)} where went_active
+    from {activations}
     """
+}
+
+// Leaves out the activations that are set aside.
+pub fn gains(edit tx: Tx, plant: Tenant, appeared: [Activation]) -> List<Gain> {
+  (tags, times) = (appeared.map(one => one.tag), appeared.map(one => one.at))
+  tx.all<Gain>("""
+    select sent.at as first, sent.at as last, nullif(counted.earliest, sent.at) as previous
+    from unnest({tags}::text[], {times}::timestamptz[]) sent (tag, at)
+      cross join lateral (
+        select min(last_two.at) as earliest, max(last_two.at) as newest
+        from (
+          select * from {with_periods(plant, indexed_by_tag(plant))} own
+          where (own.tag, own.at) <= (sent.tag, sent.at)
+          order by own.tag desc, own.at desc limit 2) last_two
+        where last_two.tag = sent.tag and not last_two.is_set_aside) counted
+    where counted.newest = sent.at
+    """)
 }
 
 // Returns when an alarm went active within `span`, by the hour, since that may be millions of

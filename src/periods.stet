@@ -8,7 +8,7 @@ import server/row
 import server/row_ids { Id }
 import server/verbs { Verbs }
 import ./access { ControlRoom, Periods, Supervisor }
-import ./grouping { Span, Stretch }
+import ./grouping { Gain, Span, Stretch }
 import ./plants { Paging }
 import ./tags { Tag }
 import ./floods
@@ -99,7 +99,8 @@ fn regroup(caller: Supervisor, edit tx: Tx, tag: Tag, old_end: Moment, new_end: 
     []
   }
 
-  floods.regroup_around(edit tx, caller.plant, changed, gained: uncovered)
+  gains = uncovered.map(stretch => Gain { stretch })
+  floods.regroup_around(edit tx, caller.plant, changed, gains, has_losses: new_end > old_end)
 }
 
 // Fails with a 409 if one of the alarm's periods overlaps `span`.

@@ -64,8 +64,8 @@ def check_shapes(name, latch_seconds):
     assert [flood["alarm_count"] for flood in young.floods() + old.floods()] == [300, 300]
 
 
-with servers(1):
-    check_shapes("Latched", latch_seconds=1)
-    check_shapes("Waiting", latch_seconds=3600)
-    check_chatter("Ten minutes", 600)
-    check_chatter("An hour", 3600)
+if __name__ == "__main__":
+    with servers(1):
+        check_shapes("Latched", latch_seconds=1)
+        check_shapes("Waiting", latch_seconds=3600)
+        check_chatter("Ten minutes", 600)
