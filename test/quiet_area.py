@@ -42,6 +42,20 @@ def check():
     plant.post([event("A", "active", (UPSETS - 1) * APART + 86_400)])
     assert check_list("an area with no alarms", plant, operator, []) < 0.5
 
+    plant.define_many("Quiet", 2_000, area=2)
+    assert check_list("many alarms that never tripped", plant, operator, []) < 0.5
+
+    def pulse(tag, second):
+        return [event(tag, "active", second), event(tag, "clear", second + 1)]
+
+    plant.post([one for n in range(UPSETS) for one in pulse("Quiet0", n * APART + 96)])
+    plant.post([one for n in range(1, 2_000) for one in pulse(f"Quiet{n}", 2 * n * APART + 600)])
+    assert check_list("trips between all of the floods", plant, operator, []) < 0.5
+
+    seen = [UPSETS - 1, UPSETS - 101, UPSETS - 102, 1234, 0]
+    plant.post([one for n in seen for one in pulse("Quiet7", n * APART + 50)])
+    assert check_list("a few floods, far apart", plant, operator, seen) < 0.5
+
     plant.define("T0", area=2)
     check_list("once an alarm has moved there", plant, operator, range(UPSETS - 1, UPSETS - 101, -1))
 
