@@ -311,14 +311,13 @@ pub Migrations is db.Schema {
         end $$
         """,
     ).block_rollback(),
-    // Every activation is a trip. Saying so keeps this index from the queries that don't, which
-    // look for a stretch of time, and might read all of it if Postgres's statistics are out of
-    // date.
+    // Its condition is spelled unlike activation_by_time's, so a query can use only one of the two.
+    // Postgres can't tell which is better for a plant that its statistics don't know.
     db.step(
       "index_activation_by_tag",
       """
         create index concurrently if not exists activation_by_tag on signal (plant_id, tag, at)
-        where went_active and is_trip
+        where went_active::int = 1
         """,
     ),
   ]

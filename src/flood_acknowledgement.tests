@@ -285,7 +285,10 @@ test "whatever fails, all of a flood's alarms are acknowledged or none is" {
     simulate(() => was_accepted = post_acknowledge(site.operator, flood).end is :status(200))
 
     expect scenarios.becomes_true(5m, () => site.floods().end is :status(200))
-    is_done = are_all(site, "A B C", "acknowledged")
-    expect is_done or (not was_accepted and are_all(site, "A B C", "unacknowledged"))
+
+    // A write goes on after its client has gone, so this reads the states at one moment.
+    states = nuisance_scene.listed(site.operator, "{site.path}/alarms?", "state")
+    is_done = states[..3].all(state => state == "acknowledged")
+    expect is_done or (not was_accepted and states[..3].all(state => state == "unacknowledged"))
   })
 }

@@ -2,7 +2,7 @@
 // alone, so the same events give the same history whatever order they arrive in.
 import sql { Row }
 import server/db { Tx }
-import ./access { Signals, Tenant }
+import ./access { Area, Signals, Tenant }
 import ./grouping { Activation, Gain, Span, Stretch }
 import ./tags { Tag }
 
@@ -109,10 +109,9 @@ pub fn activations_of(plant: Tenant) -> sql.Rows<StoredActivation> {
   with_periods(plant, access.signals_of(plant).read_only().where("went_active"))
 }
 
-// Only these rows can be found by the index activation_by_tag. To be sure that they are, whatever
-// Postgres's statistics say, compare and sort them by tag and time together.
+// Returns the activations, spelled so that they're found by the index activation_by_tag.
 fn indexed_by_tag(plant: Tenant) -> sql.Rows<Signals> {
-  access.signals_of(plant).read_only().where("went_active and is_trip")
+  access.signals_of(plant).read_only().where("went_active::int = 1")
 }
 
 // An alarm's periods don't overlap, so only the last to have begun can cover an activation. Most
@@ -139,9 +138,8 @@ pub fn gains(edit tx: Tx, plant: Tenant, appeared: [Activation]) -> List<Gain> {
         select min(last_two.at) as earliest, max(last_two.at) as newest
         from (
           select * from {with_periods(plant, indexed_by_tag(plant))} own
-          where (own.tag, own.at) <= (sent.tag, sent.at)
-          order by own.tag desc, own.at desc limit 2) last_two
-        where last_two.tag = sent.tag and not last_two.is_set_aside) counted
+          where own.tag = sent.tag and own.at <= sent.at order by own.at desc limit 2) last_two
+        where not last_two.is_set_aside) counted
     where counted.newest = sent.at
     """)
 }
@@ -153,5 +151,50 @@ pub fn stretches(edit tx: Tx, plant: Tenant, tag: Tag, span: Span) -> List<Stret
     select min(at) as first, max(at) as last from {access.signals_of(plant)}
     where tag = {tag} and went_active and at >= {span.starts_at} and at < {span.ends_at}
     group by date_trunc('hour', at)
+    """)
+}
+
+// Returns the places in `spans` of those in which an alarm in `areas` went active. They're in
+// order, and apart.
+//
+// This steps back through each of those alarms' activations, and reads no others. A step reads a
+// few, and then skips the rest of the span or the gap that it has reached.
+pub fn spans_with_activations(
+  edit tx: Tx,
+  plant: Tenant,
+  areas: [Area],
+  spans: [Span],
+) -> List<Int> {
+  first = spans.first() else return []
+  edges = spans.flat_map(span => [span.starts_at, span.ends_at])
+
+  // Postgres overestimates this query, and would take longer to compile it than to run it.
+  _ = tx.one<Text>("select set_config('jit', 'off', true)")
+  tx.all<Int>("""
+    with recursive step (tag, pieces, lowest) as (
+      select alarm.tag, array[]::int[], {edges.size}::int
+      from {access.alarms_of(plant)} where alarm.area = any({areas})
+      union all
+      select step.tag, found.pieces, found.lowest
+      from step cross join lateral (
+        select array_agg(few.piece) as pieces, min(few.piece) as lowest
+        from (
+          select width_bucket(signal.at, {edges}::timestamptz[]) as piece from {indexed_by_tag(plant)}
+          where signal.tag = step.tag and signal.at >= {first.starts_at}
+            and signal.at < ({edges}::timestamptz[])[step.lowest]
+          order by signal.at desc limit 64) few) found
+      where found.lowest is not null)
+    select distinct piece / 2 from step, unnest(step.pieces) piece where piece % 2 = 1
+    """)
+}
+
+pub fn newest_activation(edit tx: Tx, plant: Tenant, areas: [Area], before: Moment) -> Moment? {
+  tx.one<Moment>("""
+    select newest.at
+    from {access.alarms_of(plant)} cross join lateral (
+      select signal.at from {indexed_by_tag(plant)}
+      where signal.tag = alarm.tag and signal.at < {before} order by signal.at desc limit 1) newest
+    where alarm.area = any({areas})
+    order by newest.at desc limit 1
     """)
 }

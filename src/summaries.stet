@@ -35,27 +35,62 @@ data Summary {
 
 Summary is Json { writes_null = true }
 
-// An operator sees the floods in which an alarm in one of their areas went active. `offset 0`
-// has Postgres look each flood up in the index, whatever its statistics say.
-fn visible_floods(plant: Tenant, coverage: Coverage) -> sql.Rows<Floods> {
-  floods = access.floods_of(plant).read_only()
-  :only(areas) = coverage else return floods
-  floods.where("""
-    exists (
-      select 1 from {access.signals_of(plant)}
-      where signal.went_active and signal.at >= flood.starts_at and signal.at < flood.ends_at
-        and (select area from {access.alarms_of(plant)} where alarm.tag = signal.tag) = any({areas})
-      offset 0)
-    """)
+data FloodKey is Row { id: Int, starts_at: Moment, ends_at: Moment }
+
+fn FloodKey.span(self) -> Span { Span { starts_at: @starts_at, ends_at: @ends_at } }
+
+// An operator sees the floods in which an alarm in one of their areas went active. This returns
+// their ids. `floods` are newest first.
+fn seen_among(edit tx: Tx, plant: Tenant, areas: [Area], floods: [FloodKey]) -> List<Int> {
+  in_order = floods.reversed()
+  places = history.spans_with_activations(edit tx, plant, areas, in_order.map(one => one.span()))
+  places.map(place => in_order[place].id)
 }
 
 // A flood that the caller doesn't see gets 404, as if it didn't exist.
 pub fn span_of(caller: ControlRoom, edit tx: Tx, id: Int) -> Span {
-  floods = visible_floods(caller.plant, caller.coverage)
-  error.found(tx.one<Span>("select * from {floods} where id = {id}"))
+  flood = error.found(tx.find<FloodKey>(access.floods_of(caller.plant), id))
+  if caller.coverage is :only(areas)
+      and seen_among(edit tx, caller.plant, areas, [flood]).is_empty() {
+    fail error.not_found()
+  }
+
+  flood.span()
 }
 
-data FloodKey is Row { id: Int, starts_at: Moment }
+const most_floods_at_once = 1000
+
+fn visible_page(
+  edit tx: Tx,
+  plant: Tenant,
+  coverage: Coverage,
+  wanted: db.PageRequest,
+) -> Page<FloodKey> {
+  floods = access.floods_of(plant).read_only()
+  :only(areas) = coverage else return newest_first(edit tx, floods, wanted)
+
+  // One more flood than was asked for shows that there's another page.
+  var ids = List<Int>(), unread = copy floods
+  var next = db.PageRequest { after: wanted.after, limit: wanted.limit + 1 }
+  loop {
+    page = newest_first(edit tx, unread, next)
+    ids.append(seen_among(edit tx, plant, areas, page.items))
+    if ids.size > wanted.limit or page.next is none { break }
+
+    // This skips the floods during which the areas were quiet.
+    oldest = page.items[page.items.size - 1]
+    active_at =
+      history.newest_activation(edit tx, plant, areas, before: oldest.starts_at) else break
+    unread = floods.where("starts_at <= {active_at}")
+    next = db.PageRequest { limit: min(4 * next.limit, most_floods_at_once) }
+  }
+
+  newest_first(edit tx, floods.where("id = any({ids})"), wanted)
+}
+
+fn newest_first(edit tx: Tx, floods: sql.Rows<Floods>, wanted: db.PageRequest) -> Page<FloodKey> {
+  tx.page<FloodKey>(floods, "starts_at desc, id desc", wanted)
+}
 
 data Tally is Row {
   id: Int,
@@ -172,7 +207,7 @@ FloodPage is cached.Question<Tenant> {
 
   fn answer(self, plant: Tenant, edit tx: Tx) -> Page<Summary> {
     wanted = db.PageRequest { after: @after, limit: @limit }
-    page = tx.page<FloodKey>(visible_floods(plant, @coverage), "starts_at desc, id desc", wanted)
+    page = visible_page(edit tx, plant, @coverage, wanted)
     ids = page.items.map(key => key.id)
     Page { items: summarize(edit tx, plant, @coverage, ids), next: page.next }
   }
@@ -189,6 +224,6 @@ fn list(caller: ControlRoom, edit tx: Tx, paging: Paging) -> Page<Summary> {
 }
 
 fn show(caller: ControlRoom, edit tx: Tx, id: Int) -> Summary {
-  key = error.found(tx.find<FloodKey>(visible_floods(caller.plant, caller.coverage), id))
-  summarize(edit tx, caller.plant, caller.coverage, [key.id])[0]
+  _ = span_of(caller, edit tx, id)
+  summarize(edit tx, caller.plant, caller.coverage, [id])[0]
 }

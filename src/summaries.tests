@@ -1,6 +1,7 @@
 import keys
 import tasks
 import server/scenarios
+import ./nuisance_scene
 import ./scene { add_site, reading, trips, with_server }
 
 with scenarios
@@ -56,6 +57,34 @@ test "floods are listed newest first, and an operator sees those that touch thei
     expect site.operator.get(site.flood_path(1)).status() == 404
     expect site.operator.get(site.flood_path(0)).status() == 200
     expect site.field.get("{site.path}/floods").status() == 403
+  })
+}
+
+test "an operator's pages have just their floods, whichever those are" {
+  theirs = each(0..32)
+  with_server(() => {
+    site = add_site()
+    site.define_all("A B C", area: 2)
+    site.define("Mine")
+
+    // Their alarm trips within each flood whose bit is set, and just after some of the others.
+    var events = List<scene.Reading>(), expected = List<Text>()
+    for minute in reverse 0..5 {
+      is_seen = (theirs >> minute) % 2 == 1
+      events += trips("A B C", 1m * minute)
+      if is_seen { expected.push("2027-03-01T08:0{minute}:00") }
+      if is_seen or minute % 2 == 0 {
+        events += trips("Mine", 1m * minute + if is_seen { 0s } else { 10s })
+      }
+
+      events += "A B C Mine".words().map(tag => reading(tag, 1m * minute + 30s, 50))
+    }
+
+    site.send(events)
+    for limit in 1..=3 {
+      path = "{site.path}/floods?limit={limit}"
+      expect nuisance_scene.listed(site.operator, path, "started_at") == expected
+    }
   })
 }
 

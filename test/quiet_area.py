@@ -56,6 +56,9 @@ def check():
     plant.post([one for n in seen for one in pulse("Quiet7", n * APART + 50)])
     assert check_list("a few floods, far apart", plant, operator, seen) < 0.5
 
+    sql("analyze alarm, flood, signal")
+    assert check_list("the same, with fresh statistics", plant, operator, seen) < 0.5
+
     plant.define("T0", area=2)
     check_list("once an alarm has moved there", plant, operator, range(UPSETS - 1, UPSETS - 101, -1))
 
