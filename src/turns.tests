@@ -1,0 +1,111 @@
+// A latch counts what any copy of the server had received in time, however busy a plant is.
+import keys
+import net
+import random
+import tasks
+import server/scenarios { HostProcess }
+import ./nuisance_scene
+import ./scene { Site, add_site, origin, reading, trips, wait_for_latch, with_server }
+
+with scenarios
+with Keys, keys.KeyChecks = scene.fake_keys()
+
+// A wins a tie, and B wins it otherwise.
+fn tied_site(name: Str = "North") -> Site {
+  site = add_site(name)
+  site.define_all("B C D E P")
+  site.define("A", priority: :critical)
+  site
+}
+
+fn start_second_copy() -> HostProcess {
+  process = scenarios.main_host().start_command("PORT=9000")
+  scenarios.wait(3s)
+  process
+}
+
+fn on_copy(site: Site, number: Int) -> Site {
+  port: net.Port = if number == 0 { 8090 } else { 9000 }
+  Site { ..site, field: site.field.with_port(port), supervisor: site.supervisor.with_port(port) }
+}
+
+// These are more writes than there are connections, and last past a latch's time.
+fn keep_busy(site: Site) { tasks.each_index(60, _ => site.send([reading("P", 0s, 50)])) }
+
+fn with_slow_database(scene: fn()) {
+  scenarios.set_peer("sql", :slow(25ms))
+  scene()
+  scenarios.set_peer("sql", :ok)
+}
+
+fn after(delay: Duration, act: fn()) {
+  scenarios.wait(delay)
+  act()
+}
+
+fn first_out(site: Site) -> Text { site.floods().text_at("items.0.first_out.tag") }
+
+type Decider = event | new_period | longer_period | deleted_period
+
+test "a latch counts each kind of write that either copy received in time, behind any queue" {
+  set_time_limit(5m)
+  decider = each(Decider.all)
+  (busy_copy, deciding_copy) = each((0, 0), (1, 1), (0, 1))
+  var rng = random.new(10 * Int(decider) + busy_copy + deciding_copy)
+  with_server(() => {
+    _ = start_second_copy()
+    site = tied_site()
+    (from, until) = (origin - 1m, if decider is :deleted_period { origin + 1m } else { origin })
+    made = nuisance_scene.post_period(site, site.supervisor, "B", from, until)
+    period = "{site.path}/nuisance-periods/{made.int_at("id")}"
+    on_copy(site, rng.below(2)).send(trips("B C D E", 0s))
+
+    (sender, delay) = (on_copy(site, deciding_copy), 1ms * (500 + rng.below(3500)))
+    with_slow_database(
+      () => _ = tasks.all(
+        () => keep_busy(on_copy(site, busy_copy)),
+        () => after(delay, () => {
+          reply = match decider {
+            :event => sender.post_events(trips("A", 0s))
+            :new_period =>
+              nuisance_scene.post_period(site, sender.supervisor, "B", origin, origin + 1m)
+            :longer_period => nuisance_scene.put_until(sender.supervisor, period, origin + 1m)
+            :deleted_period => sender.supervisor.delete(period)
+          }
+
+          expect reply.status() is 200 | 201 | 204
+        }),
+      )
+    )
+
+    wait_for_latch()
+    expect first_out(site) == match decider {
+      :event => "A"
+      :new_period | :longer_period => "C"
+      :deleted_period => "B"
+    }
+  })
+}
+
+fn expect_quick(act: fn()) {
+  began = Clock.monotonic()
+  act()
+  expect Clock.monotonic() - began < 2s
+}
+
+test "one plant's queue holds up neither reads, nor another plant's writes and latches" {
+  with_server(() => {
+    (site, other) = (tied_site(), tied_site("South"))
+    with_slow_database(
+      () => _ = tasks.all(
+        () => keep_busy(site),
+        () => after(1s, () => {
+          expect_quick(() => other.send(trips("B C D", 0s)))
+          expect_quick(() => expect site.state_of("A") == "cleared")
+          wait_for_latch()
+          expect first_out(other) == "B"
+        }),
+      )
+    )
+  })
+}
