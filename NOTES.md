@@ -8,7 +8,7 @@
 1. An alarm moves only along allowed transitions. A shelved one can't be acknowledged until it's unshelved, and a cleared one returns only by going active again.
 2. An alarm never clears while its value is inside the deadband around its setpoint.
 3. Once a flood's first-out alarm is latched, it never changes.
-4. The same events and nuisance periods always latch the same alarm, in whatever order they arrived before the latch: the earliest, then the highest priority, then the first tag name. An activation that's set aside at the latch is never the first-out. For an event or a period that comes after the latch, rule 3 wins.
+4. The same events and nuisance periods, received before the latch is due, always latch the same alarm, in whatever order they arrived and however busy any plant is: the earliest, then the highest priority, then the first tag name. An activation that's set aside at the latch is never the first-out. For an event or a period that comes after the latch, rule 3 wins.
 5. A flood's alarm count is the number of distinct alarms that went active within it, set aside or not.
 6. An operator sees and acts on only the areas that they cover, and nobody reaches another plant. They learn nothing of another area's nuisance periods or frequent alarms, beyond the spans and counts of the floods that they see.
 7. An alarm is never shown as acknowledged when its events show that it went active after the last trip that was acknowledged. Nothing else undoes an acknowledgement but clearing or shelving.
@@ -49,7 +49,7 @@ Floods
 - A flood includes `started_at`, and not `ends_at`, which is in the future while it goes on. A plant's rule for floods can't be changed.
 - Shelving sets nothing aside, so a shelved alarm that goes active counts in a flood, and can be its first-out.
 - Until it's latched, late events and changes to nuisance periods can move a flood, join it to another, split it or undo it, so its id may disappear. Once it's latched its span only grows, and it's never joined to another latched flood.
-- The latch waits 5 seconds from when the flood is first seen, and then for every batch and change to a period that has reached the database by that time. Among those, the order of arrival makes no difference. An earlier alarm that's reported after that is counted, and moves the flood's start back, but doesn't become its first-out.
+- The latch is due 5 seconds from when the flood is first seen. It then waits for every write to the plant that any copy of the server had received in full by that time. Among those, the order of arrival makes no difference. An earlier alarm that's reported after the latch is counted, and moves the flood's start back, but doesn't become its first-out.
 - A latched flood's count follows the history, so it can fall. A late trip can show that an alarm was active before the flood, even its first-out, and it's then no longer counted. The count can reach 0, and an operator stops seeing a flood that has none of their alarms left.
 - An operator sees the floods that touch their areas, with the whole plant's counts, but a first-out in another area is withheld. So they do learn when such a flood starts and ends, whether it's latched, how many alarms elsewhere are in it, and how many of those were set aside.
 - A first-out shows the priority that it had at the latch, and the area that it's in now.

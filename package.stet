@@ -10,4 +10,5 @@ limits src/main.stet
   only src/history, src/floods, src/summaries, src/frequent_alarms may use src/access.alarms_of, src/access.signals_of, src/access.floods_of
   only src/history, src/summaries may use src/access.periods_of
   only src/past_limits may use src/access.past_limits_of
+  only src/copies may use src/access.copies
   nobody may use db.unchecked

@@ -12,6 +12,7 @@ import server/owned
 import server/row_ids
 import server/tables
 import server/verbs
+import ./lines { Lines }
 
 // ## Callers
 
@@ -32,13 +33,21 @@ pub fn sign_in(request: http.SignInRequest, admin_token: keys.Key) -> auth.SignI
     return auth.by_proof_lookup(proof, _ => :found(copy admin_id, admin_rank))
   }
 
+  if request.without_body().method is "GET" | "HEAD" { return sign_in_member(request) }
+  lines.while_arriving(() => sign_in_member(request))
+}
+
+fn sign_in_member(request: http.SignInRequest) -> auth.SignIn<Text> {
   auth.by_hash(request.bearer(), hash => {
     owner = Members.whole().find_by_token<TokenOwner>("token_hash", hash) else return :unknown
+
+    // A write can then join its line without another wait. A member never changes plant.
+    Lines.note_member("{owner.id}", "{owner.plant_id}")
     :found("{owner.id}", member_rank)
   })
 }
 
-data TokenOwner is Row { id: Int }
+data TokenOwner is Row { id: Int, plant_id: Int }
 
 pub type Role = field | operator | supervisor
 pub Role is Json
@@ -110,6 +119,26 @@ pub FieldSystem is verbs.Caller<Text> {
   fn admit(take by: SignedIn<Text>, given: InPlant, edit tx: Tx) -> FieldSystem {
     FieldSystem { plant: admit_as([:field], edit tx, by, given).0 }
   }
+}
+
+pub trait PlantMember: verbs.Caller<Text> {
+  tenant(self) -> Tenant uses nothing
+  member_id(by: Self.By) -> Text uses nothing
+}
+
+pub ControlRoom is PlantMember {
+  fn tenant(self) -> Tenant { @plant }
+  fn member_id(by: SignedIn<Text>) -> Text { by.id }
+}
+
+pub Supervisor is PlantMember {
+  fn tenant(self) -> Tenant { @plant }
+  fn member_id(by: SignedIn<Text>) -> Text { by.id }
+}
+
+pub FieldSystem is PlantMember {
+  fn tenant(self) -> Tenant { @plant }
+  fn member_id(by: SignedIn<Text>) -> Text { by.id }
 }
 
 // ## Plants and their members
@@ -271,3 +300,10 @@ pub Searches is row_ids.Table {
 pub fn Supervisor.searches(self) -> sql.Writable<Searches> { Searches.writable(@plant) }
 
 pub fn ControlRoom.searches(self) -> sql.Rows<Searches> { Searches.readable(@plant) }
+
+// ## Copies of the server
+
+pub type Copies {}
+Copies is tables.Shared { name = "server_copy" }
+
+pub fn copies() -> sql.Writable<Copies, sql.Everyone> { Copies.rows() }

@@ -14,18 +14,19 @@ import ./tags { Priority, Tag }
 import ./history
 import ./past_limits
 import ./summaries
+import ./turns
 
 pub fn add_routes(edit router: http.Router<Text>) {
-  router.change("PUT /plants/:plant/alarms/:tag", define)
+  turns.change(edit router, "PUT /plants/:plant/alarms/:tag", define)
   router.query("GET /plants/:plant/alarms", list)
   router.query("GET /plants/:plant/alarms/:tag", show)
-  router.change("POST /plants/:plant/alarms/:tag/acknowledge", acknowledge)
-  router.change("POST /plants/:plant/alarms/:tag/shelve", shelve)
-  router.change("POST /plants/:plant/alarms/:tag/unshelve", unshelve)
+  turns.change(edit router, "POST /plants/:plant/alarms/:tag/acknowledge", acknowledge)
+  turns.change(edit router, "POST /plants/:plant/alarms/:tag/shelve", shelve)
+  turns.change(edit router, "POST /plants/:plant/alarms/:tag/unshelve", unshelve)
 
   // This saves as many alarms as a batch of events does.
   router.with(http.Options { cpu: 2s }, group => {
-    group.change("POST /plants/:plant/floods/:id/acknowledge", acknowledge_flood)
+    turns.change(edit group, "POST /plants/:plant/floods/:id/acknowledge", acknowledge_flood)
   })
 }
 

@@ -320,5 +320,20 @@ pub Migrations is db.Schema {
         where went_active::int = 1
         """,
     ),
+    // A copy has ended every write that it received before `settled_to`, or for each of its
+    // `busy_plants`, before the matching time in `busy_since`. An older build wouldn't wait for
+    // that.
+    db.step(
+      "create_server_copy",
+      """
+        create table server_copy (
+          id bigint primary key,
+          joined_at timestamptz not null,
+          reported_at timestamptz not null,
+          settled_to timestamptz not null,
+          busy_plants text[] not null,
+          busy_since timestamptz[] not null)
+        """,
+    ).block_rollback(),
   ]
 }

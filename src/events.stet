@@ -4,7 +4,6 @@ import json { Json }
 import server/db { Tx }
 import server/http
 import server/row_ids
-import server/verbs { Verbs }
 import ./access { FieldSystem }
 import ./alarms { Alarm }
 import ./lifecycle { Event, Kind, Number, Value }
@@ -12,10 +11,11 @@ import ./tags { Tag }
 import ./history { NewSignal }
 import ./floods
 import ./past_limits
+import ./turns
 
 pub fn add_routes(edit router: http.Router<Text>) {
   router.with(http.Options { max_body: 4 << 20, cpu: 2s }, group => {
-    group.change("POST /plants/:plant/events", post)
+    turns.change(edit group, "POST /plants/:plant/events", post)
   })
 }
 

@@ -1,13 +1,17 @@
 // Keeps each plant's floods in step with its history, and latches their first-out alarms.
+import error
 import sql { Row }
+import tasks
 import server/db { Tx }
 import server/jobs
 import server/jobs_sql
 import server/row
 import ./access { Tenant }
+import ./copies
 import ./first_out { Candidate }
 import ./grouping { Activation, Flood, Gain, Span, Stretch, Threshold }
 import ./history
+import ./lines { Turn }
 import ./plants { FloodRule }
 import ./summaries
 
@@ -185,45 +189,75 @@ fn page_before(
 // A backlog is latched this many at a time, so that it doesn't keep the operators waiting. The
 // newest go first, so that a flood that's going on isn't held up by those that a period uncovers.
 const latches_per_turn = 200
+const latches_per_write = 4
 
-// A latch stands in line for the plant's lock, so it counts every batch that got there in time. A
-// job's own steps can't do that, since they've locked the flood, and `regroup` would deadlock.
+data DueFlood is Row { id: Int, latch_at: Moment? }
+
+// A latch stands in its plant's line, and takes the plant's lock. A job's own steps can't do that,
+// since they've locked the flood, and `regroup` would deadlock.
 pub fn latch_when_due() {
   jobs_sql.run_due_as_owner(
     "latches",
     () => access.waiting_floods(),
     "latch_at",
     once_per: "id",
-    (_: Tenant, edit _: Tx, flood: StoredFlood, _: Bool) => some(flood.id),
-    (plant: Tenant, job: jobs.Job<Int>) => db.transaction(
-      tx => take_turn(edit tx, plant, job.value)
-    ),
-    (_: Tenant, edit _: Tx, _: StoredFlood?, _: ()) => {},
+    (_: Tenant, edit _: Tx, flood: DueFlood, _: Bool) => some(flood),
+    (plant: Tenant, job: jobs.Job<DueFlood>) => latch_once_settled(plant, job.value),
+    (_: Tenant, edit _: Tx, _: DueFlood?, _: ()) => {},
     jobs.Options { max_concurrent_per_owner: 1 },
   )
 }
 
-// Latches the flood `id`, and others that are due. Those that fall due during the wait are left for
-// another turn, since their batches may be further back in the line.
-fn take_turn(edit tx: Tx, plant: Tenant, id: Int) {
-  claim if succeeds { summaries.forget called }
+// Waits until every copy has ended the writes that it received before the flood was due. The first
+// pause lets other copies' writes in between the turns of a backlog.
+fn latch_once_settled(plant: Tenant, flood: DueFlood) {
+  due_at = flood.latch_at else panic("a job begins only while its flood is due")
+  while tasks.sleep(100ms) is :woke {
+    settled_to = lines.in_turn(plant.id, turn => db.transaction(tx => {
+      tx.lock(plant)
+      latch_settled(edit tx, plant, turn, latches_per_turn, first_id: flood.id)
+    }))
 
-  joined_at = row.required(tx.one<Moment>("select now()"))
-  tx.lock(plant)
+    if settled_to >= due_at { return }
+    copies.forget_dead()
+  }
+
+  fail error.new(503, "a latch is still waiting for another copy's writes")
+}
+
+// A write that came too late for a latch mustn't get into it because the plant was busy.
+pub fn latch_before_write(edit tx: Tx, plant: Tenant, turn: Turn) {
+  _ = latch_settled(edit tx, plant, turn, latches_per_write)
+}
+
+// Latches floods that were due by the time that every copy has got to, and returns that time.
+fn latch_settled(
+  edit tx: Tx,
+  plant: Tenant,
+  turn: Turn,
+  most: Int,
+  first_id: Int? = none,
+) -> Moment {
+  claim after latch(_, _, _) returned _ { summaries.forget called }
+
+  settled_to = copies.settled_to(edit tx, plant, turn)
+  due = tx.all<StoredFlood>("""
+    select * from {access.floods_of(plant)} where latch_at <= {settled_to}
+    order by id = {first_id} desc, starts_at desc limit {most}
+    """)
+  if due.is_empty() { return settled_to }
 
   // A plan that was kept from when the history was young may be slow.
   tx.execute("set local plan_cache_mode = force_custom_plan")
-  due = tx.all<StoredFlood>("""
-    select * from {access.floods_of(plant)} where latch_at <= {joined_at}
-    order by id = {id} desc, starts_at desc limit {latches_per_turn}
-    """)
   for flood in due {
     tx.savepoint(same => latch(edit same, plant, flood)) catch e {
       Log.line("couldn't latch flood {flood.id}, which will be tried again: {e}")
     }
   }
 
+  tx.execute("set local plan_cache_mode to default")
   summaries.forget(edit tx, plant)
+  settled_to
 }
 
 fn latch(edit tx: Tx, plant: Tenant, flood: StoredFlood) {

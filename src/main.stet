@@ -19,8 +19,10 @@ import ./floods
 import ./searches
 import ./frequent_alarms
 import ./periods
+import ./lines { Lines }
+import ./copies
 
-// A first-out is chosen only under its plant's lock, and so after the batches that were in line.
+// A first-out is chosen only under its plant's lock, so no batch is half done.
 claim before first_out.choose(_) inside db.transaction { Tx.lock(_, _) returned _ }
 
 fn add_routes(edit router: http.Router<Text>) {
@@ -32,6 +34,7 @@ fn add_routes(edit router: http.Router<Text>) {
   frequent_alarms.add_routes(edit router)
   periods.add_routes(edit router)
   router.background(floods.latch_when_due)
+  router.background(copies.report_until_stopped)
   router.health("/healthz", () => true)
 }
 
@@ -55,19 +58,24 @@ fn main() {
   var opened = db.open_from_settings(db.all_read_committed())
   opened.migrate<database.Migrations>()
   opened.track_changes()
+  board = with Db = opened { copies.join() }
 
-  // Up to four cores serve requests. They share what's created above, and the database's
+  // Up to four cores serve requests. They share what's created above, the lines, and the database's
   // connections. Each has its own copy of anything that's created inside this call.
-  cores.each(config.core_count(port), _ => {
-    with Db = opened {
-      http.serve(
-        host,
-        port,
-        http_config,
-        request => access.sign_in(request, admin_token),
-        http.json_errors,
-        add_routes,
-      )
-    }
-  })
+  with Lines = take board {
+    cores.each(config.core_count(port), _ => {
+      with Db = opened {
+        http.serve(
+          host,
+          port,
+          http_config,
+          request => access.sign_in(request, admin_token),
+          http.json_errors,
+          add_routes,
+        )
+      }
+    })
+
+    with Db = opened { copies.leave() }
+  }
 }

@@ -15,13 +15,14 @@ import ./floods
 import ./history
 import ./summaries
 import ./time_range
+import ./turns
 
 pub fn add_routes(edit router: http.Router<Text>) {
   // These regroup floods, as a batch of events does.
   router.with(http.Options { cpu: 2s }, group => {
-    group.change("POST /plants/:plant/alarms/:tag/nuisance-periods", make)
-    group.change("PUT /plants/:plant/nuisance-periods/:id", change)
-    group.change("DELETE /plants/:plant/nuisance-periods/:id", remove)
+    turns.change(edit group, "POST /plants/:plant/alarms/:tag/nuisance-periods", make)
+    turns.change(edit group, "PUT /plants/:plant/nuisance-periods/:id", change)
+    turns.change(edit group, "DELETE /plants/:plant/nuisance-periods/:id", remove)
   })
 
   router.query("GET /plants/:plant/nuisance-periods", list)

@@ -12,10 +12,11 @@ import ./access { Alarms, ControlRoom, Searches, Supervisor }
 import ./alarms { Alarm, AlarmView }
 import ./plants { Name, Paging }
 import ./search_text
+import ./turns
 
 pub fn add_routes(edit router: http.Router<Text>) {
-  router.change("POST /plants/:plant/searches", save)
-  router.change("DELETE /plants/:plant/searches/:id", remove)
+  turns.change(edit router, "POST /plants/:plant/searches", save)
+  turns.change(edit router, "DELETE /plants/:plant/searches/:id", remove)
   router.query("GET /plants/:plant/searches", list)
   router.query("GET /plants/:plant/searches/:id/alarms", run)
 }

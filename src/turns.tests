@@ -109,3 +109,24 @@ test "one plant's queue holds up neither reads, nor another plant's writes and l
     )
   })
 }
+
+test "a batch reaches only its sender's plant, however that's spelled, and waits for no other" {
+  with_server(() => {
+    (site, other) = (tied_site(), tied_site("South"))
+    with_slow_database(() => {
+      _ = tasks.all(
+        () => keep_busy(site),
+        () => after(1s, () => {
+          for outsider in [other.field, scene.admin()] {
+            sender = Site { ..site, field: outsider }
+            expect_quick(() => expect sender.post_events(trips("A", 0s)).status() == 404)
+          }
+        }),
+      )
+    })
+
+    expect site.state_of("A") == "cleared" and other.state_of("A") == "cleared"
+    Site { ..site, path: "/plants/0{site.id}" }.send(trips("A", 0s))
+    expect site.state_of("A") == "unacknowledged" and other.state_of("A") == "cleared"
+  })
+}

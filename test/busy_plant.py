@@ -34,7 +34,7 @@ def check(name, small_writes):
         call(plant.supervisor, "GET", f"{plant.path}/alarms")
 
     # They take about 8 seconds in all.
-    each, _ = timed(lambda: post_batch(batch(0)))
+    each = min(timed(lambda: post_batch(body))[0] for body in [batch(-1), batch(0)])
     batches = [batch(1 + n) for n in range(1 + int(8 / each))]
     upset = [event(tag, "active", 0) for tag in "BCD"]
 

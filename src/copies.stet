@@ -1,0 +1,96 @@
+// Each copy of the server keeps saying how far it has got with the writes that it has received, so
+// that a latch can wait for those that haven't reached the database yet.
+import error
+import sql { Row }
+import tasks
+import server/db { Tx }
+import server/row
+import ./access { Tenant }
+import ./lines { Board, Lines, Report, Turn }
+
+const report_interval = 250ms
+
+// A copy that has been silent for this long is taken for dead.
+const longest_silence = 20s
+
+// Call this before serving.
+pub fn join() -> Board {
+  id = access.random_id()
+  Board(id, save(id, Report { settled_to: Moment.epoch(), backlogs: [] }))
+}
+
+// Returns the database's time. A copy that had been taken for dead joins afresh.
+fn save(id: Int, report: Report) -> Moment {
+  plants = report.backlogs.map(backlog => backlog.plant)
+  times = report.backlogs.map(backlog => backlog.since)
+  row.required(db.execute_one<Moment>("""
+    insert into {access.copies()} (id, joined_at, reported_at, settled_to, busy_plants, busy_since)
+    values ({id}, now(), now(), {report.settled_to}, {plants}::text[], {times}::timestamptz[])
+    on conflict (id) do update set reported_at = now(), settled_to = excluded.settled_to,
+      busy_plants = excluded.busy_plants, busy_since = excluded.busy_since
+    returning reported_at
+    """))
+}
+
+// Each report goes only up to the time of the one before. That gives a request which had reached
+// this machine by then a moment to be read.
+pub fn report_until_stopped() {
+  id = Lines.copy_id()
+  var now = Lines.now(), is_failing = false
+  while tasks.sleep(report_interval) is :woke {
+    report = Lines.advance(now)
+    now = tasks.limit_waits(longest_silence / 4, () => save(id, report)) catch e {
+      if not is_failing {
+        Log.line("latches will wait, since this copy can't report: {e}")
+      }
+
+      is_failing = true
+      continue
+    }
+
+    is_failing = false
+  }
+}
+
+// Call this after serving, so that no latch waits for this copy.
+pub fn leave() {
+  statement: sql.Statement = "delete from {access.copies()} where id = {Lines.copy_id()}"
+  _ = tasks.limit_waits(1s, () => db.execute(statement)) catch e {
+    Log.line("latches will wait until this copy is taken for dead: {e}")
+  }
+}
+
+pub fn forget_dead() {
+  _ = db.execute("""
+    delete from {access.copies()}
+    where id <> {Lines.copy_id()} and reported_at < now() - {longest_silence}
+    """)
+}
+
+data Progress is Row { id: Int, joined_at: Moment, settled_to: Moment }
+
+// Returns a time before which no copy has received a write of this plant that it may still accept.
+// Call it under the plant's lock, in every write. It fails with 503 if this copy has been taken for
+// dead since the write was received, because a latch may have passed that over.
+pub fn settled_to(edit tx: Tx, plant: Tenant, turn: Turn) -> Moment {
+  copies = tx.all<Progress>("""
+    select id, joined_at, greatest(joined_at,
+      least(settled_to, busy_since[array_position(busy_plants, {plant.id}::text)])) as settled_to
+    from {access.copies()}
+    """)
+  settled_among(copies, turn)
+    else fail error.new(503, "this copy was taken for dead", code: "rejoining")
+}
+
+fn settled_among(copies: [Progress], turn: Turn) -> Moment? {
+  if not copies.any(one => one.id == turn.copy_id and one.joined_at <= turn.settled_to) {
+    return none
+  }
+
+  var earliest = turn.settled_to
+  for one in copies {
+    if one.id != turn.copy_id { earliest = min(earliest, one.settled_to) }
+  }
+
+  earliest
+}
