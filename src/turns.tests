@@ -3,6 +3,7 @@ import keys
 import net
 import random
 import tasks
+import unix
 import server/scenarios { HostProcess }
 import ./nuisance_scene
 import ./scene { Site, add_site, origin, reading, trips, wait_for_latch, with_server }
@@ -128,5 +129,82 @@ test "a batch reaches only its sender's plant, however that's spelled, and waits
     expect site.state_of("A") == "cleared" and other.state_of("A") == "cleared"
     Site { ..site, path: "/plants/0{site.id}" }.send(trips("A", 0s))
     expect site.state_of("A") == "unacknowledged" and other.state_of("A") == "cleared"
+  })
+}
+
+test "a write that's received after the latch is due isn't latched because the plant is busy" {
+  busy_copy = each(0, 1)
+  with_server(() => {
+    _ = start_second_copy()
+    site = on_copy(tied_site(), busy_copy)
+    site.send(trips("B C D", 0s))
+    with_slow_database(() => {
+      _ = tasks.all(() => keep_busy(site), () => after(7s, () => site.send(trips("A", 0s))))
+    })
+
+    wait_for_latch()
+    expect first_out(site) == "B" and site.floods().int_at("items.0.alarm_count") == 4
+  })
+}
+
+test "a batch that's still being sent holds up neither the line nor the latch" {
+  size = each(1, 2000)
+  with_server(() => {
+    site = tied_site()
+    slow = Site { ..site, field: site.field.with_slow_body(15s) }
+    _ = tasks.all(
+      () => slow.send(List.filled(size, reading("A", 0s, 105))),
+      () => after(1s, () => {
+        expect_quick(() => site.send(trips("B C D", 0s)))
+        wait_for_latch()
+        expect first_out(site) == "B"
+      }),
+    )
+  })
+}
+
+// ## Copies that stop
+
+test "a copy that dies delays a latch by under a minute, and one that's stopped doesn't delay it" {
+  (signal, longest): (unix.SignalKind, Duration) = each((:kill, 1m), (:stop, 1m), (:term, 0s))
+  with_server(() => {
+    second = start_second_copy()
+    site = tied_site()
+    on_copy(site, 1).send(trips("B C D", 0s))
+    second.signal(signal)
+    wait_for_latch()
+    expect scenarios.becomes_true(longest, () => is_latched(site))
+
+    site.send(trips("A E P", 1m))
+    wait_for_latch()
+    expect first_out(site) == "A"
+    second.signal(:kill)
+  })
+}
+
+fn is_latched(site: Site) -> Bool { site.floods().json_at("items.0.is_latched") == "true" }
+
+test "a write in a frozen copy's line is counted, or else refused if the latch gave up on it" {
+  (frozen_for, status, latched) = each((10s, 200, "A"), (23s, 503, "B"))
+  with_server(() => {
+    second = start_second_copy()
+    site = tied_site()
+    frozen = on_copy(site, 1)
+    site.send(trips("B C D", 0s))
+    with_slow_database(() => {
+      _ = tasks.all(
+        // The one that's under way loses its transaction.
+        () => tasks.each_index(6, _ => { _ = frozen.post_events([reading("P", 0s, 50)]) }),
+        () => after(500ms, () => expect frozen.post_events(trips("A", 0s)).status() == status),
+        () => {
+          after(1s, () => second.signal(:stop))
+          after(frozen_for, () => second.signal(:cont))
+        },
+      )
+    })
+
+    wait_for_latch()
+    frozen.send(trips("A", 0s))
+    expect first_out(site) == latched
   })
 }

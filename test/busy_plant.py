@@ -66,5 +66,8 @@ def check(name, small_writes):
 
 with servers(1):
     check("One copy", small_writes=40)
+
+    # These are more than the server runs at once by default.
+    check("A long line", small_writes=800)
 with servers(2):
     check("Two copies", small_writes=40)
