@@ -22,18 +22,11 @@ pub fn change<W: PlantMember, A: record of Input, O: Searchable + Outcome of db.
 
   // With a time limit, requests have slots of their own, so a long line can't use up the reads'.
   options = http.Options { time_limit: lines.longest_wait + lines.longest_turn }
-  router.with(options, group => {
-    group.writes(route.planned, call => run<W, A, O>(call, handler), call => check_caller<W>(call))
-  })
+  router.with(options, group => group.writes(route.planned, call => run<W, A, O>(call, handler)))
 }
 
-// This refuses someone before their large body is read.
-fn check_caller<W: PlantMember>(call: http.Call<W.By>) {
-  W.Tx.by_itself(tx => {
-    _ = W.admit(call.verified(), call.inputs<W.Given>(), edit tx)
-  })
-}
-
+// Nothing may wait for the database between signing in and joining the line, or a latch could miss
+// the request. So unlike `router.change`, this doesn't admit the caller ahead of a large body.
 fn run<W: PlantMember, A: record of Input, O: Searchable + Outcome of db.Recorded>(
   call: http.Call<W.By>,
   handler: pure fn(W, edit Tx, ..A) -> O fails error.Error | json.Error allowing marks.InTx,

@@ -4,7 +4,9 @@ import net
 import random
 import tasks
 import unix
+import server/db
 import server/scenarios { HostProcess }
+import server/test_db
 import ./nuisance_scene
 import ./scene { Site, add_site, origin, reading, trips, wait_for_latch, with_server }
 
@@ -161,6 +163,38 @@ test "a batch that's still being sent holds up neither the line nor the latch" {
       }),
     )
   })
+}
+
+test "a batch is counted though other plants have all of its copy's connections" {
+  size = each(1, 2000)
+  with_server(() => {
+    _ = start_second_copy()
+    site = tied_site()
+    others = List.filled_by(16, number => add_site("Other {number}"))
+    site.send(trips("B C D", 0s))
+    _ = tasks.all(
+      () => lock_searches_for(8s),
+      () => tasks.each_index(others.size, at => after(500ms, () => {
+        search = `{"name":"All","query":"true"}`
+        expect others[at].supervisor.post("{others[at].path}/searches", search).status() == 201
+      })),
+      () => after(2s, () => site.send(List.filled(size, reading("A", 0s, 105)))),
+    )
+
+    wait_for_latch()
+    expect first_out(site) == "A"
+  })
+}
+
+fn lock_searches_for(time: Duration) {
+  with db.Pool = db.new_pool(), db.Db = test_db.of_scene() {
+    db.transaction_no_retry(tx => {
+      for _ in 0..time.seconds() {
+        _ = tx.execute_and_count(db.unchecked("lock table search"))
+        scenarios.wait(1s)
+      }
+    })
+  }
 }
 
 // ## Copies that stop
