@@ -83,6 +83,16 @@ pub fn settled_to(edit tx: Tx, plant: Tenant, turn: Turn) -> Moment {
 }
 
 fn settled_among(copies: [Progress], turn: Turn) -> Moment? {
+  claim (result is not none)
+    == any one in copies { one.id == turn.copy_id and one.joined_at <= turn.settled_to }
+
+  // It's as far as the slowest copy has got.
+  claim if result is some(time) {
+    time <= turn.settled_to
+      and every one in copies { one.id == turn.copy_id or time <= one.settled_to }
+      and (time == turn.settled_to or any one in copies { time == one.settled_to })
+  }
+
   if not copies.any(one => one.id == turn.copy_id and one.joined_at <= turn.settled_to) {
     return none
   }

@@ -107,6 +107,9 @@ pub fn Threshold.reach_of(self, changed: Stretch) -> Span {
   Span { starts_at: changed.first - @window, ends_at: changed.last + @window }
 }
 
+// This is false only of the earliest Moment that there is.
+spec fn has_a_past(at: Moment) -> Bool { at - 1us < at }
+
 // Activations of one alarm that have begun to count. `previous` is an earlier one that counts.
 pub data Gain is Row { stretch: Stretch, previous: Moment? = none }
 
@@ -117,7 +120,9 @@ pub fn Threshold.starts_for(self, gain: Gain) -> Span {
 
   claim every at: Moment {
     every start: Moment {
-      if gain.stretch.first <= at <= gain.stretch.last and @window_at(start).includes(at) {
+      if gain.stretch.first <= at <= gain.stretch.last
+          and @window_at(start).includes(at)
+          and has_a_past(start) {
         result.includes(start)
           or (gain.previous is some(earlier) and @window_at(start).includes(earlier))
       }
@@ -135,7 +140,9 @@ pub fn Threshold.starts_for(self, gain: Gain) -> Span {
 // none if there are no such windows.
 pub fn Threshold.time_to_read(self, starts: Span, covered_to: Moment?) -> Span? {
   claim every start: Moment {
-    if starts.includes(start) and not (covered_to is some(end) and start + @window <= end) {
+    if starts.includes(start)
+        and has_a_past(start)
+        and not (covered_to is some(end) and start + @window <= end) {
       result is some(span) and span.contains(@window_at(start))
     }
   }

@@ -8,6 +8,7 @@ import system
 import server/config
 import server/db { Db, Tx }
 import server/http
+import server/verbs
 import ./access
 import ./database
 import ./plants
@@ -22,8 +23,15 @@ import ./periods
 import ./lines { Lines }
 import ./copies
 
-// A first-out is chosen only under its plant's lock, so no batch is half done.
-claim before first_out.choose(_) inside db.transaction { Tx.lock(_, _) returned _ }
+// A first-out is chosen only under its plant's lock, which a write takes as its caller is admitted.
+claim before first_out.choose(_) inside db.transaction, verbs.change_once {
+  Tx.lock(_, _) returned _ or access.admit_as(_, _, _, _) returned _
+}
+
+// Events and periods change floods only in their turn, where a latch knows of them.
+claim before floods.regroup_around(_, _, _, _, _) inside lines.in_turn {
+  copies.settled_to(_, _, _) returned _
+}
 
 fn add_routes(edit router: http.Router<Text>) {
   plants.add_routes(edit router)
