@@ -59,6 +59,7 @@ Acknowledging a flood
 - An operator acknowledges only the alarms in their own areas, and gets a 404 for a flood that they don't see.
 - It passes over an alarm that's cleared, acknowledged or shelved, and one that has gone active again since the flood's end.
 - It covers an alarm's trips up to the newest within the span that had arrived. So if a late return to normal shows that a trip after the flood was an activation, the alarm is announced again, even if that trip had arrived already.
+- A body of only spaces isn't empty, so it gets a 400. One of over 64 KiB gets a 413, as on other routes.
 - An alarm that joins the flood afterwards is announced as usual, and takes another request.
 
 Nuisance periods

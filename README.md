@@ -45,9 +45,11 @@ The last reply has this flood. `first_out` and `followed_by` are null until it's
    "is_nuisance": false}}
 ```
 
-**When you upgrade** a database that doesn't have the migration `check_first_out_is_not_set_aside` yet, stop the older copies first. They'd ignore nuisance periods, and those from before `add_acknowledged_to` would leave new trips acknowledged. The database refuses some of their writes, and they can't start again after it.
+**When you upgrade** a database that doesn't have the migration `create_server_copy` yet, stop the older copies first. They'd latch without waiting for the writes in line. Those from before `check_first_out_is_not_set_aside` would also ignore nuisance periods, and those from before `add_acknowledged_to` would leave new trips acknowledged. The database refuses some of their writes, and they can't start again after it. The first start indexes every activation before it serves.
 
-**History is kept for ever,** and two things slow down as it grows. A late batch keeps its plant's other writes waiting for about 4 seconds for each million activations that it spans, and has to be split if that would pass 30 seconds. And each new activation ends the cached summaries, which take about a second to rebuild for each million activations in the floods listed, once for each set of areas.
+**History is kept for ever,** and two things slow down as it grows. A late batch keeps its plant's other writes waiting for about 4 seconds for each million activations that it spans, and has to be split if that would pass 30 seconds. And each new activation ends the cached summaries, which take about a second to rebuild for each million activations in the floods listed, once for each set of areas. Finding an operator's floods reads only their own areas' activations, back to about the oldest one listed.
+
+An event that's on time takes a few milliseconds, however long its flood has lasted. It reads back only to its alarm's last activation, or to the start of the flood's last crowded window if that's later. That's long only for a rare alarm among a few that chatter, which takes about 0.1 seconds more for each 100,000 of their activations in the window.
 
 ## Routes
 
@@ -88,6 +90,18 @@ A search is a list of terms, as above, or a filter such as `state != "cleared" a
 | shelved | cleared, or else unacknowledged | It's unshelved, and is back to normal, or isn't |
 
 **A pulse shows as active until a later return to normal.** If a trip and a return to normal have the same timestamp, the events can't tell which came first. So the alarm goes active and stays so, and its next trip counts as going active again.
+
+## Latching under load
+
+A plant's writes wait in a line on the copy that received them, and use one of its database connections between them. So they don't hold up reads or other plants. A latch counts every write that any copy had received in full before it was due, and goes on to accept. It comes up to a second after it's due, or after the last of those writes has ended. To track that, each copy writes a row four times a second.
+
+These limits remain:
+- **A copy that dies or freezes holds up every plant's latches for about 20 seconds,** and is then taken for dead. One that's stopped by SIGTERM doesn't. If it comes back, the writes that it had received get a 503, as do those of its first second.
+- **A request isn't received until the server has read it.** A quarter of a second is allowed for that, so one that's sent just in time to a machine with no CPU or memory to spare can still miss the latch.
+- **A write that's received after the latch is due may count too.** That can happen in the first second, while the latch waits for another copy, or when more than four of the plant's floods are due at once.
+- A write gets a 503 once it has waited in line for 30 seconds. It has another 30 once its turn comes.
+- A copy holds some thousands of waiting writes, by its limits on memory and open files. Any more, of any plant, wait to be received.
+- Fourteen plants that are all busy at once take all of a copy's connections for transactions, so reads wait. `SQL_POOL` raises that.
 
 ## Acknowledging a flood
 
@@ -130,9 +144,10 @@ Acknowledgements
 Floods
 - A window is *crowded* if it begins at an activation, and enough distinct alarms go active in it. New floods are made of all the crowded windows, with those that overlap joined, and of no other time. So too few alarms never make a flood, however they chatter.
 - Fitting new floods among the latched ones loses no time, adds none, and puts none in two floods. A latched flood is never dropped or shrunk, and a new one that overlaps none stays separate. Those last two rely on the database's checks, below.
-- The time that's worked out again around a changed activation takes in every window that it's in. Reading that time in pages, joining the results, and choosing which unlatched floods to replace, are only tested.
+- The time that's read for a new activation takes in every window that it's in, apart from those that have its alarm's previous activation, or end by the time up to which a flood covers them. Finding that activation and that flood, reading the time in pages, joining the results, and choosing which unlatched floods to replace, are only tested.
 - The first-out is never an activation that's set aside. Of the rest it's the earliest, then the highest priority, then the first tag name, whatever their order.
-- The first-out is chosen only after taking the plant's lock. That the latch waits its time, and counts every batch that arrived within it, is only tested.
+- The first-out is chosen only after taking the plant's lock, or admitting a write's caller. That admitting them takes that lock is only tested.
+- Events and periods change floods only during their turn in a line. The time that a latch goes by is that of the slowest copy, among the reports that it read. That those reports are true, and so that the latch waits its time and counts every write that was received within it, is only tested.
 
 Nuisance periods and frequent alarms
 - Leaving activations out never makes a window crowded. Which ones are set aside, and that floods leave them out, is only tested.
@@ -164,6 +179,10 @@ Summaries
 - That an operator's replies don't depend on other areas. One small scene is run with and without hidden alarms, a hidden period and a hidden flood, and their replies from every route have to match, though it only gets refusals from the frequent alarms. Larger scenes compare their lists, including that one, and their searches, pages, refusals and shared floods before and after hidden changes. How long a reply takes isn't compared.
 - Searches, the cache, and keeping plants and roles apart.
 - Callers who act at once, crashes and lost replies, and two copies of the server taking the largest batches.
+- That a latch counts each kind of write behind a long line, on either of two copies, and that the line holds up no read or other plant. Slow senders, and copies that die, freeze or stop.
+- That single events cost no more than three times as much late in a flood as at its start. slow/hour_of_flood.py has the case of an hour, which the gate doesn't run.
+- That a quiet area's floods are listed within half a second, beside 2 million activations.
+- That acknowledging a flood refuses any body but an empty one or an empty object.
 - Acknowledging a flood of 10,000 alarms within 10 seconds.
 - Late batches, a latch, summaries and a flood's acknowledgement on a history of 800,000 activations, and a batch for 10,000 alarms of a new plant.
-- Periods over 30 days of an alarm that chatters every 30 seconds, on two copies of the server, including one that uncovers 21,600 floods. That script and the two above need `psql`.
+- Periods over 30 days of an alarm that chatters every 30 seconds, on two copies of the server, including one that uncovers 21,600 floods. Most of the scripts need `psql`.

@@ -189,6 +189,8 @@ fn page_before(
 // A backlog is latched this many at a time, so that it doesn't keep the operators waiting. The
 // newest go first, so that a flood that's going on isn't held up by those that a period uncovers.
 const latches_per_turn = 200
+
+// A write that finds some due latches just the newest, and leaves any backlog to the job.
 const latches_per_write = 4
 
 data DueFlood is Row { id: Int, latch_at: Moment? }

@@ -3,6 +3,7 @@
 import error
 import tasks { Notify }
 
+// Every plant shares this. It holds only ids and times, and none of them goes in a reply.
 pub locked port Lines = Board {
   arrive,
   end_arrival,
