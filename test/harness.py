@@ -12,6 +12,7 @@ ADMIN = "the-admin-token-for-this-script"
 PORT = int(os.environ["PORT"])
 ORIGIN = datetime(2024, 1, 1, 10, tzinfo=timezone.utc)
 BATCH = 10_000
+LONGEST_TAG = 100
 
 
 def call(token, method, path, body=None, copy=0):
@@ -45,12 +46,29 @@ def timed(work):
     return time.monotonic() - began, result
 
 
+def print_time(what, work):
+    """Prints how long it took, and returns its result."""
+    seconds, result = timed(work)
+    print(f"{what}: {seconds:.2f} s", flush=True)
+    return result
+
+
 def at(second):
-    return (ORIGIN + timedelta(seconds=second)).isoformat()
+    """Spells a time as the server does, so that it can be compared with a reply's."""
+    return (ORIGIN + timedelta(seconds=second)).isoformat(timespec="milliseconds").replace("+00:00", "Z")
+
+
+def long_tag(name):
+    return name.ljust(LONGEST_TAG, "x")
 
 
 def event(tag, kind, second, **more):
     return {"tag": tag, "kind": kind, "at": at(second), **more}
+
+
+def trip_and_clear(tag, seconds):
+    """The alarm goes active at each of these seconds, and clears a second later."""
+    return [one for s in seconds for one in (event(tag, "active", s), event(tag, "clear", s + 1))]
 
 
 class Plant:
@@ -63,25 +81,32 @@ class Plant:
         member = {"plant_id": self.id, "name": role, "role": role, "areas": areas}
         return call(ADMIN, "POST", "/admin/members", member)["token"]
 
-    def define(self, tag, area=1, priority="medium", **more):
+    def define(self, tag, area=1, priority="medium", copy=0, **more):
         body = {"area": area, "priority": priority, **more}
-        call(self.supervisor, "PUT", f"{self.path}/alarms/{tag}", body)
+        call(self.supervisor, "PUT", f"{self.path}/alarms/{tag}", body, copy)
 
-    def define_many(self, prefix, count, area=1):
-        """Defines T0, T1 and so on. A request for each would take most of a script's time."""
+    def define_many(self, prefix, count, area=1, tag_size=0, description=""):
+        """Defines T0, T1 and so on, padded to tag_size. A request for each would take most of a script's time."""
         sql(f"""
             insert into alarm (plant_id, tag, description, area, priority)
-            select {self.id}, '{prefix}' || n, '', {area}, 'medium' from generate_series(0, {count - 1}) n
+            select {self.id}, name || repeat('x', {tag_size} - length(name)), '{description}', {area}, 'medium'
+            from generate_series(0, {count - 1}) n, concat('{prefix}', n) name
             """)
 
-    def post(self, events):
+    def post(self, events, copy=0):
         for start in range(0, len(events), BATCH):
             batch = events[start : start + BATCH]
-            reply = call(self.field, "POST", f"{self.path}/events", {"events": batch})
+            reply = call(self.field, "POST", f"{self.path}/events", {"events": batch}, copy)
             assert reply["accepted"] == len(batch), reply
 
-    def floods(self, token=None):
-        return call(token or self.supervisor, "GET", f"{self.path}/floods")["items"]
+    def floods(self, token=None, copy=0):
+        return call(token or self.supervisor, "GET", f"{self.path}/floods", copy=copy)["items"]
+
+    def make_period(self, tag, from_second, until_second):
+        """Returns the nuisance period's path."""
+        body = {"from": at(from_second), "until": at(until_second), "reason": "Loose wire"}
+        made = call(self.supervisor, "POST", f"{self.path}/alarms/{tag}/nuisance-periods", body)
+        return f"{self.path}/nuisance-periods/{made['id']}"
 
     def latched(self):
         """Waits for the latches, and returns each flood's first-out and count."""
@@ -99,6 +124,7 @@ def is_up(copy):
 
 @contextmanager
 def servers(count):
+    """Runs this many copies on one database. A call's `copy` picks one, counting from 0."""
     started = [
         subprocess.Popen(
             [os.environ["PROGRAM"]],

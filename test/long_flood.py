@@ -1,6 +1,6 @@
 #!/usr/bin/env python3
 """Posts events one at a time, early and late in a long flood, and compares what they cost."""
-from harness import Plant, at, call, event, servers, timed
+from harness import Plant, event, servers, timed
 
 
 def chatter(seconds, alarms=100):
@@ -57,8 +57,7 @@ def check_shapes(name, latch_seconds):
 
     for plant in young, old:
         for n in range(3):
-            period = {"from": at(810), "until": at(3600), "reason": "Loose wire"}
-            call(plant.supervisor, "POST", f"{plant.path}/alarms/T{n}/nuisance-periods", period)
+            plant.make_period(f"T{n}", 810, 3600)
     compare_after("they're set aside", [], rapid(1420, 200))
     compare_after("others follow those", [], rapid(1430, 200, first=3))
     assert [flood["alarm_count"] for flood in young.floods() + old.floods()] == [300, 300]

@@ -1,6 +1,6 @@
 #!/usr/bin/env python3
 """Lists the floods of areas that have had few or none, beside one with 2 million activations."""
-from harness import Plant, at, event, servers, sql, timed
+from harness import Plant, at, event, servers, sql, timed, trip_and_clear
 
 UPSETS = 4_000
 APART = 4 * 3600
@@ -27,7 +27,7 @@ def check_list(what, plant, operator, upsets):
     for _ in range(3):
         plant.define("A")
         seconds, floods = timed(lambda: plant.floods(operator))
-        assert [flood["started_at"][:19] for flood in floods] == [at(n * APART)[:19] for n in upsets]
+        assert [flood["started_at"] for flood in floods] == [at(n * APART) for n in upsets]
         waits.append(seconds)
     print(f"{what}: {min(waits):.2f} s", flush=True)
     return min(waits)
@@ -45,15 +45,12 @@ def check():
     plant.define_many("Quiet", 2_000, area=2)
     assert check_list("many alarms that never tripped", plant, operator, []) < 0.5
 
-    def pulse(tag, second):
-        return [event(tag, "active", second), event(tag, "clear", second + 1)]
-
-    plant.post([one for n in range(UPSETS) for one in pulse("Quiet0", n * APART + 96)])
-    plant.post([one for n in range(1, 2_000) for one in pulse(f"Quiet{n}", 2 * n * APART + 600)])
+    plant.post(trip_and_clear("Quiet0", [n * APART + 96 for n in range(UPSETS)]))
+    plant.post([one for n in range(1, 2_000) for one in trip_and_clear(f"Quiet{n}", [2 * n * APART + 600])])
     assert check_list("trips between all of the floods", plant, operator, []) < 0.5
 
     seen = [UPSETS - 1, UPSETS - 101, UPSETS - 102, 1234, 0]
-    plant.post([one for n in seen for one in pulse("Quiet7", n * APART + 50)])
+    plant.post(trip_and_clear("Quiet7", [n * APART + 50 for n in seen]))
     assert check_list("a few floods, far apart", plant, operator, seen) < 0.5
 
     sql("analyze alarm, flood, signal")
