@@ -138,11 +138,11 @@ const before_upgrade: Sql = """
   insert into plant (name) values ('Old');
   insert into alarm
     (plant_id, tag, description, area, priority, state, tripped_at)
-    values (1, 'H', '', 1, 'low', 'acknowledged', '2027-03-01T08:00:10Z');
+    values (1, 'H', '', 1, 'low', 'acknowledged', '2027-02-01T10:00:10Z');
   insert into signal values
-    (1, 'H', '2027-03-01T08:00:01Z', true, true),
-    (1, 'H', '2027-03-01T08:00:10Z', true, false),
-    (1, 'H', '2027-03-01T08:00:12Z', true, false)
+    (1, 'H', '2027-02-01T10:00:01Z', true, true),
+    (1, 'H', '2027-02-01T10:00:10Z', true, false),
+    (1, 'H', '2027-02-01T10:00:12Z', true, false)
   """
 
 test "an alarm that's acknowledged at the upgrade is covered up to its newest trip" {

@@ -3,25 +3,21 @@ import json
 import keys
 import tasks
 import server/scenarios { Reply, TestClient }
-import ./nuisance_scene { active, at, event }
-import ./scene { Reading, Site, wait_for_latch, with_server }
+import ./scene { Site, active, event, reading, wait_for_latch, with_server }
 
 with scenarios
 with Keys, keys.KeyChecks = scene.fake_keys()
 
-// Three alarms in 60 seconds are a flood, and C, A and B went active at 10:00:00. D has no setpoint
+// Three alarms in 60 seconds are a flood, and C, A and B went active at 0s. D has no setpoint
 // either, and P goes active at 100. They're all in area 1. N is in area 2, which the operator
 // doesn't cover.
 fn upset_site() -> Site {
-  site = nuisance_scene.nuisance_site()
-  site.define_plain("D")
+  site = scene.add_site(rule: `{"flood_alarms":3,"flood_seconds":60}`)
+  site.define_plain("A B C D")
+  site.define("N", area: 2)
   site.define("P")
-  site.send(active("C A B", "10:00:00"))
+  site.send(active("C A B", 0s))
   site
-}
-
-fn value_of_p(value: F64, clock: Str) -> Reading {
-  Reading { tag: "P", kind: "value", at: at(clock), value }
 }
 
 fn post_acknowledge(client: TestClient, flood: Str) -> Reply {
@@ -55,7 +51,7 @@ test "a flood is acknowledged before its latch, and an alarm that joins it takes
     expect summary.text_at("first_out.tag") == "A" and summary.int_at("alarm_count") == 3
     expect acknowledge(site) == ""
 
-    site.send(active("D", "10:00:30"))
+    site.send(active("D", 30s))
     expect site.state_of("D") == "unacknowledged"
     expect site.operator.get(flood).int_at("alarm_count") == 4
     expect tags_in(post_acknowledge(site.supervisor, flood)) == "D"
@@ -65,7 +61,7 @@ test "a flood is acknowledged before its latch, and an alarm that joins it takes
 test "a flood's alarms that are cleared or acknowledged already are passed over" {
   with_server(() => {
     site = upset_site()
-    site.send([event("A", "clear", "10:00:20")])
+    site.send([event("A", "clear", 20s)])
     expect site.act("B", "acknowledge").status() == 200
     expect acknowledge(site) == "C"
     expect site.state_of("A") == "cleared" and are_all(site, "B C", "acknowledged")
@@ -75,9 +71,8 @@ test "a flood's alarms that are cleared or acknowledged already are passed over"
 test "alarms that went active before a flood, or at its end, aren't acknowledged with it" {
   with_server(() => {
     site = upset_site()
-    site.send(active("D", "09:58:00") + [value_of_p(104, "10:01:00")])
-    expect nuisance_scene.listed(site.operator, "{site.path}/floods?", "started_at ends_at")
-      == ["10:00:00 10:01:00"]
+    site.send(active("D", -2m) + [reading("P", 1m, 104)])
+    expect scene.listed(site.operator, "{site.path}/floods?", "started_at ends_at") == ["0s 60s"]
     expect acknowledge(site) == "A B C"
     expect are_all(site, "D P", "unacknowledged")
   })
@@ -86,9 +81,9 @@ test "alarms that went active before a flood, or at its end, aren't acknowledged
 test "an alarm that stays past its setpoint after a flood is acknowledged with it, and stays so" {
   with_server(() => {
     site = upset_site()
-    site.send([value_of_p(104, "10:00:10"), value_of_p(105, "10:05:00")])
+    site.send([reading("P", 10s, 104), reading("P", 5m, 105)])
     expect acknowledge(site) == "A B C P"
-    site.send([value_of_p(106, "10:06:00")])
+    site.send([reading("P", 6m, 106)])
     expect site.state_of("P") == "acknowledged"
   })
 }
@@ -96,8 +91,8 @@ test "an alarm that stays past its setpoint after a flood is acknowledged with i
 test "an activation that's set aside is acknowledged with its flood, whose summary is unchanged" {
   with_server(() => {
     site = upset_site()
-    _ = nuisance_scene.make_period(site, "D", from: "09:00:00", until: "11:00:00")
-    site.send(active("D", "10:00:05"))
+    _ = site.make_period("D", from: -1h, until: 1h)
+    site.send(active("D", 5s))
     wait_for_latch()
     before = site.operator.get(site.flood_path(0))
     expect before.int_at("alarm_count") == 4 and before.int_at("nuisance_count") == 1
@@ -180,7 +175,7 @@ test "a shelved alarm isn't acknowledged with its flood until it's unshelved" {
 test "an operator acknowledges only their own areas of a flood, and only a flood that they see" {
   with_server(() => {
     site = upset_site()
-    site.send(active("N", "10:00:01"))
+    site.send(active("N", 1s))
     flood = site.flood_path(0)
     outsider = scene.enrol(site.id, "Ann", :operator, [3]).client
     refusal = post_acknowledge(outsider, flood)
@@ -193,21 +188,21 @@ test "an operator acknowledges only their own areas of a flood, and only a flood
 }
 
 test "an alarm that has gone active again is acknowledged with its flood only if that was in it" {
-  (again, listed) = each(("10:00:59.999999", "A B C"), ("10:01:00", "B C"))
+  (again, listed) = each((1m - 1us, "A B C"), (1m, "B C"))
   with_server(() => {
     site = upset_site()
-    site.send([event("A", "clear", "10:00:20"), event("A", "active", again)])
+    site.send([event("A", "clear", 20s), event("A", "active", again)])
     expect acknowledge(site) == listed
   })
 }
 
 test "a late clearing announces a trip that had arrived only if that was after the flood" {
-  (again, state) = each(("10:00:59.999999", "acknowledged"), ("10:01:00", "unacknowledged"))
+  (again, state) = each((1m - 1us, "acknowledged"), (1m, "unacknowledged"))
   with_server(() => {
     site = upset_site()
     site.send(active("A", again))
     expect acknowledge(site) == "A B C"
-    site.send([event("A", "clear", "10:00:20")])
+    site.send([event("A", "clear", 20s)])
     expect site.state_of("A") == state
     expect acknowledge(site) == ""
   })
@@ -216,12 +211,12 @@ test "a late clearing announces a trip that had arrived only if that was after t
 test "an alarm that a late trip moves into a flood is acknowledged with it, but no further" {
   with_server(() => {
     site = upset_site()
-    site.send([value_of_p(105, "10:05:00")])
+    site.send([reading("P", 5m, 105)])
     expect acknowledge(site) == "A B C"
 
-    site.send([value_of_p(104, "10:00:10")])
+    site.send([reading("P", 10s, 104)])
     expect site.state_of("P") == "unacknowledged" and acknowledge(site) == "P"
-    site.send([value_of_p(50, "10:03:00")])
+    site.send([reading("P", 3m, 50)])
     expect site.state_of("P") == "unacknowledged"
   })
 }
@@ -232,11 +227,7 @@ test "a flood's alarms stay acknowledged when a late trip or a period undoes it"
     site = upset_site()
     flood = site.flood_path(0)
     expect acknowledge(site) == "A B C"
-    if is_by_period {
-      _ = nuisance_scene.make_period(site, "A")
-    } else {
-      site.send(active("A", "09:00:00"))
-    }
+    if is_by_period { _ = site.make_period("A") } else { site.send(active("A", -1h)) }
 
     expect post_acknowledge(site.operator, flood).status() == 404
     expect are_all(site, "A B C", "acknowledged")
@@ -251,7 +242,7 @@ test "when several acknowledge at once, each alarm is in just one of their repli
     flood = site.flood_path(0)
     replies = tasks.map_index(4, i => match i {
       0 => post_acknowledge(site.operator, flood)
-      1 => site.post_events(active("D", "10:00:30"))
+      1 => site.post_events(active("D", 30s))
       2 => post_acknowledge(site.supervisor, flood)
       else => site.act("B", "acknowledge")
     })
@@ -270,7 +261,7 @@ test "a retry under the same key gets the first reply, and doesn't acknowledge a
     site = upset_site()
     client = site.operator.with_header("idempotency-key", "seen-it")
     expect tags_in(post_acknowledge(client, site.flood_path(0))) == "A B C"
-    site.send(active("D", "10:00:30"))
+    site.send(active("D", 30s))
     expect tags_in(post_acknowledge(client, site.flood_path(0))) == "A B C"
     expect site.state_of("D") == "unacknowledged"
   })
@@ -287,7 +278,7 @@ test "whatever fails, all of a flood's alarms are acknowledged or none is" {
     expect scenarios.becomes_true(5m, () => site.floods().end is :status(200))
 
     // A write goes on after its client has gone, so this reads the states at one moment.
-    states = nuisance_scene.listed(site.operator, "{site.path}/alarms?", "state")
+    states = scene.listed(site.operator, "{site.path}/alarms?", "state")
     is_done = states[..3].all(state => state == "acknowledged")
     expect is_done or (not was_accepted and states[..3].all(state => state == "unacknowledged"))
   })

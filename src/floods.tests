@@ -15,8 +15,8 @@ type Watcher { ids: List<Text> = [] }
 fn Watcher.stored(edit self) -> List<Text> {
   var floods = List<Text>()
   for row in test_db.rows("""
-    select id, format('%s..%s', extract(epoch from starts_at)::int8 - 1803888000,
-      extract(epoch from ends_at)::int8 - 1803888000)
+    select id, format('%s..%s', extract(epoch from starts_at)::int8 - 1801476000,
+      extract(epoch from ends_at)::int8 - 1801476000)
     from flood order by starts_at
     """) {
     [some(id), some(span)] = row else panic("neither is null")

@@ -1,7 +1,7 @@
 import keys
 import server/scenarios
-import ./nuisance_scene { active, at, event, frequent, listed, nuisance_site, upset }
-import ./scene { wait_for_latch, with_server }
+import ./nuisance_scene { frequent, nuisance_site, upset }
+import ./scene { active, event, listed, origin, wait_for_latch, with_server }
 
 with scenarios
 with Keys, keys.KeyChecks = scene.fake_keys()
@@ -10,16 +10,14 @@ test "the most activations come first, and a first-out counts once it's latched"
   with_server(() => {
     site = nuisance_site()
     site.send(upset())
-    expect frequent(site, site.supervisor, "09:00:00", "11:00:00")
-      == ["N 2 0", "A 1 0", "B 1 0", "C 1 0"]
+    expect frequent(site, site.supervisor, -1h, 1h) == ["N 2 0", "A 1 0", "B 1 0", "C 1 0"]
 
     wait_for_latch()
-    expect frequent(site, site.supervisor, "09:00:00", "11:00:00")
-      == ["N 2 1", "A 1 0", "B 1 0", "C 1 0"]
-    expect frequent(site, site.operator, "09:00:00", "11:00:00") == ["A 1 0", "B 1 0", "C 1 0"]
-    expect frequent(site, site.supervisor, "09:00:00", "10:00:01") == ["A 1 0", "N 1 1"]
+    expect frequent(site, site.supervisor, -1h, 1h) == ["N 2 1", "A 1 0", "B 1 0", "C 1 0"]
+    expect frequent(site, site.operator, -1h, 1h) == ["A 1 0", "B 1 0", "C 1 0"]
+    expect frequent(site, site.supervisor, -1h, 1s) == ["A 1 0", "N 1 1"]
 
-    path = "{site.path}/frequent-alarms?from={at("09:59:30")}&until={at("10:00:00")}"
+    path = "{site.path}/frequent-alarms?from={origin - 30s}&until={origin}"
     expect site.supervisor.get(path).body
       == `{"items":[{"tag":"N","area":2,"priority":"high","activations":1,"first_outs":1}]}`
     expect site.field.get(path).status() == 403
@@ -30,12 +28,12 @@ test "another plant can't ask, and its alarms aren't counted" {
   with_server(() => {
     (site, other) = (nuisance_site(), scene.add_site("South"))
     other.define_plain("A B C")
-    other.send(active("A B C", "10:00:00"))
-    site.send(active("A", "10:00:01"))
+    other.send(active("A B C", 0s))
+    site.send(active("A", 1s))
     wait_for_latch()
-    expect frequent(site, site.supervisor, "09:00:00", "11:00:00") == ["A 1 0"]
+    expect frequent(site, site.supervisor, -1h, 1h) == ["A 1 0"]
 
-    path = "{site.path}/frequent-alarms?from={at("09:00:00")}&until={at("11:00:00")}"
+    path = "{site.path}/frequent-alarms?from={origin - 1h}&until={origin + 1h}"
     expect other.supervisor.get(path).status() == 404
     expect scenarios.anonymous().get(path).status() == 401
   })
@@ -44,18 +42,18 @@ test "another plant can't ask, and its alarms aren't counted" {
 test "only activations count, and a first-out goes by its own time" {
   with_server(() => {
     site = nuisance_site()
-    site.send(active("A B C", "10:00:00") + active("A", "10:00:01"))
+    site.send(active("A B C", 0s) + active("A", 1s))
     wait_for_latch()
 
     // The flood now starts before its first-out.
-    site.send(active("N", "09:59:50") + [event("A", "clear", "10:00:02")] + active("A", "10:00:03"))
-    expect frequent(site, site.supervisor, "09:00:00", "10:00:00") == ["N 1 0"]
-    expect frequent(site, site.supervisor, "10:00:00", "11:00:00") == ["A 2 1", "B 1 0", "C 1 0"]
-    expect frequent(site, site.supervisor, "10:00:00.000001", "11:00:00") == ["A 1 0"]
+    site.send(active("N", -10s) + [event("A", "clear", 2s)] + active("A", 3s))
+    expect frequent(site, site.supervisor, -1h, 0s) == ["N 1 0"]
+    expect frequent(site, site.supervisor, 0s, 1h) == ["A 2 1", "B 1 0", "C 1 0"]
+    expect frequent(site, site.supervisor, 1us, 1h) == ["A 1 0"]
 
     // A was active already, so it didn't go active when it was the first-out.
-    site.send(active("A", "08:00:00"))
-    expect frequent(site, site.supervisor, "10:00:00", "10:00:03") == ["B 1 0", "C 1 0"]
+    site.send(active("A", -2h))
+    expect frequent(site, site.supervisor, 0s, 3s) == ["B 1 0", "C 1 0"]
   })
 }
 
@@ -64,10 +62,10 @@ test "pages follow on, through ties and from one count to the next" {
   with_server(() => {
     site = nuisance_site()
     site.define_plain("T9 T10 a")
-    site.send(upset() + active("a T9 T10", "10:30:00") + [event("T9", "clear", "10:30:01")])
-    site.send(active("T9", "10:30:02"))
+    site.send(upset() + active("a T9 T10", 30m) + [event("T9", "clear", 30m + 1s)])
+    site.send(active("T9", 30m + 2s))
 
-    path = "{site.path}/frequent-alarms?from={at("09:00:00")}&until={at("11:00:00")}&limit={limit}"
+    path = "{site.path}/frequent-alarms?from={origin - 1h}&until={origin + 1h}&limit={limit}"
     expect site.supervisor.get(path).int_at("items.size") == limit
     expect listed(site.supervisor, path, "tag") == ["N", "T9", "A", "B", "C", "T10", "a"]
     expect listed(site.operator, path, "tag") == ["T9", "A", "B", "C", "T10", "a"]
@@ -77,7 +75,7 @@ test "pages follow on, through ties and from one count to the next" {
 test "the time has to be given, and be up to 30 days long" {
   with_server(() => {
     site = nuisance_site()
-    from = at("09:00:00")
+    from = origin - 1h
     for (query, status) in [
       ("from={from}&until={from + 24h * 30}", 200),
       ("from={from}&until={from + 24h * 30 + 1us}", 400),

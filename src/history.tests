@@ -3,7 +3,7 @@ import keys
 import random
 import server/scenarios
 import server/test_db
-import ./scene { Reading, add_site, alarm_event, reading, with_server }
+import ./scene { Reading, add_site, event, reading, with_server }
 
 with scenarios
 with Keys, keys.KeyChecks = scene.fake_keys()
@@ -66,30 +66,26 @@ test "the trip after a pulse is announced, counted and latched, and only once" {
   with_server(() => {
     site = add_site(rule: `{"flood_alarms":3,"flood_seconds":60}`)
     site.define_plain("P A B")
-    pulse = [alarm_event("P", first, -1h), alarm_event("P", second, -1h)]
+    pulse = [event("P", first, -1h), event("P", second, -1h)]
     for batch in pulse.chunks(batch_size) { site.send(batch) }
     expect site.state_of("P") == "unacknowledged" and site.act("P", "acknowledge").status() == 200
 
-    upset = [
-      alarm_event("P", "active", 0s),
-      alarm_event("A", "active", 1s),
-      alarm_event("B", "active", 2s),
-    ]
+    upset = [event("P", "active", 0s), event("A", "active", 1s), event("B", "active", 2s)]
     site.send(upset)
     expect site.state_of("P") == "unacknowledged"
     scene.wait_for_latch()
     floods = site.floods()
     expect floods.int_at("items.size") == 1 and floods.int_at("items.0.alarm_count") == 3
-    expect floods.text_at("items.0.started_at") == "2027-03-01T08:00:00.000Z"
-    expect floods.text_at("items.0.ends_at") == "2027-03-01T08:01:00.000Z"
+    expect floods.text_at("items.0.started_at") == "2027-02-01T10:00:00.000Z"
+    expect floods.text_at("items.0.ends_at") == "2027-02-01T10:01:00.000Z"
     expect floods.text_at("items.0.first_out.tag") == "P"
 
     expect site.act("P", "acknowledge").status() == 200
     site.send(pulse[..] + upset)
     expect site.state_of("P") == "acknowledged" and site.floods().body == floods.body
-    site.send([alarm_event("P", "active", 30m)])
+    site.send([event("P", "active", 30m)])
     expect site.state_of("P") == "acknowledged" and site.floods().body == floods.body
-    site.send([alarm_event("P", "clear", 31m)])
+    site.send([event("P", "clear", 31m)])
     expect site.state_of("P") == "cleared"
   })
 }
@@ -123,7 +119,7 @@ test "a trip counts unless it just repeats the last, in every short history and 
     var batches = List.filled(6, List<Reading>())
     for tag in tags {
       site.define(tag)
-      for event in events_of(tag) { batches[rng.below(6)].push(event) }
+      for one in events_of(tag) { batches[rng.below(6)].push(one) }
     }
 
     for batch in batches { site.send(batch) }

@@ -6,7 +6,6 @@ import time
 import server/access_test { Customer }
 import server/scenarios { Reply }
 import server/test_db
-import ./nuisance_scene
 import ./tags
 import ./scene { Site, add_site, origin, reading, trips, wait_for_latch, with_server }
 
@@ -193,22 +192,11 @@ fn set_up_plant(name: Str) -> Customer {
   }
 
   for tag in [names[3], "{name}-hidden-area"] {
-    _ = nuisance_scene.post_period(
-      site,
-      site.supervisor,
-      tag,
-      origin,
-      origin + 1h,
-      "{tag} is loose",
-    )
+    _ = site.post_period(site.supervisor, tag, 0s, 1h, "{tag} is loose")
   }
 
-  _ = nuisance_scene.put_until(
-    site.supervisor,
-    nuisance_scene.make_period(site, names[2]),
-    nuisance_scene.at("10:00:00"),
-  )
-  _ = site.supervisor.delete(nuisance_scene.make_period(site, names[1]))
+  _ = scene.put_until(site.supervisor, site.make_period(names[2], -2h, -1h), -90m)
+  _ = site.supervisor.delete(site.make_period(names[1], -2h, -1h))
   _ = site.supervisor.get("{site.path}/frequent-alarms?from={origin}&until={origin + 1h}")
 
   Customer {

@@ -3,7 +3,6 @@ import json
 import keys
 import server/scenarios { Reply }
 import server/two_worlds
-import ./nuisance_scene
 import ./scene { Site, add_site, reading, trips, wait_for_latch, with_server }
 
 with scenarios
@@ -11,10 +10,7 @@ with Keys, keys.KeyChecks = scene.fake_keys()
 
 // Gives each alarm a period that begins at this time, and lasts a second.
 fn mark(site: Site, tags: Str, after_origin: Duration) {
-  from = scene.origin + after_origin
-  for tag in tags.words() {
-    expect nuisance_scene.post_period(site, site.supervisor, tag, from, from + 1s).status() == 201
-  }
+  for tag in tags.words() { _ = site.make_period(tag, after_origin, after_origin + 1s) }
 }
 
 // This finds each route by itself. It tries every word of the scene in every input, so the scene

@@ -6,7 +6,6 @@ import time
 import server/scenarios { TestClient }
 import server/test_db
 import ./model { AlarmShown, Definition, Event, FloodShown, Limit, Number, Period }
-import ./nuisance_scene
 import ./scene { Site, add_site, origin, with_server }
 
 with scenarios
@@ -82,7 +81,7 @@ fn Shift.change_periods(edit self, edit rng: Rng, now: Moment) {
   if @plant.periods.is_empty() or rng.below(2) == 0 {
     from = random_time(edit rng, now, -12, 2)
     new = Period { id: 0, tag: one_of(edit rng, tags), from, until }
-    reply = nuisance_scene.post_period(@site, @site.supervisor, new.tag, from, until)
+    reply = @site.post_period(@site.supervisor, new.tag, from - origin, until - origin)
     expect reply.status() == (@plant.refusal_of(new) else 201)
     if reply.status() == 201 {
       @plant.set_period(reply.int_at("id"), Period { ..new, id: reply.int_at("id") })
@@ -99,7 +98,7 @@ fn Shift.change_periods(edit self, edit rng: Rng, now: Moment) {
   }
 
   period.until = random_time(edit rng, period.until, -10, 6)
-  reply = nuisance_scene.put_until(@site.supervisor, path, period.until)
+  reply = scene.put_until(@site.supervisor, path, period.until - origin)
   expect reply.status() == (@plant.refusal_of(period) else 200)
   if reply.status() == 200 { @plant.set_period(period.id, period) }
 }

@@ -1,8 +1,7 @@
 // What happens to an alarm that's defined again.
 import keys
 import server/scenarios { Reply }
-import ./nuisance_scene { active, at, event }
-import ./scene { Reading, Site, with_server }
+import ./scene { Reading, Site, active, event, listed, reading, with_server }
 
 with scenarios
 with Keys, keys.KeyChecks = scene.fake_keys()
@@ -25,10 +24,6 @@ fn put_p(site: Site, members: [Text]) -> Reply {
 
 fn get_p(site: Site) -> Reply { site.supervisor.get("{site.path}/alarms/P") }
 
-fn value_of_p(value: F64, clock: Str) -> Reading {
-  Reading { tag: "P", kind: "value", at: at(clock), value }
-}
-
 // ## Fields that are left out
 
 test "changing an alarm's priority keeps its limit, until a null removes that" {
@@ -38,14 +33,14 @@ test "changing an alarm's priority keeps its limit, until a null removes that" {
     expect put_p(site, [`"area":1,"priority":"critical"`]).body
       == before.body.replace("medium", "critical")
 
-    site.send([value_of_p(150, "10:00:00")])
+    site.send([reading("P", 0s, 150)])
     expect site.state_of("P") == "unacknowledged"
-    site.send([Reading { ..value_of_p(150, "10:00:10"), kind: "clear" }])
+    site.send([Reading { ..reading("P", 10s, 150), kind: "clear" }])
     expect site.state_of("P") == "unacknowledged"
 
     removed = put_p(site, [`"area":1,"priority":"critical","limit":null`])
     expect removed.json_at("limit") == "null" and removed.text_at("description") == "Drum pressure"
-    site.send([event("P", "clear", "10:00:20")])
+    site.send([event("P", "clear", 20s)])
     expect site.state_of("P") == "cleared"
   })
 }
@@ -100,38 +95,38 @@ fn state_and_value(site: Site) -> Text {
 // P has tripped and cleared, and then had its setpoint raised. Its second trip came after that.
 fn site_with_late_trip() -> Site {
   site = drum_site()
-  site.send(active("A B", "10:00:00"))
-  site.send([value_of_p(104, "10:00:00"), value_of_p(90, "10:00:10"), value_of_p(99, "10:00:30")])
+  site.send(active("A B", 0s))
+  site.send([reading("P", 0s, 104), reading("P", 10s, 90), reading("P", 30s, 99)])
   expect put_p(site, [`"area":1,"priority":"medium"`, high_limit(110)]).status() == 200
-  site.send([value_of_p(104, "10:00:20")])
+  site.send([reading("P", 20s, 104)])
   site
 }
 
 // Returns that flood's start, count and first-out.
 fn send_second_upset(site: Site) -> Text {
-  site.send(active("C D E", "11:00:01") + [value_of_p(115, "11:00:00")])
+  site.send(active("C D E", 1h + 1s) + [reading("P", 1h, 115)])
   scene.wait_for_latch()
   fields = "started_at alarm_count first_out.tag"
-  nuisance_scene.listed(site.supervisor, "{site.path}/floods?", fields)[0]
+  listed(site.supervisor, "{site.path}/floods?", fields)[0]
 }
 
 test "a late trip under an old limit is announced, and the alarm is then active already" {
   with_server(() => {
     site = site_with_late_trip()
     expect state_and_value(site) == "unacknowledged 99.000000"
-    expect send_second_upset(site) == "11:00:01 3 C"
+    expect send_second_upset(site) == "{1h + 1s} 3 C"
   })
 }
 
 test "a late trip under an old limit doesn't undo a later return to normal" {
   with_server(() => {
     site = site_with_late_trip()
-    for sent in [value_of_p(99, "10:30:00"), value_of_p(104, "10:00:20")] {
+    for sent in [reading("P", 30m, 99), reading("P", 20s, 104)] {
       site.send([sent])
       expect state_and_value(site) == "cleared 99.000000"
     }
 
-    expect send_second_upset(site) == "11:00:00 4 P"
+    expect send_second_upset(site) == "{1h} 4 P"
     reply = site.operator.post("{site.flood_path(1)}/acknowledge", "")
     expect reply.json_at("acknowledged") == `["A","B"]` and site.state_of("P") == "unacknowledged"
   })

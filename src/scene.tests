@@ -1,8 +1,9 @@
 // Helpers for the tests that run the real server beside an empty database, on a simulated network
-// and clock.
+// and clock. They take and show each time as an offset from `origin`.
 import json { Json }
 import keys { FakeKeys }
 import sql
+import time
 import server/db { Schema }
 import server/scenarios { Reply, TestClient, as_user }
 import server/test_db
@@ -64,6 +65,8 @@ pub fn staff_site(id: Int, name: Str) -> Site {
   }
 }
 
+// ## Alarms
+
 // Defines an alarm that goes active at 100, and clears below 98.
 pub fn Site.define(self, tag: Str, area: Area = 1, priority: Priority = :medium) {
   limit = json.object().put("direction", "high").put("setpoint", 100).put("deadband", 2)
@@ -90,8 +93,10 @@ pub fn Site.state_of(self, tag: Str) -> Text {
   @supervisor.get("{@path}/alarms/{tag}").text_at("state")
 }
 
-// 2027-03-01T08:00:00Z, which is an hour before each scene begins.
-pub const origin = Moment.from_seconds(1_803_888_000)
+// ## Events
+
+// 2027-02-01T10:00:00Z, which is a month before each scene begins.
+pub const origin = Moment.from_seconds(1_801_476_000)
 
 pub data Reading is Json { tag: Text, kind: Text, at: Moment, value: F64? }
 data Readings is Json { events: List<Reading> }
@@ -100,13 +105,18 @@ pub fn reading(tag: Str, after_origin: Duration, value: F64) -> Reading {
   Reading { tag, kind: "value", at: origin + after_origin, value }
 }
 
-pub fn alarm_event(tag: Str, kind: Str, after_origin: Duration) -> Reading {
+pub fn event(tag: Str, kind: Str, after_origin: Duration) -> Reading {
   Reading { tag, kind, at: origin + after_origin, value: none }
 }
 
 // Returns a value past the setpoint for each of the words in `tags`.
 pub fn trips(tags: Str, after_origin: Duration) -> List<Reading> {
   tags.words().map(tag => reading(tag, after_origin, 105))
+}
+
+// Returns an `active` event, with no value, for each of the words in `tags`.
+pub fn active(tags: Str, after_origin: Duration) -> List<Reading> {
+  tags.words().map(tag => event(tag, "active", after_origin))
 }
 
 pub fn Site.post_events(self, events: [Reading]) -> Reply {
@@ -116,6 +126,8 @@ pub fn Site.post_events(self, events: [Reading]) -> Reply {
 pub fn Site.send(self, events: [Reading]) {
   expect @post_events(events).int_at("accepted") == events.size
 }
+
+// ## Floods
 
 pub fn Site.floods(self) -> Reply { @supervisor.get("{@path}/floods") }
 
@@ -127,9 +139,59 @@ pub fn Site.flood_path(self, place: Int) -> Text {
 // Waits until every flood that has been seen so far is latched.
 pub fn wait_for_latch() { scenarios.wait(7s) }
 
+// ## Nuisance periods
+
+pub fn Site.post_period(
+  self,
+  client: TestClient,
+  tag: Str,
+  from: Duration,
+  until: Duration,
+  reason: Str = "Loose wire",
+) -> Reply {
+  body = json.object().put("from", origin + from).put("until", origin + until).put("reason", reason)
+  client.post("{@path}/alarms/{tag}/nuisance-periods", body.finish())
+}
+
+// Makes a period, and returns its path.
+pub fn Site.make_period(self, tag: Str, from: Duration = -1h, until: Duration = 1h) -> Text {
+  reply = @post_period(@supervisor, tag, from, until)
+  expect reply.status() == 201
+  "{@path}/nuisance-periods/{reply.int_at("id")}"
+}
+
+pub fn put_until(client: TestClient, period: Str, until: Duration) -> Reply {
+  client.put(period, json.object().put("until", origin + until).finish())
+}
+
+// ## Lists
+
 pub fn tags_in(page: Reply) -> List<Text> {
   List.filled_by(page.int_at("items.size"), at => page.text_at("items.{at}.tag"))
 }
+
+// Follows a list from page to page, and describes each item by these fields. `path` has its `?`.
+pub fn listed(client: TestClient, path: Str, fields: Str) -> List<Text> {
+  var found = List<Text>(), after = ""
+  loop {
+    page = client.get("{path}&after={after}")
+    for place in 0..page.int_at("items.size") {
+      found.push(fields.words().map(field => shown(page, "items.{place}.{field}")).join(" "))
+    }
+
+    if not page.body.contains(`"next"`) { return found }
+    after = page.text_at("next")
+  }
+}
+
+// Leaves out quotes, and shows a time on the origin's day as an offset, such as "-30s".
+fn shown(reply: Reply, field: Str) -> Text {
+  text = reply.json_at(field).replace(`"`, "")
+  if not text.starts_with("2027-02-01T") { return text }
+  "{(time.parse(text) else panic("it's a time")) - origin}"
+}
+
+// ## The database
 
 // Sends a statement straight to the database, as another program might.
 pub fn database_accepts(statement: sql.Statement) -> Bool {

@@ -1,7 +1,6 @@
 import keys
 import tasks
 import server/scenarios
-import ./nuisance_scene
 import ./scene { add_site, reading, trips, with_server }
 
 with scenarios
@@ -18,8 +17,8 @@ test "a flood counts each alarm that went active in it once, even if it's shelve
     site.send(trips("A B C", 1s) + trips("A Before Shelved", 3s) + trips("After", 11s))
 
     flood = site.supervisor.get(site.flood_path(0))
-    expect flood.text_at("started_at") == "2027-03-01T08:00:01.000Z"
-    expect flood.text_at("ends_at") == "2027-03-01T08:00:13.000Z"
+    expect flood.text_at("started_at") == "2027-02-01T10:00:01.000Z"
+    expect flood.text_at("ends_at") == "2027-02-01T10:00:13.000Z"
     expect flood.int_at("alarm_count") == 5
     expect site.floods().json_at("items.0") == flood.body
   })
@@ -34,7 +33,7 @@ test "an alarm counts until a microsecond before the flood ends, and shows it to
     site.send(trips("A B C", 0s) + trips("Mine", at))
 
     flood = site.supervisor.get(site.flood_path(0))
-    expect flood.text_at("ends_at") == "2027-03-01T08:00:10.000Z"
+    expect flood.text_at("ends_at") == "2027-02-01T10:00:10.000Z"
     expect flood.int_at("alarm_count") == if is_within { 4 } else { 3 }
     expect site.operator.get(site.flood_path(0)).status() == if is_within { 200 } else { 404 }
   })
@@ -49,8 +48,8 @@ test "floods are listed newest first, and an operator sees those that touch thei
 
     newest = site.supervisor.get("{site.path}/floods?limit=1")
     older = site.supervisor.get("{site.path}/floods?limit=1&after={newest.text_at("next")}")
-    expect newest.text_at("items.0.started_at") == "2027-03-01T08:01:00.000Z"
-    expect older.text_at("items.0.started_at") == "2027-03-01T08:00:00.000Z"
+    expect newest.text_at("items.0.started_at") == "2027-02-01T10:01:00.000Z"
+    expect older.text_at("items.0.started_at") == "2027-02-01T10:00:00.000Z"
 
     seen = site.operator.get("{site.path}/floods")
     expect seen.int_at("items.size") == 1 and seen.int_at("items.0.alarm_count") == 3
@@ -72,7 +71,7 @@ test "an operator's pages have just their floods, whichever those are" {
     for minute in reverse 0..5 {
       is_seen = (theirs >> minute) % 2 == 1
       events += trips("A B C", 1m * minute)
-      if is_seen { expected.push("2027-03-01T08:0{minute}:00") }
+      if is_seen { expected.push("{1m * minute}") }
       if is_seen or minute % 2 == 0 {
         events += trips("Mine", 1m * minute + if is_seen { 0s } else { 10s })
       }
@@ -83,7 +82,7 @@ test "an operator's pages have just their floods, whichever those are" {
     site.send(events)
     for limit in 1..=3 {
       path = "{site.path}/floods?limit={limit}"
-      expect nuisance_scene.listed(site.operator, path, "started_at") == expected
+      expect scene.listed(site.operator, path, "started_at") == expected
     }
   })
 }

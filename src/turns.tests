@@ -7,8 +7,7 @@ import unix
 import server/db
 import server/scenarios { HostProcess }
 import server/test_db
-import ./nuisance_scene
-import ./scene { Site, add_site, origin, reading, trips, wait_for_latch, with_server }
+import ./scene { Site, add_site, put_until, reading, trips, wait_for_latch, with_server }
 
 with scenarios
 with Keys, keys.KeyChecks = scene.fake_keys()
@@ -58,9 +57,8 @@ test "a latch counts each kind of write that either copy received in time, behin
   with_server(() => {
     _ = start_second_copy()
     site = tied_site()
-    (from, until) = (origin - 1m, if decider is :deleted_period { origin + 1m } else { origin })
-    made = nuisance_scene.post_period(site, site.supervisor, "B", from, until)
-    period = "{site.path}/nuisance-periods/{made.int_at("id")}"
+    (from, until) = (-1m, if decider is :deleted_period { 1m } else { 0s })
+    period = site.make_period("B", from, until)
     on_copy(site, rng.below(2)).send(trips("B C D E", 0s))
 
     (sender, delay) = (on_copy(site, deciding_copy), 1ms * (500 + rng.below(3500)))
@@ -70,9 +68,8 @@ test "a latch counts each kind of write that either copy received in time, behin
         () => after(delay, () => {
           reply = match decider {
             :event => sender.post_events(trips("A", 0s))
-            :new_period =>
-              nuisance_scene.post_period(site, sender.supervisor, "B", origin, origin + 1m)
-            :longer_period => nuisance_scene.put_until(sender.supervisor, period, origin + 1m)
+            :new_period => site.post_period(sender.supervisor, "B", 0s, 1m)
+            :longer_period => put_until(sender.supervisor, period, 1m)
             :deleted_period => sender.supervisor.delete(period)
           }
 
