@@ -22,11 +22,6 @@ fn tripped_site() -> Site {
 
 fn acknowledge(site: Site) { expect site.act("H", "acknowledge").status() == 200 }
 
-fn state_and_value(site: Site) -> Text {
-  alarm = site.operator.get("{site.path}/alarms/H")
-  "{alarm.text_at("state")} {alarm.json_at("value")}"
-}
-
 test "a new trip is announced, though the clearing before it arrives late" {
   with_server(() => {
     site = tripped_site()
@@ -34,7 +29,7 @@ test "a new trip is announced, though the clearing before it arrives late" {
     site.send([reading("H", 10s, 105)])
     expect site.state_of("H") == "acknowledged"
     site.send([reading("H", 5s, 50)])
-    expect state_and_value(site) == "unacknowledged 105.000000"
+    expect site.state_and_value("H") == "unacknowledged 105.000000"
 
     acknowledge(site)
     site.send([reading("H", 5s, 50)])
@@ -60,7 +55,7 @@ test "an alarm that the deadband kept from clearing is announced at its next tri
     expect site.act("H", action).status() == 200
     for event in [reading("H", 10s, 99), reading("H", 5s, 50)] {
       site.send([event])
-      expect state_and_value(site) == "{held} 99.000000"
+      expect site.state_and_value("H") == "{held} 99.000000"
     }
 
     site.send([reading("H", 15s, 105)])
@@ -78,18 +73,13 @@ test "a new trip is announced if it ties with a return to normal, in either orde
   })
 }
 
-fn raise_setpoint(site: Site) {
-  body = `{"area":1,"priority":"low","limit":{"direction":"high","setpoint":200,"deadband":2}}`
-  expect site.supervisor.put("{site.path}/alarms/H", body).status() == 200
-}
-
 test "a late trip under an old limit is announced, unless it arrived before the acknowledgement" {
   is_covered = each(false, true)
   with_server(() => {
     site = tripped_site()
     site.send([reading("H", 20s, 99), reading("H", 30s, 99)])
     site.send([reading("H", 5s, 50)])
-    raise_setpoint(site)
+    site.define("H", priority: :low, setpoint: 200)
 
     // The present limit would read this as normal.
     late_trip = [reading("H", 10s, 105)]

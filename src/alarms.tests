@@ -99,11 +99,7 @@ test "the database clears an alarm only past its deadband, and after its last tr
   action = each("acknowledge", "shelve")
   with_server(() => {
     site = add_site()
-    limit = json.encode(Limit { direction, setpoint: 100, deadband: 2 })
-    _ = site.supervisor.put(
-      "{site.path}/alarms/A",
-      "\{\"area\":1,\"priority\":\"low\",\"limit\":{limit}}",
-    )
+    site.define("A", priority: :low, direction: direction.name)
     site.send([scene.reading("A", 0s, 100)])
     expect site.act("A", action).status() == 200
 

@@ -14,7 +14,7 @@ with Keys, keys.KeyChecks = scene.fake_keys()
 fn upset_site() -> Site {
   site = scene.add_site(rule: `{"flood_alarms":3,"flood_seconds":60}`)
   site.define_plain("A B C D")
-  site.define("N", area: 2)
+  site.define("N", area: 2, priority: :high, setpoint: none)
   site.define("P")
   site.send(active("C A B", 0s))
   site
@@ -24,19 +24,21 @@ fn post_acknowledge(client: TestClient, flood: Str) -> Reply {
   client.post("{flood}/acknowledge", "")
 }
 
-fn tags_in(reply: Reply) -> Text {
+fn acknowledged_in(reply: Reply) -> Text {
   expect reply.status() == 200
   json.decode<List<Text>>(reply.json_at("acknowledged")).join(" ")
 }
 
 // The operator acknowledges the newest flood.
-fn acknowledge(site: Site) -> Text { tags_in(post_acknowledge(site.operator, site.flood_path(0))) }
+fn acknowledge(site: Site) -> Text {
+  acknowledged_in(post_acknowledge(site.operator, site.flood_path(0)))
+}
 
 fn are_all(site: Site, tags: Str, state: Str) -> Bool {
   tags.words().all(tag => site.state_of(tag) == state)
 }
 
-// ## The ticket's cases
+// ## Which alarms it acknowledges
 
 test "a flood is acknowledged before its latch, and an alarm that joins it takes another request" {
   with_server(() => {
@@ -54,7 +56,7 @@ test "a flood is acknowledged before its latch, and an alarm that joins it takes
     site.send(active("D", 30s))
     expect site.state_of("D") == "unacknowledged"
     expect site.operator.get(flood).int_at("alarm_count") == 4
-    expect tags_in(post_acknowledge(site.supervisor, flood)) == "D"
+    expect acknowledged_in(post_acknowledge(site.supervisor, flood)) == "D"
   })
 }
 
@@ -119,7 +121,7 @@ test "a body that names some of a flood's alarms is refused, and acknowledges no
     path = "{site.flood_path(0)}/acknowledge"
     expect site.operator.post(path, `{"tags": ["A"]}`).status() == 400
     expect are_all(site, "A B C", "unacknowledged")
-    expect tags_in(site.operator.post(path, `{}`)) == "A B C"
+    expect acknowledged_in(site.operator.post(path, `{}`)) == "A B C"
     expect acknowledge(site) == ""
   })
 }
@@ -156,7 +158,7 @@ test "only an empty body or an empty object acknowledges a flood, whatever its t
     }
 
     expect are_all(site, "A B C", "unacknowledged")
-    expect tags_in(site.operator.post(path, accepted)) == "A B C"
+    expect acknowledged_in(site.operator.post(path, accepted)) == "A B C"
   })
 }
 
@@ -183,7 +185,7 @@ test "an operator acknowledges only their own areas of a flood, and only a flood
     expect refusal.body == post_acknowledge(outsider, "{site.path}/floods/0").body
 
     expect acknowledge(site) == "A B C" and site.state_of("N") == "unacknowledged"
-    expect tags_in(post_acknowledge(site.supervisor, flood)) == "N"
+    expect acknowledged_in(post_acknowledge(site.supervisor, flood)) == "N"
   })
 }
 
@@ -250,7 +252,7 @@ test "when several acknowledge at once, each alarm is in just one of their repli
     expect replies[1].status() == 200 and replies[3].status() is 200 | 409
     by_tag = if replies[3].status() == 200 { "B" } else { "" }
     left_over = if site.state_of("D") == "unacknowledged" { "D" } else { "" }
-    listed = "{tags_in(replies[0])} {tags_in(replies[2])} {by_tag} {left_over}"
+    listed = "{acknowledged_in(replies[0])} {acknowledged_in(replies[2])} {by_tag} {left_over}"
     expect listed.words().list().sorted().join(" ") == "A B C D"
     expect are_all(site, "A B C", "acknowledged")
   })
@@ -260,9 +262,9 @@ test "a retry under the same key gets the first reply, and doesn't acknowledge a
   with_server(() => {
     site = upset_site()
     client = site.operator.with_header("idempotency-key", "seen-it")
-    expect tags_in(post_acknowledge(client, site.flood_path(0))) == "A B C"
+    expect acknowledged_in(post_acknowledge(client, site.flood_path(0))) == "A B C"
     site.send(active("D", 30s))
-    expect tags_in(post_acknowledge(client, site.flood_path(0))) == "A B C"
+    expect acknowledged_in(post_acknowledge(client, site.flood_path(0))) == "A B C"
     expect site.state_of("D") == "unacknowledged"
   })
 }

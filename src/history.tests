@@ -1,4 +1,3 @@
-import json
 import keys
 import random
 import server/scenarios
@@ -52,9 +51,7 @@ test "readings that are sent again after the limit has changed don't go active a
     site.send(batch)
     expect activations() == expected
 
-    limit = json.object().put("direction", "high").put("setpoint", setpoint).put("deadband", 2)
-    body = json.object().put("area", 1).put("priority", "low").object("limit", limit).finish()
-    expect site.supervisor.put("{site.path}/alarms/A", body).status() == 200
+    site.define("A", priority: :low, setpoint: setpoint)
     site.send(batch)
     expect activations() == expected
   })

@@ -1,5 +1,4 @@
 // A plant with an alarm that chatters, for the tests of frequent alarms and nuisance periods.
-import json
 import server/scenarios { TestClient }
 import ./scene { Reading, Site, event, listed, origin }
 
@@ -8,13 +7,8 @@ import ./scene { Reading, Site, event, listed, origin }
 pub fn nuisance_site() -> Site {
   site = scene.add_site(rule: `{"flood_alarms":3,"flood_seconds":60}`)
   site.define_plain("A B C")
-  define_n(site, area: 2)
+  site.define("N", area: 2, priority: :high, setpoint: none)
   Site { ..site, operator: scene.enrol(site.id, "Olu", :operator, [1]).client }
-}
-
-pub fn define_n(site: Site, area: Int) {
-  definition = json.object().put("area", area).put("priority", "high").finish()
-  expect site.supervisor.put("{site.path}/alarms/N", definition).status() == 200
 }
 
 pub fn upset() -> List<Reading> {

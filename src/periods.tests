@@ -138,7 +138,7 @@ test "a period outlasts a restart, and goes with its alarm to another area" {
     scenarios.start([])
     expect periods(site, site.operator).is_empty()
 
-    nuisance_scene.define_n(site, area: 1)
+    site.define("N", area: 1, priority: :high, setpoint: none)
     expect periods(site, site.operator) == ["N {-1h} {1h}"]
   })
 }

@@ -54,13 +54,13 @@ data Batch is Json { events: List<Event> }
 type Shift { site: Site, plant: model.Plant, batches: List<Batch> = [] }
 
 fn Shift.define(edit self, tag: Str, definition: Definition) {
-  expect @site.supervisor.put("{@site.path}/alarms/{tag}", json.encode(definition)).status() == 200
+  expect @site.put_alarm(tag, json.encode(definition)).status() == 200
   @plant.define(tag, definition)
 }
 
 fn Shift.place(edit self, tag: Str, definition: Definition) {
   placing = model.Placing { area: definition.area, priority: definition.priority }
-  expect @site.supervisor.put("{@site.path}/alarms/{tag}", json.encode(placing)).status() == 200
+  expect @site.put_alarm(tag, json.encode(placing)).status() == 200
   @plant.place(tag, placing)
 }
 
@@ -215,7 +215,7 @@ test "sending a batch again never changes when alarms went active, whatever has 
       for tag in tags {
         if step > 0 and rng.below(3) > 0 { continue }
         definition = json.encode(random_definition(edit rng))
-        expect site.supervisor.put("{site.path}/alarms/{tag}", definition).status() == 200
+        expect site.put_alarm(tag, definition).status() == 200
       }
 
       if not batches.is_empty() {
@@ -263,7 +263,7 @@ test "an acknowledgement lasts just until its alarm clears, or goes active after
     for step in 0..80 {
       if step == 0 or rng.below(12) == 0 {
         definition = json.encode(Definition { ..random_definition(edit rng), area: 1 })
-        expect site.supervisor.put("{site.path}/alarms/A", definition).status() == 200
+        expect site.put_alarm("A", definition).status() == 200
       }
 
       event = Event { ..random_event(edit rng, origin + 1s * (step / 3)), tag: "A" }
@@ -297,7 +297,7 @@ test "no alarm is cleared while its history has it active, whatever limits it ha
       for tag in tags {
         if step > 0 and rng.below(4) > 0 { continue }
         definition = json.encode(random_definition(edit rng))
-        expect site.supervisor.put("{site.path}/alarms/{tag}", definition).status() == 200
+        expect site.put_alarm(tag, definition).status() == 200
       }
 
       var batch = Batch { events: [] }
@@ -343,7 +343,7 @@ test "acknowledging a flood changes just the alarms that it lists, and hides no 
     site = add_site(rule: `{"flood_alarms":2,"flood_seconds":2,"latch_seconds":3600}`)
     for tag in tags {
       definition = json.encode(random_definition(edit rng))
-      expect site.supervisor.put("{site.path}/alarms/{tag}", definition).status() == 200
+      expect site.put_alarm(tag, definition).status() == 200
     }
 
     // The end of the flood that each alarm was last acknowledged with.
@@ -440,9 +440,7 @@ test "whatever is wrong with an event, the rest of its batch acts as if it had b
     (noisy, clean) = (add_site("Noisy"), add_site("Clean"))
     for tag in tags {
       definition = json.encode(random_definition(edit rng))
-      for site in [noisy, clean] {
-        expect site.supervisor.put("{site.path}/alarms/{tag}", definition).status() == 200
-      }
+      for site in [noisy, clean] { expect site.put_alarm(tag, definition).status() == 200 }
     }
 
     for step in 0..12 {

@@ -1,6 +1,6 @@
 // What happens to an alarm that's defined again.
 import keys
-import server/scenarios { Reply }
+import server/scenarios
 import ./scene { Reading, Site, active, event, listed, reading, with_server }
 
 with scenarios
@@ -10,27 +10,17 @@ with Keys, keys.KeyChecks = scene.fake_keys()
 fn drum_site() -> Site {
   site = scene.add_site(rule: `{"flood_alarms":3,"flood_seconds":60}`)
   site.define_plain("A B C D E")
-  _ = put_p(site, [`"area":1,"priority":"medium","description":"Drum pressure"`, high_limit(100)])
+  site.define("P", description: "Drum pressure")
   site
 }
-
-fn high_limit(setpoint: Int) -> Text {
-  "\"limit\":\{\"direction\":\"high\",\"setpoint\":{setpoint},\"deadband\":2}"
-}
-
-fn put_p(site: Site, members: [Text]) -> Reply {
-  site.supervisor.put("{site.path}/alarms/P", "\{{members.join(",")}}")
-}
-
-fn get_p(site: Site) -> Reply { site.supervisor.get("{site.path}/alarms/P") }
 
 // ## Fields that are left out
 
 test "changing an alarm's priority keeps its limit, until a null removes that" {
   with_server(() => {
     site = drum_site()
-    before = get_p(site)
-    expect put_p(site, [`"area":1,"priority":"critical"`]).body
+    before = site.alarm("P")
+    expect site.put_alarm("P", `{"area":1,"priority":"critical"}`).body
       == before.body.replace("medium", "critical")
 
     site.send([reading("P", 0s, 150)])
@@ -38,7 +28,7 @@ test "changing an alarm's priority keeps its limit, until a null removes that" {
     site.send([Reading { ..reading("P", 10s, 150), kind: "clear" }])
     expect site.state_of("P") == "unacknowledged"
 
-    removed = put_p(site, [`"area":1,"priority":"critical","limit":null`])
+    removed = site.put_alarm("P", `{"area":1,"priority":"critical","limit":null}`)
     expect removed.json_at("limit") == "null" and removed.text_at("description") == "Drum pressure"
     site.send([event("P", "clear", 20s)])
     expect site.state_of("P") == "cleared"
@@ -52,6 +42,8 @@ fn send_or_keep(edit members: List<Text>, name: Str, sent: Str?, before: Str) ->
   value
 }
 
+fn object_of(members: [Text]) -> Text { "\{{members.join(",")}}" }
+
 const low_limit: Str = `{"direction":"low","setpoint":5.000000,"deadband":0.000000}`
 
 test "a definition changes just the fields that it has, and a refused one changes none" {
@@ -60,7 +52,7 @@ test "a definition changes just the fields that it has, and a refused one change
   description: Str? = each(none, some(`""`), some(`"Level"`))
   with_server(() => {
     site = if is_new { scene.add_site() } else { drum_site() }
-    before = get_p(site)
+    before = site.alarm("P")
     (old_limit, old_description): (Text, Text) = if is_new {
       ("null", `""`)
     } else {
@@ -71,33 +63,28 @@ test "a definition changes just the fields that it has, and a refused one change
     new_limit = send_or_keep(edit members, "limit", limit, old_limit)
     new_description = send_or_keep(edit members, "description", description, old_description)
     for half in [`"area":2`, `"priority":"low"`] {
-      expect put_p(site, members + [Text(half)]).status() == 400
+      expect site.put_alarm("P", object_of(members + [Text(half)])).status() == 400
     }
 
-    expect put_p(site, [`"area":2,"priority":"low","description":null`]).status() == 400
-    expect get_p(site).body == before.body
+    expect site.put_alarm("P", `{"area":2,"priority":"low","description":null}`).status() == 400
+    expect site.alarm("P").body == before.body
 
     members.push(`"area":2,"priority":"low"`)
-    after = put_p(site, members)
+    after = site.put_alarm("P", object_of(members))
     expect after.int_at("area") == 2 and after.text_at("priority") == "low"
     expect after.json_at("limit") == new_limit and after.json_at("description") == new_description
-    expect get_p(site).body == after.body
+    expect site.alarm("P").body == after.body
   })
 }
 
 // ## Late events
-
-fn state_and_value(site: Site) -> Text {
-  alarm = get_p(site)
-  "{alarm.text_at("state")} {alarm.json_at("value")}"
-}
 
 // P has tripped and cleared, and then had its setpoint raised. Its second trip came after that.
 fn site_with_late_trip() -> Site {
   site = drum_site()
   site.send(active("A B", 0s))
   site.send([reading("P", 0s, 104), reading("P", 10s, 90), reading("P", 30s, 99)])
-  expect put_p(site, [`"area":1,"priority":"medium"`, high_limit(110)]).status() == 200
+  site.define("P", setpoint: 110)
   site.send([reading("P", 20s, 104)])
   site
 }
@@ -113,7 +100,7 @@ fn send_second_upset(site: Site) -> Text {
 test "a late trip under an old limit is announced, and the alarm is then active already" {
   with_server(() => {
     site = site_with_late_trip()
-    expect state_and_value(site) == "unacknowledged 99.000000"
+    expect site.state_and_value("P") == "unacknowledged 99.000000"
     expect send_second_upset(site) == "{1h + 1s} 3 C"
   })
 }
@@ -123,7 +110,7 @@ test "a late trip under an old limit doesn't undo a later return to normal" {
     site = site_with_late_trip()
     for sent in [reading("P", 30m, 99), reading("P", 20s, 104)] {
       site.send([sent])
-      expect state_and_value(site) == "cleared 99.000000"
+      expect site.state_and_value("P") == "cleared 99.000000"
     }
 
     expect send_second_upset(site) == "{1h} 4 P"

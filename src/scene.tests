@@ -67,11 +67,26 @@ pub fn staff_site(id: Int, name: Str) -> Site {
 
 // ## Alarms
 
-// Defines an alarm that goes active at 100, and clears below 98.
-pub fn Site.define(self, tag: Str, area: Area = 1, priority: Priority = :medium) {
-  limit = json.object().put("direction", "high").put("setpoint", 100).put("deadband", 2)
-  body = json.object().put("area", area).put("priority", priority).object("limit", limit).finish()
-  expect @supervisor.put("{@path}/alarms/{tag}", body).status() == 200
+pub fn Site.put_alarm(self, tag: Str, body: Str) -> Reply {
+  @supervisor.put("{@path}/alarms/{tag}", body)
+}
+
+data Limit { direction: Text, setpoint: Int, deadband: Int }
+data Definition is Json { area: Area, priority: Priority, limit: Limit?, description: Text? }
+
+// By default, the alarm goes active at 100 and clears below 98. What's none is left out.
+pub fn Site.define(
+  self,
+  tag: Str,
+  area: Area = 1,
+  priority: Priority = :medium,
+  setpoint: Int? = 100,
+  direction: Str = "high",
+  description: Str? = none,
+) {
+  limit = setpoint.map(value => Limit { direction, setpoint: value, deadband: 2 })
+  body = json.encode(Definition { area, priority, limit, description })
+  expect @put_alarm(tag, body).status() == 200
 }
 
 pub fn Site.define_all(self, tags: Str, area: Area = 1) {
@@ -80,17 +95,21 @@ pub fn Site.define_all(self, tags: Str, area: Area = 1) {
 
 // Defines alarms that have no setpoint, and so follow their `active` and `clear` events.
 pub fn Site.define_plain(self, tags: Str) {
-  for tag in tags.words() {
-    expect @supervisor.put("{@path}/alarms/{tag}", `{"area":1,"priority":"medium"}`).status() == 200
-  }
+  for tag in tags.words() { @define(tag, setpoint: none) }
 }
 
 pub fn Site.act(self, tag: Str, action: Str) -> Reply {
   @operator.post("{@path}/alarms/{tag}/{action}", "")
 }
 
-pub fn Site.state_of(self, tag: Str) -> Text {
-  @supervisor.get("{@path}/alarms/{tag}").text_at("state")
+pub fn Site.alarm(self, tag: Str) -> Reply { @supervisor.get("{@path}/alarms/{tag}") }
+
+pub fn Site.state_of(self, tag: Str) -> Text { @alarm(tag).text_at("state") }
+
+// Returns what the operator is shown, such as "cleared 50.000000".
+pub fn Site.state_and_value(self, tag: Str) -> Text {
+  alarm = @operator.get("{@path}/alarms/{tag}")
+  "{alarm.text_at("state")} {alarm.json_at("value")}"
 }
 
 // ## Events
