@@ -1,5 +1,7 @@
 // An acknowledgement covers the trips that had arrived, and no later ones.
+import json
 import keys
+import random
 import sql
 import tasks
 import server/db { Schema }
@@ -7,7 +9,9 @@ import server/scenarios
 import server/test_db
 import ./database
 import ./main
-import ./scene { Site, add_site, reading, with_server }
+import ./model { Definition, Event }
+import ./random_inputs { Batch, post_batch, random_definition, random_event }
+import ./scene { Site, add_site, origin, reading, with_server }
 
 with scenarios
 with Keys, keys.KeyChecks = scene.fake_keys()
@@ -103,6 +107,51 @@ test "an acknowledgement that races a new trip covers it only if it came second"
     site.send([reading("H", 5s, 50)])
     was_seen = replies[1].json_at("value") == "110.000000"
     expect site.state_of("H") == if was_seen { "acknowledged" } else { "unacknowledged" }
+  })
+}
+
+// Returns the times of the newest trip and the newest activation, in microseconds.
+fn newest_in_history() -> (Int, Int) {
+  [[some(trip), some(activation)]] = test_db.rows("""
+    select max(micros), max(micros) filter (where went_active)
+    from signal, lateral (select (extract(epoch from at) * 1000000)::int8 as micros) exact
+    where is_trip
+    """)
+    else panic("an alarm that's active has tripped")
+  (trip.to_int() else panic("it's a number"), activation.to_int() else panic("it's a number"))
+}
+
+// An operator acknowledges one alarm whenever it asks. This goes by the stored history, and not by
+// the model. Each event is sent by itself, so that a clearing can't be hidden by a new trip.
+test "an acknowledgement lasts just until its alarm clears, or goes active after what it covered" {
+  set_time_limit(5m)
+  var rng = random.new(each(0..12))
+  with_server(() => {
+    site = add_site()
+    var covered: Int? = none
+    for step in 0..80 {
+      if step == 0 or rng.below(12) == 0 {
+        definition = json.encode(Definition { ..random_definition(edit rng), area: 1 })
+        expect site.put_alarm("A", definition).status() == 200
+      }
+
+      event = Event { ..random_event(edit rng, origin + 1s * (step / 3)), tag: "A" }
+      _ = post_batch(site, Batch { events: [event] })
+
+      state = site.state_of("A")
+      if state == "cleared" {
+        covered = none
+        continue
+      }
+
+      (tripped, went_active) = newest_in_history()
+      if covered is some(seen) and went_active <= seen {
+        expect state == "acknowledged"
+      } else {
+        expect state == "unacknowledged" and site.act("A", "acknowledge").status() == 200
+        covered = tripped
+      }
+    }
   })
 }
 

@@ -1,7 +1,10 @@
 import keys
+import random { Rng }
 import tasks
 import server/scenarios
-import ./scene { add_site, reading, with_server }
+import server/test_db
+import ./random_inputs { one_of, random_definition, random_event }
+import ./scene { add_site, origin, reading, with_server }
 
 with scenarios
 with Keys, keys.KeyChecks = scene.fake_keys()
@@ -163,5 +166,93 @@ test "two operators and a field system act on one alarm at once" {
     expect statuses[..2].sorted() == [200, 409] and statuses[3] == 200
     alarm = site.operator.get("{site.path}/alarms/A")
     expect alarm.text_at("state") == "shelved" and alarm.json_at("value") == "110.000000"
+  })
+}
+
+// ## Events that are spoiled at random
+
+// Each is well-formed JSON that no field of an event can hold.
+const junk: List<Text> = ["true", "[]", "1e999", `"\ud800"`, `{"a":1,"a":2}`]
+
+// Returns the JSON of a trip that has been spoiled, and the field that its error has to name.
+fn spoiled_trip(edit rng: Rng, now: Moment) -> (Text, Text) {
+  var fields = Map<Text, Text>()
+  fields["tag"] = json.quote(one_of(edit rng, random_inputs.tags))
+  fields["kind"] = `"active"`
+  fields["at"] = json.encode(now)
+  fields["value"] = "150"
+
+  var name = one_of(edit rng, fields.keys()), extra = ""
+  match rng.below(7) {
+    0 => return (one_of<Text>(edit rng, ["7", "null", "[]", `"A"`, `"\ud800"`]), "")
+    1 if name != "value" => _ = fields.swap_remove(name)
+    2 => extra = ",\"{name}\":{fields[name]}"
+    3 => {
+      name = "quality"
+      fields[name] = one_of(edit rng, junk)
+    }
+    4 if name != "tag" => fields[name] =
+      one_of<Text>(edit rng, [`"NaN"`, `"Infinity"`, `"12"`, `"Active"`, `"2027-03-01T08:00:00"`])
+    5 => fields[name] = "[".repeat(500) + "]".repeat(500)
+    else => fields[name] = one_of(edit rng, junk)
+  }
+
+  members = fields.map((key, value) => "\"{key}\":{value}").join(",")
+  ("\{{members}{extra}}", ".{name}")
+}
+
+// Returns all that's stored of a plant's alarms and floods, apart from their ids.
+fn stored_of(plant_id: Int) -> List<Text?> {
+  test_db.rows("""
+    select plant_id, (to_jsonb(alarm) - 'plant_id' - 'id')::text from alarm
+    union all select plant_id, (to_jsonb(signal) - 'plant_id')::text from signal
+    union all select plant_id, tstzrange(starts_at, ends_at)::text from flood
+    order by 2
+    """)
+    .filter(row => row[0] == some("{plant_id}"))
+    .map(row => copy row[1])
+}
+
+// Two plants get the same batches, but the second isn't sent what the first has rejected.
+test "whatever is wrong with an event, the rest of its batch acts as if it had been left out" {
+  set_time_limit(5m)
+  var rng = random.new(each(0..5))
+  with_server(() => {
+    (noisy, clean) = (add_site("Noisy"), add_site("Clean"))
+    for tag in random_inputs.tags {
+      definition = json.encode(random_definition(edit rng))
+      for site in [noisy, clean] { expect site.put_alarm(tag, definition).status() == 200 }
+    }
+
+    for step in 0..12 {
+      now = origin + 1s * step
+      var items = List<Text>(), spoiled_fields = Map<Int, Text>()
+      for index in 0..12 {
+        if rng.below(3) == 0 {
+          (item, field) = spoiled_trip(edit rng, now)
+          items.push(item)
+          spoiled_fields[index] = field
+        } else {
+          items.push(json.encode(random_event(edit rng, now)))
+        }
+      }
+
+      reply = noisy.field.post("{noisy.path}/events", "\{\"events\":[{items.join(",")}]}")
+      expect reply.status() == 200
+      for at in reverse 0..reply.int_at("rejected.size") {
+        index = reply.int_at("rejected.{at}.index")
+        _ = items.remove(index)
+        if spoiled_fields.swap_remove(index) is some(field) {
+          expect reply.text_at("rejected.{at}.reason") == "unreadable"
+          expect reply.text_at("rejected.{at}.error").starts_with("events[{index}]{field}: ")
+        } else {
+          expect reply.text_at("rejected.{at}.reason") == "needs_value"
+        }
+      }
+
+      expect spoiled_fields.is_empty() and reply.int_at("accepted") == items.size
+      rest = clean.field.post("{clean.path}/events", "\{\"events\":[{items.join(",")}]}")
+      expect rest.int_at("accepted") == items.size and stored_of(noisy.id) == stored_of(clean.id)
+    }
   })
 }

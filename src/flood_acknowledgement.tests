@@ -1,9 +1,13 @@
 // One request acknowledges the activations within a flood, and no others.
 import json
 import keys
+import random
 import tasks
+import time
 import server/scenarios { Reply, TestClient }
-import ./scene { Site, active, event, reading, wait_for_latch, with_server }
+import server/test_db
+import ./random_inputs { define_randomly, one_of, post_batch, random_batch }
+import ./scene { Site, active, event, origin, reading, wait_for_latch, with_server }
 
 with scenarios
 with Keys, keys.KeyChecks = scene.fake_keys()
@@ -233,6 +237,72 @@ test "a flood's alarms stay acknowledged when a late trip or a period undoes it"
 
     expect post_acknowledge(site.operator, flood).status() == 404
     expect are_all(site, "A B C", "acknowledged")
+  })
+}
+
+// ## Over random events
+
+data StoredAlarm { tag: Text, state: Text, whole_row: Text }
+
+fn stored_alarms() -> List<StoredAlarm> {
+  test_db.rows("select tag, state, alarm::text from alarm order by tag").map(row => {
+    [some(tag), some(state), some(whole_row)] = row else panic("none is null")
+    StoredAlarm { tag, state, whole_row }
+  })
+}
+
+fn moment_in(text: Str) -> Moment { time.parse(text) else panic("it's a time") }
+
+fn stored_activations() -> List<(Text, Moment)> {
+  test_db.rows("select tag, to_json(at) #>> array[]::text[] from signal where went_active")
+    .map(row => {
+      [some(tag), some(at)] = row else panic("neither is null")
+      (tag, moment_in(at))
+    })
+}
+
+// This goes by what's stored before and after each request, and not by the model.
+test "acknowledging a flood changes just the alarms that it lists, and hides no later activation" {
+  set_time_limit(5m)
+  var rng = random.new(each(0..8))
+  with_server(() => {
+    site = scene.add_site(rule: `{"flood_alarms":2,"flood_seconds":2,"latch_seconds":3600}`)
+    for tag in random_inputs.tags { define_randomly(site, edit rng, tag) }
+
+    // The end of the flood that each alarm was last acknowledged with.
+    var covered_until = Map<Text, Moment>()
+    for step in 0..40 {
+      _ = post_batch(site, random_batch(edit rng, origin + 1s * step, size: 6))
+
+      floods = site.floods()
+      if floods.int_at("items.size") == 0 { continue }
+      flood = "items.{rng.below(min(3, floods.int_at("items.size")))}"
+      from = moment_in(floods.text_at("{flood}.started_at"))
+      until = moment_in(floods.text_at("{flood}.ends_at"))
+
+      before = stored_alarms()
+      client = one_of(edit rng, [site.field, site.operator, site.supervisor, site.supervisor])
+      reply = client.post("{site.path}/floods/{floods.int_at("{flood}.id")}/acknowledge", "")
+      listed = json.decode<List<Text>>(
+        if reply.status() == 200 { reply.json_at("acknowledged") } else { "[]" }
+      )
+
+      (after, went_active) = (stored_alarms(), stored_activations())
+      expect after.filter(alarm => not before.has(alarm)).map(alarm => copy alarm.tag) == listed
+      expect site.floods().body == floods.body
+      for place, alarm in after {
+        times = went_active.filter(one => one.0 == alarm.tag).map(one => one.1)
+        if listed.has(alarm.tag) {
+          expect before[place].state == "unacknowledged" and alarm.state == "acknowledged"
+          expect times.any(at => from <= at < until)
+          covered_until[alarm.tag] = until
+        }
+
+        if alarm.state == "acknowledged" { expect times.all(at => at < covered_until[alarm.tag]) }
+      }
+    }
+
+    expect not covered_until.is_empty()
   })
 }
 

@@ -2,7 +2,8 @@ import keys
 import random
 import server/scenarios
 import server/test_db
-import ./scene { Reading, add_site, event, reading, with_server }
+import ./random_inputs { Batch, define_randomly, one_of, post_batch, random_batch }
+import ./scene { Reading, add_site, event, origin, reading, with_server }
 
 with scenarios
 with Keys, keys.KeyChecks = scene.fake_keys()
@@ -130,5 +131,40 @@ test "a trip counts unless it just repeats the last, in every short history and 
     }
 
     expect activations() == expected.join(" ")
+  })
+}
+
+fn exact_activations() -> List<List<Text?>> {
+  test_db.rows("select tag, at from signal where went_active order by at, tag")
+}
+
+// This doesn't ask the model, which could share a mistaken rule with the server.
+test "sending a batch again never changes when alarms went active, whatever has happened since" {
+  set_time_limit(5m)
+  var rng = random.new(each(0..5))
+  with_server(() => {
+    site = add_site()
+    var batches = List<Batch>()
+    for step in 0..20 {
+      for tag in random_inputs.tags {
+        if step > 0 and rng.below(3) > 0 { continue }
+        define_randomly(site, edit rng, tag)
+      }
+
+      if not batches.is_empty() {
+        before = exact_activations()
+        _ = post_batch(site, one_of(edit rng, batches))
+        expect exact_activations() == before
+      }
+
+      // Only an event that was accepted can be repeated.
+      var batch = random_batch(edit rng, origin + 1s * step, size: 12)
+      reply = post_batch(site, batch)
+      for at in reverse 0..reply.int_at("rejected.size") {
+        _ = batch.events.remove(reply.int_at("rejected.{at}.index"))
+      }
+
+      batches.push(batch)
+    }
   })
 }

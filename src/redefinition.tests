@@ -1,7 +1,10 @@
 // What happens to an alarm that's defined again.
 import keys
+import random
 import server/scenarios
-import ./scene { Reading, Site, active, event, listed, reading, with_server }
+import server/test_db
+import ./random_inputs { define_randomly, post_batch, random_batch }
+import ./scene { Reading, Site, active, event, listed, origin, reading, with_server }
 
 with scenarios
 with Keys, keys.KeyChecks = scene.fake_keys()
@@ -116,5 +119,28 @@ test "a late trip under an old limit doesn't undo a later return to normal" {
     expect send_second_upset(site) == "{1h} 4 P"
     reply = site.operator.post("{site.flood_path(1)}/acknowledge", "")
     expect reply.json_at("acknowledged") == `["A","B"]` and site.state_of("P") == "unacknowledged"
+  })
+}
+
+// This goes by the stored history, and not by the model. Of two signals that tie, the trip counts.
+test "no alarm is cleared while its history has it active, whatever limits it has had" {
+  set_time_limit(5m)
+  var rng = random.new(each(0..10))
+  with_server(() => {
+    site = scene.add_site()
+    for step in 0..50 {
+      for tag in random_inputs.tags {
+        if step > 0 and rng.below(4) > 0 { continue }
+        define_randomly(site, edit rng, tag)
+      }
+
+      _ = post_batch(site, random_batch(edit rng, origin + 1s * step, size: 6))
+      wrongly_cleared = test_db.rows("""
+        select tag from alarm where state = 'cleared' and (
+          select is_trip from signal where signal.tag = alarm.tag
+          order by at desc, is_trip desc limit 1)
+        """)
+      expect wrongly_cleared == []
+    }
   })
 }
