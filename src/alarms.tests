@@ -1,6 +1,6 @@
 import keys
 import server/scenarios
-import ./scene { add_site, admin, enrol, with_server }
+import ./scene { active, add_site, admin, enrol, event, with_server }
 
 with scenarios
 with Keys, keys.KeyChecks = scene.fake_keys()
@@ -50,6 +50,37 @@ test "an operator's actions follow the allowed transitions" {
     expect site.act("A", "acknowledge").contains("You can't acknowledge an alarm that's shelved.")
     expect site.act("A", "unshelve").text_at("state") == "unacknowledged"
     expect site.act("A", "acknowledge").text_at("state") == "acknowledged"
+  })
+}
+
+test "an action by tag ignores a body, and reaches only the alarm in its path" {
+  with_server(() => {
+    site = scene.site_with_alarms()
+    site.send(active("A B", 0s))
+    for (action, state) in [
+      ("acknowledge", "acknowledged"),
+      ("shelve", "shelved"),
+      ("unshelve", "unacknowledged"),
+    ] {
+      expect site.operator.post("{site.path}/alarms/A/{action}", `{"tags": ["B"]}`).status() == 200
+      expect site.state_of("A") == state and site.state_of("B") == "unacknowledged"
+    }
+  })
+}
+
+test "shelving never ends by itself, and a shelved alarm can still be a first-out" {
+  with_server(() => {
+    site = scene.site_with_alarms()
+    long_ago = -24h * 90
+    site.send(active("A", long_ago))
+    expect site.act("A", "shelve").status() == 200
+
+    site.send([event("A", "clear", long_ago + 1m)] + active("A", 0s) + active("B C", 1s))
+    scene.wait_for_latch()
+    expect site.state_of("A") == "shelved"
+    fields = "started_at alarm_count first_out.tag"
+    expect scene.listed(site.operator, "{site.path}/floods?", fields) == ["0s 3 A"]
+    expect site.act("A", "unshelve").text_at("state") == "unacknowledged"
   })
 }
 

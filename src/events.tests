@@ -114,6 +114,43 @@ test "an unreadable event is rejected by itself, and the trips beside it are kep
   })
 }
 
+test "a trip with a bad value or an unknown field is rejected" {
+  with_server(() => {
+    site = scene.site_with_alarms()
+    body = """
+      \{"events":[
+        \{"tag":"A","kind":"active","at":"{origin}","value":3.4e38},
+        \{"tag":"B","kind":"active","at":"{origin}","quality":"bad"},
+        \{"tag":"C","kind":"active","at":"{origin}"}]}
+      """
+    reply = site.field.post("{site.path}/events", body)
+    expect reply.status() == 200 and reply.int_at("accepted") == 1
+    expect reply.int_at("rejected.size") == 2
+    for index, reason in ["value_out_of_range", "unreadable"] {
+      expect reply.int_at("rejected.{index}.index") == index
+      expect reply.text_at("rejected.{index}.reason") == reason
+    }
+
+    for tag in ["A", "B"] { expect site.state_of(tag) == "cleared" }
+    expect site.state_of("C") == "unacknowledged"
+  })
+}
+
+test "a fast clock's return to normal hides an earlier trip from the state, but not the history" {
+  with_server(() => {
+    site = scene.site_with_alarms()
+    now = Clock.now() - origin
+    site.send([scene.event("A", "clear", now + 50s)])
+    site.send(scene.active("A", now))
+    expect site.state_of("A") == "cleared"
+
+    path = "{site.path}/frequent-alarms?from={origin + now - 1m}&until={origin + now + 1m}"
+    expect scene.listed(site.operator, path, "tag activations first_outs") == ["A 1 0"]
+    site.send(scene.active("A", now + 51s))
+    expect site.state_of("A") == "unacknowledged"
+  })
+}
+
 test "a body that isn't a batch, or is too large, is still refused whole" {
   with_server(() => {
     site = add_site()

@@ -12,14 +12,10 @@ import ./scene { Site, active, event, origin, reading, wait_for_latch, with_serv
 with scenarios
 with Keys, keys.KeyChecks = scene.fake_keys()
 
-// Three alarms in 60 seconds are a flood, and C, A and B went active at 0s. D has no setpoint
-// either, and P goes active at 100. They're all in area 1. N is in area 2, which the operator
-// doesn't cover.
+// C, A and B have gone active, and made a flood. N is in area 2, which the operator doesn't cover.
 fn upset_site() -> Site {
-  site = scene.add_site(rule: `{"flood_alarms":3,"flood_seconds":60}`)
-  site.define_plain("A B C D")
+  site = scene.site_with_alarms()
   site.define("N", area: 2, priority: :high, setpoint: none)
-  site.define("P")
   site.send(active("C A B", 0s))
   site
 }
@@ -81,6 +77,17 @@ test "alarms that went active before a flood, or at its end, aren't acknowledged
     expect scene.listed(site.operator, "{site.path}/floods?", "started_at ends_at") == ["0s 60s"]
     expect acknowledge(site) == "A B C"
     expect are_all(site, "D P", "unacknowledged")
+  })
+}
+
+test "an alarm whose own window wasn't crowded is left out of the flood that follows it" {
+  with_server(() => {
+    site = scene.site_with_alarms()
+    site.send(active("A", 0s) + active("B", 58s) + active("C", 61s) + active("D", 62s))
+    wait_for_latch()
+    fields = "started_at alarm_count first_out.tag"
+    expect scene.listed(site.operator, "{site.path}/floods?", fields) == ["58s 3 B"]
+    expect acknowledge(site) == "B C D" and site.state_of("A") == "unacknowledged"
   })
 }
 

@@ -58,3 +58,19 @@ test "a new token, a new role and a removal each take effect at once" {
     expect renewed.get(site.path).status() == 401
   })
 }
+
+test "a duty that leaves out the areas leaves an operator with none" {
+  with_server(() => {
+    site = scene.site_with_alarms()
+    ann = enrol(site.id, "Ann", :operator, [1])
+    site.send(scene.active("A B C", 0s))
+    (alarms, floods) = ("{site.path}/alarms", "{site.path}/floods")
+    expect ann.client.get(alarms).int_at("items.size") == 5
+    expect ann.client.get(floods).int_at("items.size") == 1
+
+    expect admin().put("/admin/members/{ann.id}/duty", `{"role": "operator"}`).status() == 204
+    expect ann.client.get(alarms).int_at("items.size") == 0
+    expect ann.client.get(floods).int_at("items.size") == 0
+    expect ann.client.post("{alarms}/A/acknowledge", "").status() == 404
+  })
+}

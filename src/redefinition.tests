@@ -80,6 +80,19 @@ test "a definition changes just the fields that it has, and a refused one change
   })
 }
 
+// ## A new limit
+
+test "a lowered limit waits for the next reading" {
+  with_server(() => {
+    site = scene.site_with_alarms()
+    site.send([reading("P", 0s, 90)])
+    site.define("P", setpoint: 80)
+    expect site.state_and_value("P") == "cleared 90.000000"
+    site.send([reading("P", 10s, 90)])
+    expect site.state_of("P") == "unacknowledged"
+  })
+}
+
 // ## Late events
 
 // P has tripped and cleared, and then had its setpoint raised. Its second trip came after that.

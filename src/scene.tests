@@ -98,6 +98,14 @@ pub fn Site.define_plain(self, tags: Str) {
   for tag in tags.words() { @define(tag, setpoint: none) }
 }
 
+// Three alarms in 60 seconds are a flood. A to D have no setpoint, and P goes active at 100.
+pub fn site_with_alarms() -> Site {
+  site = add_site(rule: `{"flood_alarms":3,"flood_seconds":60}`)
+  site.define_plain("A B C D")
+  site.define("P")
+  site
+}
+
 pub fn Site.act(self, tag: Str, action: Str) -> Reply {
   @operator.post("{@path}/alarms/{tag}/{action}", "")
 }
