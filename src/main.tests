@@ -214,10 +214,25 @@ fn set_up_plant(name: Str) -> Customer {
   }
 }
 
+// The access test blames a request for any row that changes beside it, and the server rewrites its
+// row in server_copy four times a second. So that row is held still, except during the set-up,
+// whose latch needs it. With `:shared_table` instead, the test gives up on posting events.
+fn set_up_plant_and_freeze(name: Str) -> Customer {
+  expect scene.database_accepts("drop function if exists keep_row cascade")
+  customer = set_up_plant(name)
+  expect scene.database_accepts(
+    "create function keep_row() returns trigger language plpgsql as 'begin return old; end'"
+  )
+  expect scene.database_accepts(
+    "create trigger frozen before update on server_copy for each row execute function keep_row()"
+  )
+  customer
+}
+
 // This finds each route by itself, including any that are added later.
 test "each route keeps plants and areas apart" {
   set_time_limit(10m)
-  access_test.run(with_server, set_up_plant, read_rows: test_db.rows, [
+  access_test.run(with_server, set_up_plant_and_freeze, read_rows: test_db.rows, [
     :untested("/admin/*"),  // Only the admin can call these. See plants.tests.
   ])
 }
