@@ -9,13 +9,12 @@ import server/row
 import ./access { Tenant }
 import ./copies
 import ./first_out { Candidate }
-import ./grouping { Activation, Flood, Gain, Span, Stretch, Threshold }
+import ./grouping { Activation, Flood, Gain, Span, StoredFlood, Stretch, Threshold }
 import ./history
 import ./lines { Turn }
 import ./plants { FloodRule }
 import ./summaries
 
-data StoredFlood is Row { id: Int, span: Span }
 data NewFlood is Row { id: Int, span: Span, latch_at: Moment }
 
 // Call this under the plant's lock.

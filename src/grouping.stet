@@ -342,6 +342,8 @@ pub fn earliest_of_each(activations: [Activation]) -> List<Activation> {
   earliest.values()
 }
 
+pub data StoredFlood is Row { id: Int, span: Span }
+
 // `latched_id` is that of a flood whose first-out is latched.
 pub data Flood { span: Span, latched_id: Int? = none }
 

@@ -7,7 +7,7 @@ import server/db { Page, Tx }
 import server/http
 import server/verbs { Verbs }
 import ./access { Area, ControlRoom, Coverage, Floods, Tenant }
-import ./grouping { Span }
+import ./grouping { Span, StoredFlood }
 import ./history
 import ./plants { Paging }
 import ./tags { Priority }
@@ -35,27 +35,23 @@ data Summary {
 
 Summary is Json { writes_null = true }
 
-data FloodKey is Row { id: Int, starts_at: Moment, ends_at: Moment }
-
-fn FloodKey.span(self) -> Span { Span { starts_at: @starts_at, ends_at: @ends_at } }
-
 // An operator sees the floods in which an alarm in one of their areas went active. This returns
 // their ids. `floods` are newest first.
-fn seen_among(edit tx: Tx, plant: Tenant, areas: [Area], floods: [FloodKey]) -> List<Int> {
+fn seen_among(edit tx: Tx, plant: Tenant, areas: [Area], floods: [StoredFlood]) -> List<Int> {
   in_order = floods.reversed()
-  places = history.spans_with_activations(edit tx, plant, areas, in_order.map(one => one.span()))
+  places = history.spans_with_activations(edit tx, plant, areas, in_order.map(one => one.span))
   places.map(place => in_order[place].id)
 }
 
 // A flood that the caller doesn't see gets 404, as if it didn't exist.
 pub fn span_of(caller: ControlRoom, edit tx: Tx, id: Int) -> Span {
-  flood = error.found(tx.find<FloodKey>(access.floods_of(caller.plant), id))
+  flood = error.found(tx.find<StoredFlood>(access.floods_of(caller.plant), id))
   if caller.coverage is :only(areas)
       and seen_among(edit tx, caller.plant, areas, [flood]).is_empty() {
     fail error.not_found()
   }
 
-  flood.span()
+  flood.span
 }
 
 const most_floods_at_once = 1000
@@ -65,7 +61,7 @@ fn visible_page(
   plant: Tenant,
   coverage: Coverage,
   wanted: db.PageRequest,
-) -> Page<FloodKey> {
+) -> Page<StoredFlood> {
   floods = access.floods_of(plant).read_only()
   :only(areas) = coverage else return newest_first(edit tx, floods, wanted)
 
@@ -80,7 +76,7 @@ fn visible_page(
     // This skips the floods during which the areas were quiet.
     oldest = page.items[page.items.size - 1]
     active_at =
-      history.newest_activation(edit tx, plant, areas, before: oldest.starts_at) else break
+      history.newest_activation(edit tx, plant, areas, before: oldest.span.starts_at) else break
     unread = floods.where("starts_at <= {active_at}")
     next = db.PageRequest { limit: min(4 * next.limit, most_floods_at_once) }
   }
@@ -88,8 +84,12 @@ fn visible_page(
   newest_first(edit tx, floods.where("id = any({ids})"), wanted)
 }
 
-fn newest_first(edit tx: Tx, floods: sql.Rows<Floods>, wanted: db.PageRequest) -> Page<FloodKey> {
-  tx.page<FloodKey>(floods, "starts_at desc, id desc", wanted)
+fn newest_first(
+  edit tx: Tx,
+  floods: sql.Rows<Floods>,
+  wanted: db.PageRequest,
+) -> Page<StoredFlood> {
+  tx.page<StoredFlood>(floods, "starts_at desc, id desc", wanted)
 }
 
 data Tally is Row {
@@ -208,7 +208,7 @@ FloodPage is cached.Question<Tenant> {
   fn answer(self, plant: Tenant, edit tx: Tx) -> Page<Summary> {
     wanted = db.PageRequest { after: @after, limit: @limit }
     page = visible_page(edit tx, plant, @coverage, wanted)
-    ids = page.items.map(key => key.id)
+    ids = page.items.map(flood => flood.id)
     Page { items: summarize(edit tx, plant, @coverage, ids), next: page.next }
   }
 }
