@@ -7,7 +7,9 @@ limits src/main.stet
 
   // One file says which rows a statement can reach. Plain SQL can reach any.
   only src/access may use server/tables
-  only src/history, src/floods, src/summaries, src/frequent_alarms may use src/access.alarms_of, src/access.signals_of, src/access.floods_of
+  only src/history, src/latches, src/summaries may use src/access.alarms_of
+  only src/history, src/frequent_alarms may use src/access.signals_of
+  only src/floods, src/latches, src/summaries, src/frequent_alarms may use src/access.floods_of
   only src/history, src/summaries may use src/access.periods_of
   only src/past_limits may use src/access.past_limits_of
   only src/copies may use src/access.copies

@@ -1,5 +1,5 @@
 // Each copy of the server keeps saying how far it has got with the writes that it has received, so
-// that a latch can wait for those that haven't reached the database yet.
+// that a latch can wait for those that haven't reached the database yet. See latches.stet.
 import error
 import sql { Row }
 import tasks

@@ -1,5 +1,6 @@
 // Each plant's writes wait in a line here, where they hold no connection. The lines also show up to
 // when this copy of the server has dealt with all that it has received. Times are the database's.
+// latches.stet says what that's for.
 import error
 import tasks { Notify }
 

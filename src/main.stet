@@ -22,6 +22,7 @@ import ./frequent_alarms
 import ./periods
 import ./lines { Lines }
 import ./copies
+import ./latches
 
 // A first-out is chosen only under its plant's lock, which a write takes as its caller is admitted.
 claim before first_out.choose(_) inside db.transaction, verbs.change_once {
@@ -41,7 +42,7 @@ fn add_routes(edit router: http.Router<Text>) {
   searches.add_routes(edit router)
   frequent_alarms.add_routes(edit router)
   periods.add_routes(edit router)
-  router.background(floods.latch_when_due)
+  router.background(latches.latch_when_due)
   router.background(copies.report_until_stopped)
   router.health("/healthz", () => true)
 }

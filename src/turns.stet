@@ -1,4 +1,4 @@
-// The kind of route that changes a plant.
+// The kind of route that changes a plant. latches.stet says why its requests take turns.
 import error
 import json
 import type_parts
@@ -9,8 +9,8 @@ import server/repeats
 import server/row_ids { Searchable }
 import server/verbs { Outcome }
 import ./access { PlantMember }
-import ./floods
 import ./lines { Lines }
+import ./latches
 
 // Like `router.change`, but the request waits in its plant's line before it takes a connection.
 pub fn change<W: PlantMember, A: record of Input, O: Searchable + Outcome of db.Recorded>(
@@ -37,7 +37,7 @@ fn run<W: PlantMember, A: record of Input, O: Searchable + Outcome of db.Recorde
   key = repeats.key_sent(call)
   lines.in_turn(plant, turn => {
     verbs.change_once<http.Router<Text>, W, A, O>(call, key, :optional, (caller, tx) => {
-      floods.latch_before_write(edit tx, caller.tenant(), turn)
+      latches.latch_before_write(edit tx, caller.tenant(), turn)
       handler(caller, edit tx, ..call.inputs<A>())
     })
   })
