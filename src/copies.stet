@@ -16,16 +16,17 @@ const longest_silence = 20s
 // Call this before serving.
 pub fn join() -> Board {
   id = access.random_id()
-  Board(id, save(id, Report { settled_to: Moment.epoch(), backlogs: [] }))
+  Board(id, save(id, Report { writes_ended_to: Moment.epoch(), backlogs: [] }))
 }
 
-// Returns the database's time. A copy that had been taken for dead joins afresh.
+// Returns the database's time. A copy that had been taken for dead joins afresh. The table's name
+// for `writes_ended_to` is `settled_to`.
 fn save(id: Int, report: Report) -> Moment {
   plants = report.backlogs.map(backlog => backlog.plant)
   times = report.backlogs.map(backlog => backlog.since)
   row.required(db.execute_one<Moment>("""
     insert into {access.copies()} (id, joined_at, reported_at, settled_to, busy_plants, busy_since)
-    values ({id}, now(), now(), {report.settled_to}, {plants}::text[], {times}::timestamptz[])
+    values ({id}, now(), now(), {report.writes_ended_to}, {plants}::text[], {times}::timestamptz[])
     on conflict (id) do update set reported_at = now(), settled_to = excluded.settled_to,
       busy_plants = excluded.busy_plants, busy_since = excluded.busy_since
     returning reported_at
@@ -67,39 +68,41 @@ pub fn forget_dead() {
     """)
 }
 
-data Progress is Row { id: Int, joined_at: Moment, settled_to: Moment }
+data Progress is Row { id: Int, joined_at: Moment, writes_ended_to: Moment }
 
 // Returns a time before which no copy has received a write of this plant that it may still accept.
 // Call it under the plant's lock, in every write. It fails with 503 if this copy has been taken for
 // dead since the write was received, because a latch may have passed that over.
-pub fn settled_to(edit tx: Tx, plant: Tenant, turn: Turn) -> Moment {
+pub fn writes_ended_to(edit tx: Tx, plant: Tenant, turn: Turn) -> Moment {
   copies = tx.all<Progress>("""
     select id, joined_at, greatest(joined_at,
-      least(settled_to, busy_since[array_position(busy_plants, {plant.id}::text)])) as settled_to
+      least(settled_to, busy_since[array_position(busy_plants, {plant.id}::text)])
+      ) as writes_ended_to
     from {access.copies()}
     """)
-  settled_among(copies, turn)
+  slowest_among(copies, turn)
     else fail error.new(503, "this copy was taken for dead", code: "rejoining")
 }
 
-fn settled_among(copies: [Progress], turn: Turn) -> Moment? {
-  claim (result is not none)
-    == any one in copies { one.id == turn.copy_id and one.joined_at <= turn.settled_to }
+fn slowest_among(copies: [Progress], turn: Turn) -> Moment? {
+  claim (result is not none) == any one in copies {
+    one.id == turn.copy_id and one.joined_at <= turn.writes_ended_to
+  }
 
   // It's as far as the slowest copy has got.
   claim if result is some(time) {
-    time <= turn.settled_to
-      and every one in copies { one.id == turn.copy_id or time <= one.settled_to }
-      and (time == turn.settled_to or any one in copies { time == one.settled_to })
+    time <= turn.writes_ended_to
+      and every one in copies { one.id == turn.copy_id or time <= one.writes_ended_to }
+      and (time == turn.writes_ended_to or any one in copies { time == one.writes_ended_to })
   }
 
-  if not copies.any(one => one.id == turn.copy_id and one.joined_at <= turn.settled_to) {
+  if not copies.any(one => one.id == turn.copy_id and one.joined_at <= turn.writes_ended_to) {
     return none
   }
 
-  var earliest = turn.settled_to
+  var earliest = turn.writes_ended_to
   for one in copies {
-    if one.id != turn.copy_id { earliest = min(earliest, one.settled_to) }
+    if one.id != turn.copy_id { earliest = min(earliest, one.writes_ended_to) }
   }
 
   earliest

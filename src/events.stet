@@ -89,7 +89,7 @@ fn rounded(sent: F64) -> Value? { Value.of(try Number.from_float(sent, :half_eve
 fn post(caller: FieldSystem, edit tx: Tx, body: http.Body) -> Receipt {
   // No flood or cached count is left behind by an activation that has appeared or gone.
   claim after history.record(_, _, _) returned changes {
-    changes.is_empty() or floods.regroup(changes: changes) called
+    changes.is_empty() or floods.regroup_after_batch(changes: changes) called
   }
 
   items = read_batch(body.bytes)
@@ -133,7 +133,7 @@ fn post(caller: FieldSystem, edit tx: Tx, body: http.Body) -> Receipt {
     alarms.apply_events(caller, edit tx, known[tag], events, newest_by_tag.get(tag))
   }
 
-  if not changes.is_empty() { floods.regroup(edit tx, caller.plant, changes) }
+  if not changes.is_empty() { floods.regroup_after_batch(edit tx, caller.plant, changes) }
 
   Receipt { accepted: accepted.size, rejected }
 }

@@ -7,11 +7,12 @@ import ./grouping { Activation, Flood, Gain, Span, StoredFlood, Stretch, Thresho
 import ./history
 import ./plants { FloodRule }
 import ./summaries
+import ./tags { Tag }
 
 data NewFlood is Row { id: Int, span: Span, latch_at: Moment }
 
-// Call this under the plant's lock.
-pub fn regroup(edit tx: Tx, plant: Tenant, changes: history.Changes) {
+// Call this under the plant's lock, once a batch has changed some activations.
+pub fn regroup_after_batch(edit tx: Tx, plant: Tenant, changes: history.Changes) {
   require not changes.is_empty()
   claim if succeeds { summaries.forget called }
 
@@ -20,19 +21,38 @@ pub fn regroup(edit tx: Tx, plant: Tenant, changes: history.Changes) {
   gains = history.gains(edit tx, plant, changes.appeared)
   times = (changes.appeared + changes.gone).map(one => one.at).sorted()
   whole = Stretch { first: times[0], last: times[times.size - 1] }
-  regroup_around(edit tx, plant, whole, gains, has_losses: not changes.gone.is_empty())
+  regroup(edit tx, plant, whole, gains, has_losses: not changes.gone.is_empty())
+}
+
+// Call this under the plant's lock, once the end of one of an alarm's nuisance periods has moved. A
+// period that's new or deleted is one that ended, or ends, where it starts.
+//
+// Only activations that are no longer set aside can make a new flood, or a longer one. So no other
+// history is read, apart from that of the floods that are waiting for their latch.
+pub fn regroup_after_period(
+  edit tx: Tx,
+  plant: Tenant,
+  tag: Tag,
+  old_end: Moment,
+  new_end: Moment,
+) {
+  claim if succeeds { regroup called and summaries.forget called }
+
+  changed = Stretch { first: min(old_end, new_end), last: max(old_end, new_end) }
+  uncovered = if new_end < old_end {
+    history.stretches(edit tx, plant, tag, Span { starts_at: new_end, ends_at: old_end })
+  } else {
+    []
+  }
+
+  gains = uncovered.map(stretch => Gain { stretch })
+  regroup(edit tx, plant, changed, gains, has_losses: new_end > old_end)
 }
 
 // Every activation that has begun or ceased to count is within `changed`, and those that have begun
 // to are among `gains` too. Floods only grow and join, unless some have ceased to. Those near
 // `changed` that aren't latched yet are then worked out afresh, since they can move, split or go.
-pub fn regroup_around(
-  edit tx: Tx,
-  plant: Tenant,
-  changed: Stretch,
-  gains: [Gain],
-  has_losses: Bool,
-) {
+fn regroup(edit tx: Tx, plant: Tenant, changed: Stretch, gains: [Gain], has_losses: Bool) {
   claim if succeeds { summaries.forget called }
 
   // A plan that was kept from when the history was young may be slow.
@@ -45,12 +65,11 @@ pub fn regroup_around(
   }
 
   // A period can uncover a month of floods, and new events mustn't have to read them all again.
-  // These locks hold off an older copy of the server, which latches without the plant's lock.
   reach = threshold.reach_of(changed)
   waiting = tx.all<StoredFlood>("""
     select * from {floods}
     where latch_at is not null and ends_at > {reach.starts_at} and starts_at < {reach.ends_at}
-    order by starts_at for update
+    order by starts_at
     """)
 
   near_gains = spans_to_read(edit tx, plant, threshold, gains)

@@ -47,7 +47,7 @@ pub fn latch_when_due() {
     "latch_at",
     once_per: "id",
     (_: Tenant, edit _: Tx, flood: DueFlood, _: Bool) => some(flood),
-    (plant: Tenant, job: jobs.Job<DueFlood>) => latch_once_settled(plant, job.value),
+    (plant: Tenant, job: jobs.Job<DueFlood>) => latch_once_writes_end(plant, job.value),
     (_: Tenant, edit _: Tx, _: DueFlood?, _: ()) => {},
     jobs.Options { max_concurrent_per_owner: 1 },
   )
@@ -55,15 +55,15 @@ pub fn latch_when_due() {
 
 // Waits until every copy has ended the writes that it received before the flood was due. The first
 // pause lets other copies' writes in between the turns of a backlog.
-fn latch_once_settled(plant: Tenant, flood: DueFlood) {
+fn latch_once_writes_end(plant: Tenant, flood: DueFlood) {
   due_at = flood.latch_at else panic("a job begins only while its flood is due")
   while tasks.sleep(100ms) is :woke {
-    settled_to = lines.in_turn(plant.id, turn => db.transaction(tx => {
+    writes_ended_to = lines.in_turn(plant.id, turn => db.transaction(tx => {
       tx.lock(plant)
-      latch_settled(edit tx, plant, turn, latches_per_turn, first_id: flood.id)
+      latch_due_floods(edit tx, plant, turn, latches_per_turn, first_id: flood.id)
     }))
 
-    if settled_to >= due_at { return }
+    if writes_ended_to >= due_at { return }
     copies.forget_dead()
   }
 
@@ -72,11 +72,12 @@ fn latch_once_settled(plant: Tenant, flood: DueFlood) {
 
 // A write that came too late for a latch mustn't get into it because the plant was busy.
 pub fn latch_before_write(edit tx: Tx, plant: Tenant, turn: Turn) {
-  _ = latch_settled(edit tx, plant, turn, latches_per_write)
+  _ = latch_due_floods(edit tx, plant, turn, latches_per_write)
 }
 
-// Latches floods that were due by the time that every copy has got to, and returns that time.
-fn latch_settled(
+// Returns the time up to which every copy has ended the plant's writes, and latches floods that
+// were due by then.
+fn latch_due_floods(
   edit tx: Tx,
   plant: Tenant,
   turn: Turn,
@@ -85,12 +86,12 @@ fn latch_settled(
 ) -> Moment {
   claim after latch(_, _, _) returned _ { summaries.forget called }
 
-  settled_to = copies.settled_to(edit tx, plant, turn)
+  writes_ended_to = copies.writes_ended_to(edit tx, plant, turn)
   due = tx.all<StoredFlood>("""
-    select * from {access.floods_of(plant)} where latch_at <= {settled_to}
+    select * from {access.floods_of(plant)} where latch_at <= {writes_ended_to}
     order by id = {first_id} desc, starts_at desc limit {most}
     """)
-  if due.is_empty() { return settled_to }
+  if due.is_empty() { return writes_ended_to }
 
   // A plan that was kept from when the history was young may be slow.
   tx.execute("set local plan_cache_mode = force_custom_plan")
@@ -102,7 +103,7 @@ fn latch_settled(
 
   tx.execute("set local plan_cache_mode to default")
   summaries.forget(edit tx, plant)
-  settled_to
+  writes_ended_to
 }
 
 fn latch(edit tx: Tx, plant: Tenant, flood: StoredFlood) {

@@ -68,8 +68,8 @@ pub const longest_turn = 30s
 
 unique type Place { plant: Text, key: Notify } cleanup Lines.leave(plant, key)
 
-// The copy has ended every write of the plant that it received before `settled_to`.
-pub check Turn { pub readonly copy_id: Int, pub readonly settled_to: Moment }
+// The copy has ended every write of the plant that it received before `writes_ended_to`.
+pub check Turn { pub readonly copy_id: Int, pub readonly writes_ended_to: Moment }
 
 // Runs `work` once all who came before have gone. Fails with 503 if that takes too long.
 pub fn in_turn<R: Owned, E>(plant: Str, work: fn(Turn) -> R fails E | error.Error) -> R {
@@ -79,7 +79,7 @@ pub fn in_turn<R: Owned, E>(plant: Str, work: fn(Turn) -> R fails E | error.Erro
     fail error.new(503, "the plant's line of writes is too long", code: "busy")
   }
 
-  turn = Turn { copy_id: Lines.copy_id(), settled_to: since }
+  turn = Turn { copy_id: Lines.copy_id(), writes_ended_to: since }
   tasks.limit_waits(longest_turn, () => work(turn))
 }
 
@@ -102,8 +102,8 @@ fn Board.leave(edit self, plant: Str, key: Notify) {
 
 pub data Backlog { plant: Text, since: Moment }
 
-// Every write that was received before `settled_to` has ended, apart from those in `backlogs`.
-pub data Report { settled_to: Moment, backlogs: List<Backlog> }
+// Every write that was received before `writes_ended_to` has ended, apart from those in `backlogs`.
+pub data Report { writes_ended_to: Moment, backlogs: List<Backlog> }
 
 fn Board.advance(edit self, now: Moment) -> Report {
   var earliest = min(now, @just_arrived.take() else now)
@@ -111,5 +111,5 @@ fn Board.advance(edit self, now: Moment) -> Report {
   (@clock, @lined_up_to) = (now, earliest)
 
   backlogs = @lines.filter_map((plant, line) => Backlog { plant, since: (try line.first()).since })
-  Report { settled_to: earliest, backlogs }
+  Report { writes_ended_to: earliest, backlogs }
 }

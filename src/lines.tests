@@ -5,19 +5,21 @@ fn second(number: Int) -> Moment { Moment.from_seconds(number) }
 with Lines = Board(1, second(0))
 
 test "a write holds back every report from when it arrives until its turn has ended" {
-  expect Lines.advance(second(1)) == Report { settled_to: second(1), backlogs: [] }
+  expect Lines.advance(second(1)) == Report { writes_ended_to: second(1), backlogs: [] }
   while_arriving(() => {
-    for now in 2..5 { expect Lines.advance(second(now)).settled_to == second(1) }
+    for now in 2..5 {
+      expect Lines.advance(second(now)).writes_ended_to == second(1)
+    }
   })
 
-  expect Lines.advance(second(5)).settled_to == second(1)
+  expect Lines.advance(second(5)).writes_ended_to == second(1)
   in_turn("7", turn => {
-    expect turn.settled_to == second(1)
+    expect turn.writes_ended_to == second(1)
     expect Lines.advance(second(6))
-      == Report { settled_to: second(6), backlogs: [Backlog { plant: "7", since: second(1) }] }
+      == Report { writes_ended_to: second(6), backlogs: [Backlog { plant: "7", since: second(1) }] }
   })
 
-  expect Lines.advance(second(7)) == Report { settled_to: second(7), backlogs: [] }
+  expect Lines.advance(second(7)) == Report { writes_ended_to: second(7), backlogs: [] }
 }
 
 test "turns go in order, and a write that waits too long leaves the line" {

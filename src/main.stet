@@ -30,8 +30,8 @@ claim before first_out.choose(_) inside db.transaction, verbs.change_once {
 }
 
 // Events and periods change floods only in their turn, where a latch knows of them.
-claim before floods.regroup_around(_, _, _, _, _) inside lines.in_turn {
-  copies.settled_to(_, _, _) returned _
+claim before floods.regroup(_, _, _, _, _) inside lines.in_turn {
+  copies.writes_ended_to(_, _, _) returned _
 }
 
 fn add_routes(edit router: http.Router<Text>) {

@@ -8,11 +8,10 @@ import server/row
 import server/row_ids { Id }
 import server/verbs { Verbs }
 import ./access { ControlRoom, Periods, Supervisor }
-import ./grouping { Gain, Span, Stretch }
+import ./grouping { Span }
 import ./plants { Paging }
 import ./tags { Tag }
 import ./floods
-import ./history
 import ./summaries
 import ./time_range
 import ./turns
@@ -48,7 +47,7 @@ data NewPeriod is Json { from: Moment, until: Moment, reason: Reason }
 data NewEnd is Json { until: Moment }
 
 fn make(caller: Supervisor, edit tx: Tx, tag: Tag, new: NewPeriod) -> Created<Period> {
-  claim if succeeds { floods.regroup_around called and summaries.forget called }
+  claim if succeeds { floods.regroup called and summaries.forget called }
 
   span = time_range.checked(new.from, new.until)
   _ = error.found(tx.one<Int>("select id from {caller.alarms()} where tag = {tag}"))
@@ -59,12 +58,18 @@ fn make(caller: Supervisor, edit tx: Tx, tag: Tag, new: NewPeriod) -> Created<Pe
     values ({access.random_id()}, {tag}, {new.from}, {new.until}, {new.reason}, {caller.name})
     returning *
     """))
-  regroup(caller, edit tx, tag, old_end: made.starts_at, new_end: made.ends_at)
+  floods.regroup_after_period(
+    edit tx,
+    caller.plant,
+    tag,
+    old_end: made.starts_at,
+    new_end: made.ends_at,
+  )
   Created(made)
 }
 
 fn change(caller: Supervisor, edit tx: Tx, id: Int, new: NewEnd) -> Period {
-  claim if succeeds { floods.regroup_around called and summaries.forget called }
+  claim if succeeds { floods.regroup called and summaries.forget called }
 
   before = error.found(tx.find<Period>(caller.periods(), id))
   span = time_range.checked(before.starts_at, new.until)
@@ -74,34 +79,28 @@ fn change(caller: Supervisor, edit tx: Tx, id: Int, new: NewEnd) -> Period {
 
   after = Period { ..before, ends_at: span.ends_at }
   tx.save(caller.periods(), before, after)
-  regroup(caller, edit tx, after.tag, old_end: before.ends_at, new_end: after.ends_at)
+  floods.regroup_after_period(
+    edit tx,
+    caller.plant,
+    after.tag,
+    old_end: before.ends_at,
+    new_end: after.ends_at,
+  )
   after
 }
 
 fn remove(caller: Supervisor, edit tx: Tx, id: Int) {
-  claim if succeeds { floods.regroup_around called and summaries.forget called }
+  claim if succeeds { floods.regroup called and summaries.forget called }
 
   period = error.found(tx.find<Period>(caller.periods(), id))
   tx.delete(caller.periods(), period)
-  regroup(caller, edit tx, period.tag, old_end: period.ends_at, new_end: period.starts_at)
-}
-
-// A period that's new or deleted is one that ended, or ends, where it starts.
-//
-// Only activations that are no longer set aside can make a new flood, or a longer one. So no other
-// history is read, apart from that of the floods that are waiting for their latch.
-fn regroup(caller: Supervisor, edit tx: Tx, tag: Tag, old_end: Moment, new_end: Moment) {
-  claim if succeeds { floods.regroup_around called and summaries.forget called }
-
-  changed = Stretch { first: min(old_end, new_end), last: max(old_end, new_end) }
-  uncovered = if new_end < old_end {
-    history.stretches(edit tx, caller.plant, tag, Span { starts_at: new_end, ends_at: old_end })
-  } else {
-    []
-  }
-
-  gains = uncovered.map(stretch => Gain { stretch })
-  floods.regroup_around(edit tx, caller.plant, changed, gains, has_losses: new_end > old_end)
+  floods.regroup_after_period(
+    edit tx,
+    caller.plant,
+    period.tag,
+    old_end: period.ends_at,
+    new_end: period.starts_at,
+  )
 }
 
 // Fails with a 409 if one of the alarm's periods overlaps `span`.
