@@ -8,11 +8,13 @@ import server/row
 import server/row_ids { Id }
 import server/verbs { Verbs }
 import ./access { Alarms, Area, ControlRoom, FieldSystem, Supervisor }
+import ./grouping { Span }
 import ./lifecycle { Action, Deadband, Direction, Event, Limit, State, Status, Value }
 import ./plants { Paging }
 import ./tags { Priority, Tag }
 import ./history
 import ./past_limits
+import ./planner
 import ./summaries
 import ./turns
 
@@ -193,21 +195,10 @@ fn acknowledge_flood(caller: ControlRoom, edit tx: Tx, id: Int, body: http.Body)
   // Someone who sends a body may think that it picks out some of the alarms.
   check_is_empty(body)
 
-  // A plan that was kept from when the history was young may be slow.
-  tx.execute("set local plan_cache_mode = force_custom_plan")
-  span = summaries.span_of(caller, edit tx, id)
-
-  // `offset 0` has Postgres look each alarm up in the index, whatever its statistics say.
-  in_flood = tx.all<FloodAlarm>("""
-    select alarm.*, active.newest_activation, active.newest_trip
-    from {history.active_within(caller.plant, span)} active
-      cross join lateral (
-        select * from {caller.alarms()} where alarm.tag = active.tag offset 0) alarm
-    order by alarm.tag
-    """)
-
-  // A plan of its own for each alarm that's saved would be slow, and may read the whole plant.
-  tx.execute("set local plan_cache_mode to default")
+  (span, in_flood) = planner.with_fresh_plans(edit tx, same => {
+    seen = summaries.span_of(caller, edit same, id)
+    (seen, alarms_within(caller, edit same, seen))
+  })
 
   var acknowledged = List<Tag>()
   for found in in_flood {
@@ -219,6 +210,18 @@ fn acknowledge_flood(caller: ControlRoom, edit tx: Tx, id: Int, body: http.Body)
   }
 
   Acknowledged { acknowledged }
+}
+
+// Returns the caller's alarms that went active within `span`, in order of tag.
+fn alarms_within(caller: ControlRoom, edit tx: Tx, span: Span) -> List<FloodAlarm> {
+  // `offset 0` has Postgres look each alarm up in the index, whatever its statistics say.
+  tx.all<FloodAlarm>("""
+    select alarm.*, active.newest_activation, active.newest_trip
+    from {history.active_within(caller.plant, span)} active
+      cross join lateral (
+        select * from {caller.alarms()} where alarm.tag = active.tag offset 0) alarm
+    order by alarm.tag
+    """)
 }
 
 pub fn apply_events(

@@ -5,6 +5,7 @@ import server/row
 import ./access { Tenant }
 import ./grouping { Activation, Flood, Gain, Span, StoredFlood, Stretch, Threshold }
 import ./history
+import ./planner
 import ./plants { FloodRule }
 import ./summaries
 import ./tags { Tag }
@@ -16,12 +17,12 @@ pub fn regroup_after_batch(edit tx: Tx, plant: Tenant, changes: history.Changes)
   require not changes.is_empty()
   claim if succeeds { summaries.forget called }
 
-  // A plan that was kept from when the history was young may be slow.
-  tx.execute("set local plan_cache_mode = force_custom_plan")
-  gains = history.gains(edit tx, plant, changes.appeared)
   times = (changes.appeared + changes.gone).map(one => one.at).sorted()
   whole = Stretch { first: times[0], last: times[times.size - 1] }
-  regroup(edit tx, plant, whole, gains, has_losses: not changes.gone.is_empty())
+  planner.with_fresh_plans(edit tx, same => {
+    gains = history.gains(edit same, plant, changes.appeared)
+    regroup(edit same, plant, whole, gains, has_losses: not changes.gone.is_empty())
+  })
 }
 
 // Call this under the plant's lock, once the end of one of an alarm's nuisance periods has moved. A
@@ -46,7 +47,9 @@ pub fn regroup_after_period(
   }
 
   gains = uncovered.map(stretch => Gain { stretch })
-  regroup(edit tx, plant, changed, gains, has_losses: new_end > old_end)
+  planner.with_fresh_plans(edit tx, same => {
+    regroup(edit same, plant, changed, gains, has_losses: new_end > old_end)
+  })
 }
 
 // Every activation that has begun or ceased to count is within `changed`, and those that have begun
@@ -55,8 +58,6 @@ pub fn regroup_after_period(
 fn regroup(edit tx: Tx, plant: Tenant, changed: Stretch, gains: [Gain], has_losses: Bool) {
   claim if succeeds { summaries.forget called }
 
-  // A plan that was kept from when the history was young may be slow.
-  tx.execute("set local plan_cache_mode = force_custom_plan")
   floods = access.floods_of(plant)
   rule = row.required(tx.one<FloodRule>("select * from {access.row_of(plant)}"))
   threshold = Threshold {
@@ -175,8 +176,7 @@ fn page_before(
 
   // Postgres has to walk the index, and stop once the page is full. If it may sort, and its
   // statistics are out of date, it reads all that's left for each page.
-  tx.execute("set local enable_sort = off")
-  page = tx.all<Activation>("""
+  page = planner.without_sorting(edit tx, same => same.all<Activation>("""
     select found.tag, found.at
     from unnest({starts}::timestamptz[], {ends}::timestamptz[])
         with ordinality span (starts_at, ends_at, place)
@@ -186,8 +186,7 @@ fn page_before(
           and (at < {at} or tag < {tag})
         order by at desc, tag desc limit {page_size}) found
     order by span.place limit {page_size}
-    """)
-  tx.execute("set local enable_sort to default")
+    """))
   if not page.map(one => (one.at, one.tag[..])).reversed().is_sorted() {
     panic("a lateral join keeps the order of each span's rows")
   }

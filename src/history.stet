@@ -4,6 +4,7 @@ import sql { Row }
 import server/db { Tx }
 import ./access { Area, Signals, Tenant }
 import ./grouping { Activation, Gain, Span, Stretch }
+import ./planner
 import ./tags { Tag }
 
 pub data NewSignal is Row { tag: Tag, at: Moment, is_trip: Bool }
@@ -26,10 +27,19 @@ pub fn Changes.newest_by_tag(self) -> Map<Text, Moment> {
 }
 
 pub fn record(edit tx: Tx, plant: Tenant, new: [NewSignal]) -> Changes {
-  signals = access.signals_of(plant)
+  changed = planner.with_fresh_plans(edit tx, same => add_and_mark(edit same, plant, new))
+  var changes = Changes {}
+  for trip in changed {
+    edit list = if trip.went_active { changes.appeared } else { changes.gone }
+    list.push(Activation { tag: trip.tag, at: trip.at })
+  }
 
-  // One batch can multiply a young table's size, so a plan that was kept from before may be slow.
-  tx.execute("set local plan_cache_mode = force_custom_plan")
+  changes
+}
+
+// Returns the trips that have become activations, or have ceased to be.
+fn add_and_mark(edit tx: Tx, plant: Tenant, new: [NewSignal]) -> List<MarkedTrip> {
+  signals = access.signals_of(plant)
   _ = tx.insert_all(signals, new, on_conflict: "(tag, at, is_trip) do nothing")
 
   // A trip is an activation unless the signal before it is a trip too. A return to normal that ties
@@ -63,16 +73,7 @@ pub fn record(edit tx: Tx, plant: Tenant, new: [NewSignal]) -> Changes {
     on_conflict: "(tag, at, is_trip) do update set went_active = excluded.went_active",
   )
 
-  // Alarms are saved next. A plan of its own for each would be slow, and may read the whole plant.
-  tx.execute("set local plan_cache_mode to default")
-
-  var changes = Changes {}
-  for trip in changed {
-    edit list = if trip.went_active { changes.appeared } else { changes.gone }
-    list.push(Activation { tag: trip.tag, at: trip.at })
-  }
-
-  changes
+  changed
 }
 
 pub fn newest_trip(edit tx: Tx, plant: Tenant, tag: Tag, since: Moment?) -> Moment? {
@@ -154,11 +155,21 @@ pub fn stretches(edit tx: Tx, plant: Tenant, tag: Tag, span: Span) -> List<Stret
     """)
 }
 
-// Returns the places in `spans` of those in which an alarm in `areas` went active. They're in
+// This is a compromise, which affects only the speed. Reading many activations at once saves steps
+// for an alarm that's in flood after flood, and reading few saves rows for one that chatters within
+// a single flood. It's spelled out in the statement, so that a kept plan knows it.
+const activations_per_step: Sql = "64"
+
+// Returns the places in `spans` of those in which an alarm in `areas` went active. The spans are in
 // order, and apart.
 //
+// Their starts and ends are the `edges`, which cut time into pieces. `width_bucket` numbers a
+// time's piece by how many edges are at or before it. So the odd pieces are the spans, with 1 for
+// the first and 3 for the second, and the even ones are the gaps around them, which don't count.
+//
 // This steps back through each of those alarms' activations, and reads no others. A step reads a
-// few, and then skips the rest of the span or the gap that it has reached.
+// few, and notes their pieces. The next begins where the lowest of those pieces starts, since the
+// rest of that piece can show nothing new.
 pub fn spans_with_activations(
   edit tx: Tx,
   plant: Tenant,
@@ -168,8 +179,8 @@ pub fn spans_with_activations(
   first = spans.first() else return []
   edges = spans.flat_map(span => [span.starts_at, span.ends_at])
 
-  // Postgres overestimates this query, and would take longer to compile it than to run it.
-  _ = tx.one<Text>("select set_config('jit', 'off', true)")
+  // Postgres overestimates this query.
+  planner.turn_off_jit_until_commit(edit tx)
   tx.all<Int>("""
     with recursive step (tag, pieces, lowest) as (
       select alarm.tag, array[]::int[], {edges.size}::int
@@ -182,7 +193,7 @@ pub fn spans_with_activations(
           select width_bucket(signal.at, {edges}::timestamptz[]) as piece from {indexed_by_tag(plant)}
           where signal.tag = step.tag and signal.at >= {first.starts_at}
             and signal.at < ({edges}::timestamptz[])[step.lowest]
-          order by signal.at desc limit 64) few) found
+          order by signal.at desc limit {activations_per_step}) few) found
       where found.lowest is not null)
     select distinct piece / 2 from step, unnest(step.pieces) piece where piece % 2 = 1
     """)

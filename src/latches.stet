@@ -27,6 +27,7 @@ import ./first_out { Candidate }
 import ./grouping { StoredFlood }
 import ./history
 import ./lines { Turn }
+import ./planner
 import ./summaries
 
 // A backlog is latched this many at a time, so that it doesn't keep the operators waiting. The
@@ -93,15 +94,14 @@ fn latch_due_floods(
     """)
   if due.is_empty() { return writes_ended_to }
 
-  // A plan that was kept from when the history was young may be slow.
-  tx.execute("set local plan_cache_mode = force_custom_plan")
-  for flood in due {
-    tx.savepoint(same => latch(edit same, plant, flood)) catch e {
-      Log.line("couldn't latch flood {flood.id}, which will be tried again: {e}")
+  planner.with_fresh_plans(edit tx, same => {
+    for flood in due {
+      same.savepoint(nested => latch(edit nested, plant, flood)) catch e {
+        Log.line("couldn't latch flood {flood.id}, which will be tried again: {e}")
+      }
     }
-  }
+  })
 
-  tx.execute("set local plan_cache_mode to default")
   summaries.forget(edit tx, plant)
   writes_ended_to
 }
