@@ -8,13 +8,11 @@ import server/row
 import server/row_ids { Id }
 import server/verbs { Verbs }
 import ./access { Alarms, Area, ControlRoom, FieldSystem, Supervisor }
-import ./grouping { Span }
 import ./lifecycle { Action, Deadband, Direction, Event, Limit, State, Status, Value }
 import ./plants { Paging }
 import ./tags { Priority, Tag }
 import ./history
 import ./past_limits
-import ./planner
 import ./summaries
 import ./turns
 
@@ -25,11 +23,6 @@ pub fn add_routes(edit router: http.Router<Text>) {
   turns.change(edit router, "POST /plants/:plant/alarms/:tag/acknowledge", acknowledge)
   turns.change(edit router, "POST /plants/:plant/alarms/:tag/shelve", shelve)
   turns.change(edit router, "POST /plants/:plant/alarms/:tag/unshelve", unshelve)
-
-  // This saves as many alarms as a batch of events does.
-  router.with(http.Options { cpu: 2s }, group => {
-    turns.change(edit group, "POST /plants/:plant/floods/:id/acknowledge", acknowledge_flood)
-  })
 }
 
 pub data Alarm is Row {
@@ -167,63 +160,6 @@ fn act(caller: ControlRoom, edit tx: Tx, tag: Tag, action: Action) -> AlarmView 
   alarm.view()
 }
 
-data FloodAlarm is Row { alarm: Alarm, newest_activation: Moment, newest_trip: Moment }
-
-data Acknowledged is Json { acknowledged: List<Tag> }
-Acknowledged is row_ids.Searchable { skip acknowledged }  // Alarms can't be deleted.
-
-data NoFields is Json {}
-
-fn check_is_empty(body: http.Body) {
-  if body.bytes.is_empty() { return }
-  _ = json.decode_strict<NoFields>(body.bytes) catch _ {
-    fail error.bad_request("The body has to be empty, or an empty JSON object.")
-  }
-}
-
-fn acknowledge_flood(caller: ControlRoom, edit tx: Tx, id: Int, body: http.Body) -> Acknowledged {
-  // It saves nothing but acknowledgements, and the reply lists just the alarms that it saved.
-  claim before Alarm.save_status(alarm, _, _, status) {
-    alarm.status.state is :unacknowledged and status.state is :acknowledged
-  }
-
-  claim if succeeds {
-    result.acknowledged.size == Alarm.save_status.calls.size
-      and every Alarm.save_status(alarm, _, _, _) returned _ { result.acknowledged.has(alarm.tag) }
-  }
-
-  // Someone who sends a body may think that it picks out some of the alarms.
-  check_is_empty(body)
-
-  (span, in_flood) = planner.with_fresh_plans(edit tx, same => {
-    seen = summaries.span_of(caller, edit same, id)
-    (seen, alarms_within(caller, edit same, seen))
-  })
-
-  var acknowledged = List<Tag>()
-  for found in in_flood {
-    var alarm = copy found.alarm, status = copy found.alarm.status
-    if status.acknowledge_within(span, found.newest_activation, found.newest_trip) {
-      alarm.save_status(edit tx, caller.alarms(), status)
-      acknowledged.push(alarm.tag)
-    }
-  }
-
-  Acknowledged { acknowledged }
-}
-
-// Returns the caller's alarms that went active within `span`, in order of tag.
-fn alarms_within(caller: ControlRoom, edit tx: Tx, span: Span) -> List<FloodAlarm> {
-  // `offset 0` has Postgres look each alarm up in the index, whatever its statistics say.
-  tx.all<FloodAlarm>("""
-    select alarm.*, active.newest_activation, active.newest_trip
-    from {history.active_within(caller.plant, span)} active
-      cross join lateral (
-        select * from {caller.alarms()} where alarm.tag = active.tag offset 0) alarm
-    order by alarm.tag
-    """)
-}
-
 pub fn apply_events(
   caller: FieldSystem,
   edit tx: Tx,
@@ -237,7 +173,7 @@ pub fn apply_events(
 }
 
 // Every change to an alarm's status is saved here, under the plant's lock.
-fn Alarm.save_status(edit self, edit tx: Tx, rows: sql.Writable<Alarms>, status: Status) {
+pub fn Alarm.save_status(edit self, edit tx: Tx, rows: sql.Writable<Alarms>, status: Status) {
   proved require lifecycle.may_follow(@limit(), @status, status)
 
   before = copy self

@@ -17,6 +17,7 @@ import ./events
 import ./summaries
 import ./first_out
 import ./floods
+import ./flood_acknowledgement
 import ./searches
 import ./frequent_alarms
 import ./periods
@@ -37,6 +38,7 @@ claim before floods.regroup(_, _, _, _, _) inside lines.in_turn {
 fn add_routes(edit router: http.Router<Text>) {
   plants.add_routes(edit router)
   alarms.add_routes(edit router)
+  flood_acknowledgement.add_routes(edit router)
   events.add_routes(edit router)
   summaries.add_routes(edit router)
   searches.add_routes(edit router)
