@@ -8,7 +8,7 @@ import server/row
 import server/row_ids { Id }
 import server/verbs { Verbs }
 import ./access { Alarms, Area, ControlRoom, FieldSystem, Supervisor }
-import ./lifecycle { Action, Deadband, Direction, Event, Limit, State, Status, Value }
+import ./lifecycle { Action, Event, Limit, State, Status, StoredLimit, Value }
 import ./plants { Paging }
 import ./tags { Priority, Tag }
 import ./history
@@ -31,19 +31,14 @@ pub data Alarm is Row {
   description: Text,
   area: Area,
   priority: Priority,
-  direction: Direction?,  // A constraint sees that an alarm has all of these three, or none.
-  setpoint: Value?,
-  deadband: Deadband?,
+  stored_limit: StoredLimit,
   status: Status,
 }
 
 pub fn Alarm.limit(self) -> Limit? {
-  claim (result is none) == (@direction is none or @setpoint is none or @deadband is none)
-  claim if result is some(limit) {
-    @direction == limit.direction and @setpoint == limit.setpoint and @deadband == limit.deadband
-  }
+  claim result == @stored_limit.limit()
 
-  Limit { direction: try @direction, setpoint: try @setpoint, deadband: try @deadband }
+  @stored_limit.limit()
 }
 
 pub data AlarmView {

@@ -126,7 +126,7 @@ fn database_clears(value: Value?, after_origin: Duration) -> Bool {
 }
 
 test "the database clears an alarm only past its deadband, and after its last trip" {
-  direction = each(Direction.all)
+  direction = each(lifecycle.Direction.all)
   action = each("acknowledge", "shelve")
   with_server(() => {
     site = add_site()

@@ -16,6 +16,18 @@ pub Direction is Row
 // Limit, such as a pump's trip, follows its events alone.
 pub data Limit is Json { direction: Direction, setpoint: Value, deadband: Deadband }
 
+// A `Limit?` as a table holds it. A constraint sees that a row has all three columns, or none.
+pub data StoredLimit is Row { direction: Direction?, setpoint: Value?, deadband: Deadband? }
+
+pub fn StoredLimit.limit(self) -> Limit? {
+  claim (result is none) == (@direction is none or @setpoint is none or @deadband is none)
+  claim if result is some(limit) {
+    @direction == limit.direction and @setpoint == limit.setpoint and @deadband == limit.deadband
+  }
+
+  Limit { direction: try @direction, setpoint: try @setpoint, deadband: try @deadband }
+}
+
 fn Limit.is_reached_by(self, value: Value) -> Bool {
   match @direction {
     :high => value >= @setpoint
