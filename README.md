@@ -150,7 +150,7 @@ Floods
 - Fitting new floods among the latched ones loses no time, adds none, and puts none in two floods. A latched flood is never dropped or shrunk, and a new one that overlaps none stays separate. Those last two rely on the database's checks, below.
 - The time that's read for a new activation takes in every window that it's in, apart from those that have its alarm's previous activation, or end by the time up to which a flood covers them. Finding that activation and that flood, reading the time in pages, joining the results, and choosing which unlatched floods to replace, are only tested.
 - The first-out is never an activation that's set aside. Of the rest it's the earliest, then the highest priority, then the first tag name, whatever their order.
-- The first-out is chosen only after taking the plant's lock, or admitting a write's caller. That admitting them takes that lock is only tested.
+- The first-out is chosen only after the plant's lock has been taken in the same transaction. That every write holds that lock too, so that no batch is half done then, is only tested.
 - A plant's writes wait in a line, and events and periods change floods only during their turn in one. Each copy of the server reports how far it has got with its lines, and a latch goes by the slowest copy among the reports that it read. That those reports are true, and so that the latch waits its time and counts every write that was received within it, is only tested.
 
 Nuisance periods and frequent alarms
@@ -185,7 +185,7 @@ Other tests check these rules:
 - An operator's replies don't depend on other areas. One small scene is run with and without hidden alarms, a hidden period and a hidden flood, and their replies from every route have to match, though it only gets refusals from the frequent alarms. Larger scenes compare their lists, including that one, and their searches, pages, refusals and shared floods before and after hidden changes. How long a reply takes isn't compared.
 - Searches find the right alarms, cached summaries end when they change, and plants and roles are kept apart.
 - The rules hold when callers act at once, when the server crashes and when replies are lost.
-- A latch counts each kind of write behind a long line, on either of two copies, and the line holds up no read or other plant. Those tests include slow senders, and copies that die, freeze or stop.
+- A latch counts each kind of write behind a long line, on either of two copies, and the line holds up no read or other plant. A plant's writes take turns even when they reach different copies. Those tests include slow senders, and copies that die, freeze or stop.
 
 The scripts in test/ run the built server at full size:
 - Two copies take the largest batches, and a new plant takes a batch for 10,000 alarms.

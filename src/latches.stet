@@ -11,7 +11,7 @@
 // 4. Meanwhile, each copy keeps reporting the time up to which it has ended the writes that it
 //    received (`copies.report_until_stopped`). `copies.writes_ended_to` gives the slowest copy's.
 // 5. Once that time has reached `latch_at`, the history has all that the latch must count. So
-//    `latch_due_floods` chooses the first-out from it, in a turn and under the plant's lock.
+//    `latch_all` chooses the first-out from it, in a turn and under the plant's lock.
 //
 // The last step is taken by whichever comes first: the plant's next write, before it changes
 // anything (`latch_before_write`), or a job that starts at `latch_at` (`latch_when_due`).
@@ -61,7 +61,10 @@ fn latch_once_writes_end(plant: Tenant, flood: DueFlood) {
   while tasks.sleep(100ms) is :woke {
     writes_ended_to = lines.in_turn(plant.id, turn => db.transaction(tx => {
       tx.lock(plant)
-      latch_due_floods(edit tx, plant, turn, latches_per_turn, first_id: flood.id)
+      ended_to = copies.writes_ended_to(edit tx, plant, turn)
+      due = floods_due_by(edit tx, plant, ended_to, latches_per_turn, first_id: flood.id)
+      latch_all(edit tx, plant, due)
+      ended_to
     }))
 
     if writes_ended_to >= due_at { return }
@@ -73,27 +76,34 @@ fn latch_once_writes_end(plant: Tenant, flood: DueFlood) {
 
 // A write that came too late for a latch mustn't get into it because the plant was busy.
 pub fn latch_before_write(edit tx: Tx, plant: Tenant, turn: Turn) {
-  _ = latch_due_floods(edit tx, plant, turn, latches_per_write)
+  ended_to = copies.writes_ended_to(edit tx, plant, turn)
+  due = floods_due_by(edit tx, plant, ended_to, latches_per_write)
+  if due.is_empty() { return }
+
+  // Admitting the caller has taken this already, but the claim in main.stet can't see that. It's
+  // a round trip, so only a write that latches pays for it.
+  tx.lock(plant)
+  latch_all(edit tx, plant, due)
 }
 
-// Returns the time up to which every copy has ended the plant's writes, and latches floods that
-// were due by then.
-fn latch_due_floods(
+// Returns the newest, except that `first_id` goes ahead of the rest.
+fn floods_due_by(
   edit tx: Tx,
   plant: Tenant,
-  turn: Turn,
+  time: Moment,
   most: Int,
   first_id: Int? = none,
-) -> Moment {
-  claim after latch(_, _, _) returned _ { summaries.forget called }
-
-  writes_ended_to = copies.writes_ended_to(edit tx, plant, turn)
-  due = tx.all<StoredFlood>("""
-    select * from {access.floods_of(plant)} where latch_at <= {writes_ended_to}
+) -> List<StoredFlood> {
+  tx.all<StoredFlood>("""
+    select * from {access.floods_of(plant)} where latch_at <= {time}
     order by id = {first_id} desc, starts_at desc limit {most}
     """)
-  if due.is_empty() { return writes_ended_to }
+}
 
+fn latch_all(edit tx: Tx, plant: Tenant, due: [StoredFlood]) {
+  claim after latch(_, _, _) returned _ { summaries.forget called }
+
+  if due.is_empty() { return }
   planner.with_fresh_plans(edit tx, same => {
     for flood in due {
       same.savepoint(nested => latch(edit nested, plant, flood)) catch e {
@@ -103,7 +113,6 @@ fn latch_due_floods(
   })
 
   summaries.forget(edit tx, plant)
-  writes_ended_to
 }
 
 fn latch(edit tx: Tx, plant: Tenant, flood: StoredFlood) {

@@ -25,9 +25,11 @@ import ./lines { Lines }
 import ./copies
 import ./latches
 
-// A first-out is chosen only under its plant's lock, which a write takes as its caller is admitted.
+// A first-out is chosen only under its plant's lock. That no batch is half done then relies on each
+// write holding that lock too, which turns.tests checks in "admitting a writer takes the plant's
+// lock, so its writes take turns across copies".
 claim before first_out.choose(_) inside db.transaction, verbs.change_once {
-  Tx.lock(_, _) returned _ or access.admit_as(_, _, _, _) returned _
+  Tx.lock(_, _) returned _
 }
 
 // Events and periods change floods only in their turn, where a latch knows of them.

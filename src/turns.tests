@@ -7,6 +7,7 @@ import unix
 import server/db
 import server/scenarios { HostProcess }
 import server/test_db
+import ./access { Role }
 import ./scene { Site, add_site, put_until, reading, trips, wait_for_latch, with_server }
 
 with scenarios
@@ -28,7 +29,12 @@ fn start_second_copy() -> HostProcess {
 
 fn on_copy(site: Site, number: Int) -> Site {
   port: net.Port = if number == 0 { 8090 } else { 9000 }
-  Site { ..site, field: site.field.with_port(port), supervisor: site.supervisor.with_port(port) }
+  Site {
+    ..site,
+    field: site.field.with_port(port),
+    operator: site.operator.with_port(port),
+    supervisor: site.supervisor.with_port(port),
+  }
 }
 
 // These are more writes than there are connections, and last past a latch's time.
@@ -181,6 +187,39 @@ test "a batch is counted though other plants have all of its copy's connections"
     wait_for_latch()
     expect first_out(site) == "A"
   })
+}
+
+// A line only orders one copy's writes. Here the first write is stuck on a table that the second
+// doesn't use, and no flood is due, so nothing but the plant's lock can make the second wait.
+test "admitting a writer takes the plant's lock, so its writes take turns across copies" {
+  role = each(Role.all)
+  with_server(() => {
+    _ = start_second_copy()
+    (site, other) = (tied_site(), tied_site("South"))
+    for one in [site, other] { one.send(trips("A", 0s)) }
+
+    began = Clock.monotonic()
+    _ = tasks.all(
+      () => lock_searches_for(8s),
+      () => after(500ms, () => {
+        search = `{"name":"All","query":"true"}`
+        expect site.supervisor.post("{site.path}/searches", search).status() == 201
+      }),
+      () => after(2s, () => {
+        expect_quick(() => write_as(role, on_copy(other, 1)))
+        write_as(role, on_copy(site, 1))
+        expect Clock.monotonic() - began >= 8s
+      }),
+    )
+  })
+}
+
+fn write_as(role: Role, site: Site) {
+  match role {
+    :field => site.send(trips("B", 0s))
+    :operator => expect site.act("A", "acknowledge").status() == 200
+    :supervisor => site.define("F")
+  }
 }
 
 fn lock_searches_for(time: Duration) {
