@@ -25,7 +25,7 @@ def check():
     assert acknowledge_flood("Large", 10_000)[:3] == ["T0", "T1", "T10"]
 
     # Its statistics now say that the next plant has no alarms.
-    sql("analyze")
+    sql("set client_min_messages = error; analyze")
     acknowledge_flood("Longest names", 10_000, tag_size=LONGEST_TAG, description="x" * 500)
 
 
