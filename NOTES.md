@@ -17,7 +17,7 @@
 ## Other rules
 Alarms
 - A tag has one alarm, which can't be deleted. It's 1 to 100 ASCII letters, digits and `_-.:`, and begins with a letter or a digit. Tags are ordered byte by byte, so T10 comes before T9.
-- The deadband's edge is inside it. A value there, short of the setpoint, neither clears an alarm nor brings a cleared one back, and an alarm that's unshelved with such a value comes back unacknowledged.
+- The deadband's edge is inside it. A value that's inside it, and short of the setpoint, neither clears an alarm nor brings a cleared one back, and an alarm that's unshelved with such a value comes back unacknowledged.
 - An alarm with a setpoint is cleared by its value alone, whatever the event's kind, unless that's `active`.
 - An alarm that's defined again keeps its state and its nuisance periods. Its new limit applies to unshelving, and to events that are newer than any it had by then. Any other event goes into the history under the limit of its own time. It reaches the alarm's state and value if it's a trip under that limit, or means the same under the present one. Either way, an acknowledgement goes by the history.
 
